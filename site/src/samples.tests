@@ -1,0 +1,25 @@
+// Plants and luck for the tests to share.
+import ./cells { Challenge }
+import ./plant { Luck, Node, Plant }
+
+pub const all_green = "################################"
+pub const all_white = "................................"
+pub const half_moon = "................################"
+
+// This stem's leaf has 11 green cells, and its bud is "#..#####".
+pub const streaked = "########...##..#################"
+
+// A plant with a node for each sketch, from the soil upward.
+pub fn plant_of(stems: [Str]) -> Plant {
+  var nodes = List<Node>()
+  for index, stem in stems {
+    nodes.push(Node { stem: cells.from_sketch(stem), seed: u32(index) })
+  }
+
+  Plant(nodes)
+}
+
+// With this luck, no cell loses its place.
+pub fn calm() -> Luck {
+  Luck { contest: List.filled(cells.ring_size, Challenge { offset: 1, resistance: 99 }), seed: 7 }
+}
