@@ -38,7 +38,7 @@ pub type Plant { pub readonly nodes: List<Node>, pub readonly tip: Ring, pub rea
   claim 1 <= @nodes.size <= max_leaves
   claim 0 <= @sugar < leaf_cost
 
-Plant is Json
+pub Plant is Json
 
 // A plant whose tip has just made its top node.
 pub fn Plant.new(take nodes: List<Node>) -> Plant {

@@ -1,0 +1,116 @@
+// All that a player has: a plant on the bench, a shelf of others, and an album.
+import json { Json }
+import ./album { Album }
+import ./leaf { Leaf }
+import ./nursery
+import ./plant { Luck, Plant }
+
+pub const shelf_size = 16
+
+pub type Origin = nursery | cut_from(parent_id: Size)
+Origin is Json
+
+// A plant and its label. A cutting stands in a jar of water until it has opened a leaf of its own.
+pub data Specimen { key id: Size, plant: Plant, origin: Origin, since_day: Int, is_potted: Bool }
+Specimen is Json
+
+pub fn Specimen.name(self) -> Text { nursery.name_for(@id) }
+
+pub type Refusal = no_sleeping_bud | shelf_is_full
+
+pub type Garden {
+  pub readonly bench: Specimen,
+  pub readonly shelf: List<Specimen>,
+  pub readonly album: Album,
+  pub readonly day: Int,
+  next_id: Size,
+}
+  claim @shelf.size <= shelf_size
+
+  // No two plants share an id, so a click on one never reaches another.
+  claim @bench.id < @next_id
+  claim every other in @shelf { other.id < @next_id and other.id != @bench.id }
+  // allow(slow-guard): The shelf holds at most 16 plants.
+  claim every later in 0..@shelf.size {
+    every earlier in 0..later { @shelf[earlier].id != @shelf[later].id }
+  }
+
+pub Garden is Json
+
+pub fn Garden.new(take plant: Plant) -> Garden {
+  bench = Specimen { id: 0, plant, origin: :nursery, since_day: 1, is_potted: true }
+  Garden { bench, shelf: [], album: Album(), day: 1, next_id: 1 }
+}
+
+pub fn Garden.is_shelf_full(self) -> Bool { @shelf.size == shelf_size }
+
+// Only the plant on the bench grows, so no streak is lost while the player is looking elsewhere.
+pub fn Garden.pass_day(edit self, luck: Luck) -> Leaf? {
+  claim @shelf == old @shelf and @day == old @day + 1
+  claim @bench.plant.nodes[..old @bench.plant.nodes.size] == old @bench.plant.nodes
+
+  @day += 1
+  opened = try @bench.plant.live_a_day(luck)
+  @bench.is_potted = true
+  @album.record(opened, @day)
+  opened
+}
+
+// Why the bench's plant can't be cut above this bud, or none if it can.
+pub fn Garden.refusal_to_cut(self, index: Int) -> Refusal? {
+  if not @bench.plant.has_sleeping_bud(index) { return :no_sleeping_bud }
+  if @is_shelf_full() and index < @bench.plant.nodes.size - 1 { return :shelf_is_full }
+  none
+}
+
+// Cuts the bench's plant, and returns the cutting, which goes at the front of the shelf.
+pub fn Garden.cut_above(edit self, index: Int) -> Specimen? {
+  claim fails == (old @refusal_to_cut(index) is not none)
+  claim if fails { identical(self, old self) }
+
+  // The leaves above the cut are on the shelf, and no other plant there has been touched.
+  claim if succeeds {
+    match result {
+      some(cutting) => @shelf == [cutting] + old @shelf
+        and cutting.plant.nodes == old @bench.plant.nodes[index + 1..]
+      none => @shelf == old @shelf and @bench.plant.nodes.size == old @bench.plant.nodes.size
+    }
+  }
+
+  if @refusal_to_cut(index) is some(refusal) { fail refusal }
+  plant = try @bench.plant.cut_above(index)
+  origin = Origin.cut_from(@bench.id)
+  cutting = Specimen { id: @next_id, plant, origin, since_day: @day, is_potted: false }
+  @next_id += 1
+  @shelf.insert(0, cutting)
+  cutting
+}
+
+// A plant from the shelf changes places with the one on the bench.
+pub fn Garden.bring_to_bench(edit self, id: Int) {
+  claim is_permutation(@shelf + [@bench], old @shelf + [old @bench])
+  claim if (old @shelf).any(other => other.id == id) { @bench.id == id }
+
+  index = @shelf.find_where(other => other.id == id) else return
+  chosen = copy @shelf[index]
+  @shelf[index] = replace(edit @bench, chosen)
+}
+
+pub fn Garden.give_away(edit self, id: Int) {
+  claim @bench == old @bench
+  claim every other in old @shelf { @shelf.has(other) == (other.id != id) }
+
+  index = @shelf.find_where(other => other.id == id) else return
+  _ = @shelf.remove(index)
+}
+
+// Puts a new plant on the bench, and the one that was there on the shelf.
+pub fn Garden.adopt(edit self, take plant: Plant) {
+  claim fails == old @is_shelf_full()
+  claim if fails { identical(self, old self) } else { @shelf == [old @bench] + old @shelf }
+
+  if @is_shelf_full() { fail Refusal.shelf_is_full }
+  adopted = Specimen { id: @next_id, plant, origin: :nursery, since_day: @day, is_potted: true }
+  @next_id += 1
+  @shelf.insert(0, replace(edit @bench, adopted))
+}

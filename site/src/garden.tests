@@ -1,0 +1,51 @@
+import ./samples { all_green, calm, half_moon, plant_of, streaked }
+
+test "a cutting goes to the shelf in a jar, and is potted when it opens a leaf" {
+  var garden = Garden(plant_of([streaked, all_green]))
+  expect garden.cut_above(0)?.name() == "Pip"
+  garden.bring_to_bench(1)
+  expect garden.bench.origin == :cut_from(0) and garden.shelf.map(it => it.name()) == ["Alba"]
+
+  // One green leaf has 48 to spare each day.
+  for _ in 0..6 {
+    expect garden.pass_day(calm()) is none and not garden.bench.is_potted
+  }
+
+  expect garden.pass_day(calm()) is not none and garden.bench.is_potted
+  expect garden.album.entry(:green)?.day == 8
+}
+
+test "a full shelf refuses a cutting or a new plant, but not a pinched tip" {
+  var garden = Garden(plant_of([all_green]))
+  for _ in 0..shelf_size { garden.adopt(plant_of([streaked, half_moon])) }
+  expect garden.adopt(plant_of([all_green])) fails :shelf_is_full
+  expect garden.cut_above(0) fails :shelf_is_full
+  expect garden.cut_above(1) is none
+  expect garden.cut_above(1) fails :no_sleeping_bud
+  garden.give_away(3)
+  expect garden.cut_above(0) is not none
+}
+
+type Move = grow(u32) | cut(u8) | fetch(u8) | adopt(u32)
+
+fn all_leaves(garden: Garden) -> List<Leaf> {
+  garden.shelf.flat_map(other => other.plant.leaves()) + garden.bench.plant.leaves()
+}
+
+test "no run of moves loses or repaints a leaf, and every garden can be saved" (moves: List<Move>) {
+  var garden = Garden(nursery.first_plant())
+  for move in moves {
+    before = all_leaves(garden)
+    match move {
+      :grow(seed) => for _ in 0..5 { _ = garden.pass_day(nursery.draw_luck(seed)) }
+      :cut(index) => _ = garden.cut_above(index % 8) catch _ { none }
+      :fetch(id) => garden.bring_to_bench(id % 4)
+      :adopt(seed) => if not garden.is_shelf_full() { garden.adopt(nursery.young_plant(seed)) }
+    }
+
+    after = all_leaves(garden)
+    expect before.all(leaf => after.has(leaf))
+  }
+
+  expect json.try_decode<Garden>(json.encode(garden)) == garden
+}

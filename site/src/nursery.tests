@@ -1,0 +1,7 @@
+expect [0, 1, 23, 24, 49].map(id => name_for(id)) == ["Alba", "Pip", "Birch", "Alba 2", "Pip 3"]
+
+test "a young plant can always grow, and has a bud of both colors" (seed: u32) {
+  young = young_plant(seed)
+  expect young.can_grow()
+  expect cells.is_mixed(young.nodes[0].bud())
+}
