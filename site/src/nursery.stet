@@ -3,34 +3,30 @@ import random
 import ./cells { Ring, from_sketch }
 import ./plant { Luck, Node, Plant }
 
-// These are drawn by hand so that green is visibly gaining, and the lower buds are worth a look.
-const first_stems: List<Ring> = [
-  from_sketch("########.##..#.....#..##########"),
-  from_sketch("#....#..#################..##..#"),
-  from_sketch("##############.###......#.######"),
-  from_sketch("#######....#.###################"),
-]
-
-// The plant that everyone starts with.
-pub fn first_plant() -> Plant {
-  var nodes = List<Node>()
-  for index, stem in first_stems { nodes.push(Node { stem, seed: u32(index + 11) }) }
-  Plant(nodes)
-}
-
 pub fn draw_luck(seed: u32) -> Luck {
   var rng = random.new(seed)
   Luck { contest: cells.draw_contest(edit rng), seed }
 }
 
-// A young plant for someone whose white has run out. Its first leaf is green enough to feed it, and
-// its first bud has both colors.
-pub fn young_plant(seed: u32) -> Plant {
-  first = Node { stem: from_sketch("....#.########.##...############"), seed }
-  luck = draw_luck(seed +% 1)
-  stem = cells.compete(cells.turned(first.stem, plant.turn_between_leaves), luck.contest)
-  Plant([first, Node { stem, seed: luck.seed }])
+// The lowest leaf is green enough to feed any one leaf above it, and its bud has both colors.
+const stock: Ring = from_sketch("..#.....#######.#...######.###..")
+
+fn raise(seed: u32, leaf_count: Int) -> Plant {
+  var nodes: List<Node> = [Node { stem: stock, seed }]
+  for index in 1..leaf_count {
+    luck = draw_luck(seed +% u32(index))
+    tip = cells.turned(nodes[index - 1].stem, plant.turn_between_leaves)
+    nodes.push(Node { stem: cells.compete(tip, luck.contest), seed: luck.seed })
+  }
+
+  Plant(nodes)
 }
+
+// The plant that everyone starts with. Its seed was picked for its looks.
+pub fn first_plant() -> Plant { raise(240, 4) }
+
+// A plant for someone whose white has run out.
+pub fn young_plant(seed: u32) -> Plant { raise(seed, 2) }
 
 const names: List<Text> = [
   "Alba", "Pip", "Luna", "Milo", "Pearl", "Otis", "Bianca", "Moss", "Opal", "Finn", "Ivory",
