@@ -3,7 +3,7 @@ import json { Json }
 import ./cells { Bud, Contest, Ring }
 import ./leaf { Leaf, sugar_eaten_by_leaf }
 
-// A plant with this many leaves has reached the top of its pole.
+// A plant with this many leaves is as tall as it can get.
 pub const max_leaves = 8
 pub const leaf_cost = 300
 

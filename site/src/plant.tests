@@ -26,7 +26,7 @@ test "cutting off the white leaves lets a starving plant grow again" {
   expect not cutting.can_grow()
 }
 
-test "a plant stops at the top of its pole" {
+test "a plant stops at eight leaves" {
   var plant = plant_of([all_green])
   for _ in 0..100 { _ = plant.live_a_day(calm()) }
   expect plant.nodes.size == 8 and plant.days_to_next_leaf() is none
