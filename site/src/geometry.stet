@@ -39,6 +39,11 @@ pub fn ramp(value: F64, low: F64, high: F64) -> F64 {
   share * share * (3.0 - 2.0 * share)
 }
 
+// Eases a value toward a goal, and lands on it exactly once it's close, so that the picture rests.
+pub fn approach(value: F64, goal: F64, amount: F64) -> F64 {
+  if value.is_near(goal, 0.002) { goal } else { mix(goal, value, (-amount).exp()) }
+}
+
 expect [-1.0, 2.0, 3.0, 4.0, 9.0].map(value => ramp(value, 2.0, 4.0)) == [0.0, 0.0, 0.5, 1.0, 1.0]
 
 test "a spline passes through its points" {

@@ -1,6 +1,8 @@
 // Paints a whole plant, from its stem and pictures of its leaves.
 import browser
 import ./cells { Cell }
+import ./garden { Specimen }
+import ./paint_room
 import ./geometry { Point, mix, on_curve, ramp }
 import ./leaf { Leaf, founders_per_side }
 import ./paint_leaf { blade_span, blade_top }
@@ -36,6 +38,24 @@ fn shadow_of(blade: HTMLCanvasElement) -> HTMLCanvasElement {
   pen.fill_style = "#2b130c"
   pen.fill_rect(0, 0, size, size)
   pen.canvas
+}
+
+// A plant in its pot or its jar, as it is on some day.
+pub fn paint_specimen(
+  pen: Pen,
+  edit sprites: Sprites,
+  specimen: Specimen,
+  stance: Stance,
+  day: Int,
+) {
+  if specimen.is_potted {
+    paint_room.paint_pot(pen, stance.turn)
+    paint_plant(pen, edit sprites, specimen.plant, stance, 0.0)
+  } else {
+    paint_room.paint_roots(pen, stance.turn, day - specimen.since_day)
+    paint_plant(pen, edit sprites, specimen.plant, stance, paint_room.water_depth)
+    paint_room.paint_glass(pen)
+  }
 }
 
 pub fn paint_plant(pen: Pen, edit sprites: Sprites, plant: Plant, stance: Stance, foot: F64) {

@@ -1,0 +1,42 @@
+.bench {
+  grid-area: bench;
+  position: relative;
+  display: grid;
+  grid-template-rows: minmax(0, 1fr) auto;
+  grid-template-columns: minmax(0, 1fr);
+  overflow: hidden;
+  border-radius: var(--panel-radius);
+  background: var(--bench);
+}
+
+hgroup {
+  grid-area: 1 / 1;
+  place-self: end start;
+  max-width: calc(50% - 7.5rem);
+  padding: 0 0 0.9rem 1.25rem;
+  color: var(--cream);
+  pointer-events: none;
+}
+
+h2 { font-size: 1.6rem; font-style: italic }
+hgroup p { margin: 0; color: inherit; font-size: 0.78rem; opacity: 0.8 }
+
+.tools {
+  display: flex;
+  justify-content: center;
+  gap: 0.5rem;
+  padding: 0 0.75rem 1rem;
+}
+
+button {
+  height: 2.9rem;
+  border: 0;
+  border-radius: 2rem;
+  font-size: 1rem;
+  font-weight: 600;
+}
+
+button:focus-visible { outline: 2px solid var(--cream); outline-offset: 2px }
+
+.turn { flex: none; width: 2.9rem; padding: 0; background: #ffffff1c; color: var(--cream) }
+.turn:hover { background: #ffffff33 }

@@ -1,0 +1,31 @@
+// The plant on the bench, with its label and the buttons that act on it.
+import icons { Icon }
+import ./game
+import ./garden { Specimen }
+import ./nursery
+import ./stage { Stage }
+
+fn history_of(specimen: Specimen) -> Text {
+  match specimen.origin {
+    :nursery => "From the nursery on day {specimen.since_day}"
+    :cut_from(parent_id) => "Cut from {nursery.name_for(parent_id)} on day {specimen.since_day}"
+  }
+}
+
+pub view Bench() {
+  <section class="bench" aria-label="Bench">
+    <Stage/>
+    <hgroup>
+      <h2>{game.garden.bench.name()}</h2>
+      <p>{history_of(game.garden.bench)}</p>
+    </hgroup>
+    <div class="tools">
+      <button class="turn" aria-label="Turn left" on.click={stage.turn(-1)}>
+        <Icon name={icons.rotate_cw}/>
+      </button>
+      <button class="turn" aria-label="Turn right" on.click={stage.turn(1)}>
+        <Icon name={icons.rotate_ccw}/>
+      </button>
+    </div>
+  </section>
+}

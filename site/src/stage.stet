@@ -1,0 +1,74 @@
+// The big picture of the plant on the bench, which is turned by dragging.
+import browser
+import math { tau }
+import extra/gestures
+import ./game
+import ./paint_plant { Sprites }
+import ./paint_scene { paint_scene }
+import ./pen { fresh_pen }
+import ./scene { Scene }
+
+const radians_per_pixel = 0.011
+
+// A flick turns the plant as far as the hand would have gone in this many milliseconds.
+const coasting_time = 200.0
+
+var scene = Scene(game.garden.bench, game.garden.day, max(game.plant.nodes.size - 2, 0))
+var pointers = gestures.Pointers.new()
+var flick = gestures.Flick.new()
+
+// Moves the near side of the stem to the right, by some eighths of a turn.
+pub fn turn(eighths: Int) { @scene.turntable.send_on(F64(-eighths) * tau / 8.0) }
+
+fn press(event: PointerEvent) {
+  if event.button != 0 { return }
+  @pointers.press(event)
+  @flick = gestures.Flick.new()
+}
+
+fn drag(event: PointerEvent) {
+  motion = @pointers.move(event) else return
+  @flick.add(motion, event.time_stamp)
+  @scene.turntable.drag(-motion.dx * radians_per_pixel)
+}
+
+fn release(event: PointerEvent) {
+  if @pointers.count() == 0 { return }
+  @pointers.lift(event)
+  if @flick.speed(event.time_stamp) is some((across, _)) {
+    @scene.turntable.send_on(-across * coasting_time * radians_per_pixel)
+  }
+}
+
+fn animate(canvas: HTMLCanvasElement) {
+  var sprites = Sprites(min(window.device_pixel_ratio, 2.0) * 320.0)
+  var painted: (Scene, F64, F64, F64)? = none
+  var last_frame = await Window.next_frame()
+  loop {
+    now = await Window.next_frame()
+    @scene.advance(min(now - last_frame, 50.0) / 1000.0)
+    last_frame = now
+    if Window.matches_media("(prefers-reduced-motion: reduce)") { @scene.settle() }
+
+    // A plant that's standing still isn't painted again.
+    (width, height) = (F64(canvas.client_width), F64(canvas.client_height))
+    wanted = (@scene, width, height, window.device_pixel_ratio)
+    if painted == wanted { continue }
+    pen = fresh_pen(canvas) else continue
+    paint_scene(pen, edit sprites, @scene, width, height)
+    painted = wanted
+  }
+}
+
+pub view Stage() {
+  <canvas
+    class="stage"
+    role="img"
+    aria-label="{game.garden.bench.name()}, a plant with {game.plant.nodes.size.with_noun("leaf", "leaves")}"
+    on.mount={await animate(element)}
+    on.pointerdown={press(event)}
+    on.pointermove={drag(event)}
+    on.pointerup={release(event)}
+    on.pointercancel={@pointers.cancel(event)}
+  ></canvas>
+}

@@ -1,0 +1,45 @@
+// Helpers for the page tests.
+import json
+import test_tabs { BrowserTab, TestColor, css, open_blank_tab, wait }
+import ./camera
+import ./cells { Cell }
+import ./garden { Garden }
+import ./geometry { Point }
+import ./plant { Plant }
+import ./pose
+
+pub fn open_with(garden: Garden) -> BrowserTab {
+  tab = open_blank_tab()
+  tab.store(:local, "garden", json.encode(garden))
+  tab.visit("/")
+  tab.set_frame_rate(20)
+  wait(200ms)
+  tab
+}
+
+pub fn saved_garden(tab: BrowserTab) -> Garden {
+  text = tab.stored(:local, "garden") else panic("nothing is saved")
+  json.try_decode<Garden>(text) else panic("what's saved can't be read")
+}
+
+// Which tissue a pixel shows, if it's either.
+pub fn tissue(color: TestColor) -> Cell? {
+  if color.a < 250 { return none }
+  if color.g > 170 and color.b > 150 and color.r <= color.g + 10 { return :white }
+  if color.g > color.r + 25 and color.g > color.b + 10 { return :green }
+  none
+}
+
+// Where a point of the bench's plant is on the stage.
+pub fn on_stage(tab: BrowserTab, plant: Plant, point: Point) -> Point {
+  box = tab.bounding_box(css(".stage"))
+  camera.fit(box.width, box.height, pose.height_of(plant)).on_canvas(point)
+}
+
+// The colors to the left and the right of the stem's middle, just above the soil.
+pub fn stem_colors(tab: BrowserTab, plant: Plant) -> List<Cell?> {
+  [-9.0, 9.0].map(x => {
+    point = on_stage(tab, plant, Point { x, y: -18.0 })
+    tissue(tab.color_at(css(".stage"), point.x, point.y))
+  })
+}
