@@ -17,3 +17,19 @@
 
 body { background: var(--paper) }
 h1, h2, h3 { font-family: var(--font-heading); letter-spacing: 0 }
+
+.note {
+  display: grid;
+  gap: 0.5rem;
+  align-content: start;
+  padding: 0.8rem 1rem;
+  border-radius: var(--panel-radius);
+  background: var(--card-paper);
+  box-shadow: 0 0 0 1px #4a332714;
+  font-size: 0.875rem;
+  line-height: 1.35;
+
+  & > header { display: flex; align-items: baseline; justify-content: space-between; gap: 0.5rem }
+  & h2 { font-size: 1.15rem }
+  & p { margin: 0 }
+}

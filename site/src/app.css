@@ -10,3 +10,5 @@ main {
   grid-template: "shelf bench notes" max(38rem, 100dvh - 5.5rem) / 16rem minmax(0, 1fr) 20rem;
   gap: 0.75rem;
 }
+
+.notes { grid-area: notes; display: flex; flex-direction: column; gap: 0.75rem; min-height: 0 }

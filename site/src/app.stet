@@ -1,4 +1,5 @@
 import ./bench { Bench }
+import ./sugar_card { SugarCard }
 
 view Page() {
   <div class="page light">
@@ -10,6 +11,9 @@ view Page() {
     </header>
     <main>
       <Bench/>
+      <div class="notes">
+        <SugarCard/>
+      </div>
     </main>
   </div>
 }

@@ -2,7 +2,7 @@
   grid-area: bench;
   position: relative;
   display: grid;
-  grid-template-rows: minmax(0, 1fr) auto;
+  grid-template-rows: minmax(0, 1fr) auto auto;
   grid-template-columns: minmax(0, 1fr);
   overflow: hidden;
   border-radius: var(--panel-radius);
@@ -25,7 +25,7 @@ hgroup p { margin: 0; color: inherit; font-size: 0.78rem; opacity: 0.8 }
   display: flex;
   justify-content: center;
   gap: 0.5rem;
-  padding: 0 0.75rem 1rem;
+  padding: 0 0.75rem;
 }
 
 button {
@@ -40,3 +40,19 @@ button:focus-visible { outline: 2px solid var(--cream); outline-offset: 2px }
 
 .turn { flex: none; width: 2.9rem; padding: 0; background: #ffffff1c; color: var(--cream) }
 .turn:hover { background: #ffffff33 }
+
+.grow { padding: 0 1.3rem; background: var(--cream); color: #173f28 }
+.grow:hover { background: white }
+button[aria-disabled="true"] { opacity: 0.45; cursor: default }
+
+.news {
+  display: grid;
+  place-items: center;
+  min-height: 2.75rem;
+  margin: 0;
+  padding: 0 1rem;
+  color: var(--cream);
+  font-size: 0.9rem;
+  line-height: 1.25;
+  text-align: center;
+}

@@ -23,9 +23,17 @@ pub view Bench() {
       <button class="turn" aria-label="Turn left" on.click={stage.turn(-1)}>
         <Icon name={icons.rotate_cw}/>
       </button>
+      <button
+        class="grow"
+        aria-disabled={not game.plant.can_grow() or game.grow.running}
+        on.click={game.grow()}
+      >
+        <Icon name={icons.sprout}/>"Grow a leaf"
+      </button>
       <button class="turn" aria-label="Turn right" on.click={stage.turn(1)}>
         <Icon name={icons.rotate_ccw}/>
       </button>
     </div>
+    <p class="news" role="status">{game.news}</p>
   </section>
 }

@@ -51,6 +51,10 @@ pub fn Leaf.pattern(self) -> Pattern {
   :sectoral
 }
 
+pub fn Leaf.description(self) -> Text {
+  "{@pattern().title.lower_ascii()}, with {count_white(@founders)} of its {founder_count} cells white"
+}
+
 fn is_half_moon(founders: Founders) -> Bool {
   left_color = founders[0]
   founders[..founders_per_side].all(cell => cell == left_color)

@@ -7,7 +7,7 @@ import ./scene { Scene }
 
 pub fn paint_scene(pen: Pen, edit sprites: Sprites, scene: Scene, width: F64, height: F64) {
   (camera, stance) = (scene.camera(width, height), scene.stance())
-  paint_wall(pen, width, height, 0.0)
+  paint_wall(pen, width, height, scene.sun)
   pen.translate(camera.origin.x, camera.origin.y)
   pen.scale(camera.scale, camera.scale)
   paint_shadow(pen, edit sprites, scene.specimen.plant, stance)

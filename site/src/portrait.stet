@@ -1,14 +1,9 @@
 // One leaf, by itself.
 import browser
 import json
-import ./cells
-import ./leaf { Leaf, founder_count }
+import ./leaf { Leaf }
 import ./paint_leaf
 import ./pen { fresh_pen }
-
-pub fn describe(leaf: Leaf) -> Text {
-  "{leaf.pattern().title}, {cells.count_white(leaf.founders)} of {founder_count} cells white"
-}
 
 fn paint(canvas: HTMLCanvasElement, leaf: Leaf) {
   pen = fresh_pen(canvas) else return
@@ -21,7 +16,7 @@ pub view Portrait(leaf: Leaf) {
     class="portrait"
     key={json.encode(leaf)}
     role="img"
-    aria-label={describe(leaf)}
+    aria-label={leaf.description()}
     on.mount={ResizeObserver(_ => paint(element, leaf)).observe(element)}
   ></canvas>
 }

@@ -4,7 +4,7 @@ import math { pi, tau }
 import ./cells { Ring, ring_size }
 import ./geometry { Point, mix, ramp }
 import ./leaf { Leaf }
-import ./plant { Node, Plant, leaf_cost, turn_between_leaves }
+import ./plant { Node, Plant, turn_between_leaves }
 
 pub const stem_radius = 22.0
 pub const cell_angle = tau / F64(ring_size)
@@ -17,8 +17,9 @@ const shoot_offset = 27.0
 // The stem is seen from a little above, so a ring round it dips by this share of its radius.
 pub const tilt = 0.22
 
-// How a plant stands just now. The two shares rise to 1 as its top leaf opens and its tip swells.
-pub data Stance { turn: F64, unfurled: F64 = 1.0, swollen: F64 = 1.0, sway: F64 = 0.0 }
+// How a plant stands just now. `unfurled` rises to 1 as its top leaf opens, and `ripeness` as it
+// saves up for the next.
+pub data Stance { turn: F64, sway: F64 = 0.0, unfurled: F64 = 1.0, ripeness: F64 = 0.0 }
 
 // The turn at which a node's bud faces the viewer.
 pub fn turn_to_face(index: Int) -> F64 { F64(index * turn_between_leaves) * cell_angle }
@@ -110,7 +111,7 @@ pub fn Joint.tube_to(self, top: Point, upper: Ring) -> Tube {
 
 // The growing tip, which lengthens as the plant saves up for a leaf.
 pub fn spear(plant: Plant, top: Joint, stance: Stance) -> Tube {
-  length = mix(88.0, 135.0, F64(plant.sugar) / F64(leaf_cost)) * mix(0.35, 1.0, stance.swollen)
+  length = mix(88.0, 135.0, stance.ripeness)
   point = Point { x: top.next_center().x, y: top.center.y - length }
   Tube { ..top.tube_to(point, plant.tip), is_pointed: true }
 }

@@ -46,6 +46,7 @@ fn animate(canvas: HTMLCanvasElement) {
   var last_frame = await Window.next_frame()
   loop {
     now = await Window.next_frame()
+    @scene.follow(game.garden.bench, game.garden.day)
     @scene.advance(min(now - last_frame, 50.0) / 1000.0)
     last_frame = now
     if Window.matches_media("(prefers-reduced-motion: reduce)") { @scene.settle() }
@@ -56,6 +57,7 @@ fn animate(canvas: HTMLCanvasElement) {
     if painted == wanted { continue }
     pen = fresh_pen(canvas) else continue
     paint_scene(pen, edit sprites, @scene, width, height)
+    sprites.keep_only(game.plant.leaves())
     painted = wanted
   }
 }
