@@ -43,6 +43,11 @@ button:focus-visible { outline: 2px solid var(--cream); outline-offset: 2px }
 
 .grow { padding: 0 1.3rem; background: var(--cream); color: #173f28 }
 .grow:hover { background: white }
+
+/* Its width is fixed so that the other buttons stay put when its words change. */
+.cut { width: 12.25rem; padding: 0; background: var(--gold); color: var(--wall-ink) }
+.cut:hover { background: #ffdc8a }
+
 button[aria-disabled="true"] { opacity: 0.45; cursor: default }
 
 .news {

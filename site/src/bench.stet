@@ -12,6 +12,14 @@ fn history_of(specimen: Specimen) -> Text {
   }
 }
 
+live cut_label = if not game.plant.has_sleeping_bud(game.chosen) {
+  "Bud {game.chosen + 1} has woken"
+} else if game.chosen == game.plant.nodes.size - 1 {
+  "Pinch above bud {game.chosen + 1}"
+} else {
+  "Cut above bud {game.chosen + 1}"
+}
+
 pub view Bench() {
   <section class="bench" aria-label="Bench">
     <Stage/>
@@ -29,6 +37,13 @@ pub view Bench() {
         on.click={game.grow()}
       >
         <Icon name={icons.sprout}/>"Grow a leaf"
+      </button>
+      <button
+        class="cut"
+        aria-disabled={not game.plant.has_sleeping_bud(game.chosen)}
+        on.click={game.cut()}
+      >
+        <Icon name={icons.scissors}/>{@cut_label}
       </button>
       <button class="turn" aria-label="Turn right" on.click={stage.turn(1)}>
         <Icon name={icons.rotate_ccw}/>

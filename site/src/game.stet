@@ -9,8 +9,14 @@ live saved = storage.slot("garden", Garden(nursery.first_plant()), on.outside_ch
 pub live garden = @saved.value
 pub live plant = @garden.bench.plant
 
+// The node that's being looked at. Until one is picked, it's the highest that would give a cutting.
+var choice: Int? = none
+pub live chosen = (@choice else (@plant.nodes.size - 2)).clamp(0, @plant.nodes.size - 1)
+
+pub fn choose(index: Int) { @choice = index }
+
 // What has just happened, in a sentence.
-pub var news = "Drag the plant to turn it and read its stripes."
+pub var news = "Drag the plant to turn it and read its stripes. Tap a bud or a leaf to choose it."
 
 // Lets days pass until the plant has paid for a leaf. If that's cut short, it keeps what it saved.
 pub action grow() {
@@ -18,14 +24,34 @@ pub action grow() {
 
   days = @plant.days_to_next_leaf() else return
   @news = "{@garden.bench.name()} is saving up for a leaf…"
+  choice_before = copy @choice
   while @plant.can_grow() {
     await sleep(min(180ms, 1300ms / days))
     luck = nursery.draw_luck(u32(Random.below(1 << 32)))
     if @saved.change(it => it.pass_day(luck)) is some(opened) {
       @news = announcement(opened)
+
+      // Someone who picked a bud meanwhile may be about to cut there, so that choice stands.
+      if @choice == choice_before { @choice = @plant.nodes.size - 1 }
       return
     }
   }
 }
 
 fn announcement(opened: Leaf) -> Text { "A new leaf: {opened.description()}." }
+
+pub fn cut() {
+  index = @chosen
+  taken = @saved.change(it => it.cut_above(index)) catch refusal {
+    if refusal == :shelf_is_full { @news = "The shelf is full. Give a plant away to make room." }
+    return
+  }
+
+  grow.stop()
+  @choice = index
+  @news = match taken {
+    some(cutting) =>
+      "Bud {index + 1} wakes as the new tip. The cutting, {cutting.name()}, is on your shelf."
+    none => "The old tip is pinched out, and bud {index + 1} wakes in its place."
+  }
+}

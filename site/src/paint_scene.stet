@@ -1,9 +1,12 @@
 // Paints the stage.
 import browser
-import ./paint_plant { Sprites, paint_shadow, paint_specimen }
+import math { tau }
+import ./paint_plant { Sprites, paint_plant, paint_shadow, paint_specimen }
 import ./paint_room { paint_bench, paint_wall }
-import ./pen { Pen }
-import ./scene { Scene }
+import ./pen { Pen, gold, stroke_line }
+import ./pose { Joint, Stance }
+import ./geometry { ramp }
+import ./scene { Offcut, Scene }
 
 pub fn paint_scene(pen: Pen, edit sprites: Sprites, scene: Scene, width: F64, height: F64) {
   (camera, stance) = (scene.camera(width, height), scene.stance())
@@ -13,4 +16,41 @@ pub fn paint_scene(pen: Pen, edit sprites: Sprites, scene: Scene, width: F64, he
   paint_shadow(pen, edit sprites, scene.specimen.plant, stance)
   paint_bench(pen, stance.turn)
   paint_specimen(pen, edit sprites, scene.specimen, stance, scene.day)
+  if scene.offcut is some(offcut) { paint_offcut(pen, edit sprites, offcut) }
+  paint_choice(
+    pen,
+    pose.joints(scene.specimen.plant, stance)[scene.chosen],
+    ramp(scene.unfurled, 0.7, 1.0),
+  )
+}
+
+fn paint_offcut(pen: Pen, edit sprites: Sprites, offcut: Offcut) {
+  (lifted, carried) = (ramp(offcut.progress, 0.0, 0.35), offcut.progress.powi(3))
+  pen.save()
+  pen.global_alpha = 1.0 - ramp(offcut.progress, 0.6, 1.0)
+  pen.translate(offcut.origin.x - carried * 420.0, offcut.origin.y - lifted * 36.0)
+  pen.rotate(lifted * -0.12)
+  pen.scale(1.0 - carried * 0.5, 1.0 - carried * 0.5)
+  paint_plant(pen, edit sprites, offcut.plant, Stance { turn: offcut.turn }, -16.0)
+  pen.restore()
+}
+
+// Rings the chosen bud, and draws a dotted line where the cut would go.
+fn paint_choice(pen: Pen, joint: Joint, opacity: F64) {
+  if joint.node.is_awake { return }
+  bud = joint.bud_center()
+  pen.global_alpha = opacity * ramp(joint.angle.cos(), -0.4, 0.2)
+  for (color, width) in [("#2e150c99", 5.0), (gold, 2.5)] {
+    pen.stroke_style = color
+    pen.line_width = width
+    pen.begin_path()
+    pen.ellipse(bud.x, bud.y, 12.0 + 15.0 * joint.angle.cos().abs(), 21, 0, 0, tau)
+    pen.stroke()
+  }
+
+  pen.global_alpha = opacity
+  pen.set_line_dash([6, 7])
+  line = [-52.0, 52.0].map(x => joint.center.moved(x, -pose.stump_height - 2.0))
+  stroke_line(pen, line, "#2e150c99", 5.0)
+  stroke_line(pen, line, gold, 2.5)
 }

@@ -5,6 +5,8 @@ import ./geometry { Point }
 
 pub type Pen = CanvasRenderingContext2D
 
+pub const gold = "#f3c969"
+
 pub table color_of(cell: Cell) -> Str {
   :green => "#23683f"
   :white => "#fbf7e4"

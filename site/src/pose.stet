@@ -9,7 +9,7 @@ import ./plant { Node, Plant, turn_between_leaves }
 pub const stem_radius = 22.0
 pub const cell_angle = tau / F64(ring_size)
 pub const stump_height = 36.0
-const lowest_node_height = 44.0
+pub const lowest_node_height = 44.0
 const node_spacing = 64.0
 const shoot_spacing = 86.0
 const shoot_offset = 27.0
@@ -18,7 +18,7 @@ const shoot_offset = 27.0
 pub const tilt = 0.22
 
 // How a plant stands just now. `unfurled` rises to 1 as its top leaf opens, and `ripeness` as it
-// saves up for the next.
+// saves up for the next. A bud that has only just woken has a ripeness below 0.
 pub data Stance { turn: F64, sway: F64 = 0.0, unfurled: F64 = 1.0, ripeness: F64 = 0.0 }
 
 // The turn at which a node's bud faces the viewer.
@@ -174,4 +174,25 @@ pub fn fronds(joints: [Joint], stance: Stance) -> List<Frond> {
 pub fn height_of(plant: Plant) -> F64 {
   top = joints(plant, Stance { turn: 0.0 }).last() else panic("a plant has a node")
   175.0 - top.center.y
+}
+
+// The node whose bud or leaf is at a point. The stem comes first, and then the nearest leaf.
+pub fn node_at(plant: Plant, stance: Stance, point: Point) -> Int? {
+  all = joints(plant, stance)
+  var best: Int? = none, best_score = 0.0
+  for index, joint in all {
+    frond = joint.frond(1.0, stance.sway)
+    from_bud = joint.center.moved(0.0, -13.0).distance_to(point)
+    score = if from_bud < 48.0 {
+      100.0 - from_bud
+    } else if frond.middle().distance_to(point) < frond.length * 0.6 {
+      2.0 + frond.depth
+    } else {
+      0.0
+    }
+
+    if score > best_score { (best, best_score) = (index, score) }
+  }
+
+  best
 }

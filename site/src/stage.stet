@@ -6,6 +6,8 @@ import ./game
 import ./paint_plant { Sprites }
 import ./paint_scene { paint_scene }
 import ./pen { fresh_pen }
+import ./geometry { Point }
+import ./pose
 import ./scene { Scene }
 
 const radians_per_pixel = 0.011
@@ -13,12 +15,18 @@ const radians_per_pixel = 0.011
 // A flick turns the plant as far as the hand would have gone in this many milliseconds.
 const coasting_time = 200.0
 
-var scene = Scene(game.garden.bench, game.garden.day, max(game.plant.nodes.size - 2, 0))
+var scene = Scene(game.garden.bench, game.garden.day, game.chosen)
 var pointers = gestures.Pointers.new()
 var flick = gestures.Flick.new()
 
 // Moves the near side of the stem to the right, by some eighths of a turn.
 pub fn turn(eighths: Int) { @scene.turntable.send_on(F64(-eighths) * tau / 8.0) }
+
+// Chooses a bud and turns it to the front, even if it was chosen already.
+pub fn show_bud(index: Int) {
+  game.choose(index)
+  @scene.face(game.chosen)
+}
 
 fn press(event: PointerEvent) {
   if event.button != 0 { return }
@@ -34,8 +42,10 @@ fn drag(event: PointerEvent) {
 
 fn release(event: PointerEvent) {
   if @pointers.count() == 0 { return }
-  @pointers.lift(event)
-  if @flick.speed(event.time_stamp) is some((across, _)) {
+  if @pointers.lift(event) {
+    point = @scene.camera(event.width, event.height).in_picture(Point { x: event.x, y: event.y })
+    if pose.node_at(game.plant, @scene.stance(), point) is some(index) { show_bud(index) }
+  } else if @flick.speed(event.time_stamp) is some((across, _)) {
     @scene.turntable.send_on(-across * coasting_time * radians_per_pixel)
   }
 }
@@ -46,7 +56,7 @@ fn animate(canvas: HTMLCanvasElement) {
   var last_frame = await Window.next_frame()
   loop {
     now = await Window.next_frame()
-    @scene.follow(game.garden.bench, game.garden.day)
+    @scene.follow(game.garden.bench, game.garden.day, game.chosen)
     @scene.advance(min(now - last_frame, 50.0) / 1000.0)
     last_frame = now
     if Window.matches_media("(prefers-reduced-motion: reduce)") { @scene.settle() }
@@ -57,7 +67,7 @@ fn animate(canvas: HTMLCanvasElement) {
     if painted == wanted { continue }
     pen = fresh_pen(canvas) else continue
     paint_scene(pen, edit sprites, @scene, width, height)
-    sprites.keep_only(game.plant.leaves())
+    if @scene.offcut is none { sprites.keep_only(game.plant.leaves()) }
     painted = wanted
   }
 }

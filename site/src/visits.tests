@@ -43,3 +43,12 @@ pub fn stem_colors(tab: BrowserTab, plant: Plant) -> List<Cell?> {
     tissue(tab.color_at(css(".stage"), point.x, point.y))
   })
 }
+
+// Clicks the stem beside a node, which is there however the plant is turned.
+pub fn click_node(tab: BrowserTab, plant: Plant, index: Int) {
+  height = pose.joints(plant, pose.Stance { turn: 0.0 })[index].center.y
+  point = on_stage(tab, plant, Point { x: 0.0, y: height - 13.0 })
+  tab.point_at(css(".stage"), point.x, point.y)
+  tab.pointer_down()
+  tab.pointer_up()
+}
