@@ -32,4 +32,6 @@ h1, h2, h3 { font-family: var(--font-heading); letter-spacing: 0 }
   & > header { display: flex; align-items: baseline; justify-content: space-between; gap: 0.5rem }
   & h2 { font-size: 1.15rem }
   & p { margin: 0 }
+  & .count { font-weight: 600 }
+  & .pair { display: grid; grid-template-columns: 1fr 1fr; align-items: center; gap: 1rem }
 }

@@ -1,4 +1,6 @@
 import ./bench { Bench }
+import ./bud_card { BudCard }
+import ./tip_card { TipCard }
 import ./sugar_card { SugarCard }
 
 view Page() {
@@ -12,7 +14,9 @@ view Page() {
     <main>
       <Bench/>
       <div class="notes">
+        <TipCard/>
         <SugarCard/>
+        <BudCard/>
       </div>
     </main>
   </div>

@@ -12,7 +12,7 @@
 hgroup {
   grid-area: 1 / 1;
   place-self: end start;
-  max-width: calc(50% - 7.5rem);
+  max-width: calc(50% - 9.75rem);
   padding: 0 0 0.9rem 1.25rem;
   color: var(--cream);
   pointer-events: none;

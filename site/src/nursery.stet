@@ -23,7 +23,7 @@ fn raise(seed: u32, leaf_count: Int) -> Plant {
 }
 
 // The plant that everyone starts with. Its seed was picked for its looks.
-pub fn first_plant() -> Plant { raise(240, 4) }
+pub fn first_plant() -> Plant { raise(230, 4) }
 
 // A plant for someone whose white has run out.
 pub fn young_plant(seed: u32) -> Plant { raise(seed, 2) }

@@ -84,6 +84,12 @@ fn fill_between(pen: Pen, tube: Tube, from: F64, to: F64, color: Str) {
 }
 
 fn paint_tube(pen: Pen, tube: Tube) {
+  // A dark edge sets a white shoot off from what's behind it.
+  for side in [-edge, edge] {
+    line = List.filled_by(steps + 1, step => tube.surface(side, F64(step) / F64(steps)))
+    stroke_line(pen, line, "rgb(25 40 15 / 0.4)", 2.0)
+  }
+
   fill_between(pen, tube, -edge, edge, color_of(:green))
   pen.fill_style = color_of(:white)
   pen.begin_path()

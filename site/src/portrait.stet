@@ -5,10 +5,22 @@ import ./leaf { Leaf }
 import ./paint_leaf
 import ./pen { fresh_pen }
 
+const margin = 0.05
+
 fn paint(canvas: HTMLCanvasElement, leaf: Leaf) {
   pen = fresh_pen(canvas) else return
   size = F64(canvas.client_width)
-  pen.draw_image(paint_leaf.picture_of(leaf, F64(canvas.width)), 0, 0, size, size)
+  picture = paint_leaf.picture_of(leaf, F64(canvas.width) * 2.0)
+  pen.shadow_color = "#2b130c60"
+  pen.shadow_blur = 4
+  pen.shadow_offset_y = 2
+  pen.draw_image(
+    picture,
+    size * margin,
+    size * margin,
+    size * (1.0 - 2.0 * margin),
+    size * (1.0 - 2.0 * margin),
+  )
 }
 
 pub view Portrait(leaf: Leaf) {

@@ -145,7 +145,7 @@ pub fn Joint.frond(self, unfurled: F64, sway: F64) -> Frond {
   Frond {
     leaf: @node.leaf(),
     base: @center,
-    end: @center.moved(reach, (depth * 22.0 - 92.0) * raised),
+    end: @center.moved(reach, (depth * 6.0 - 92.0) * raised),
     rotation: mix(-pi.copysign(side), droop, lowered),
     length: mix(128.0, 146.0, quirk) * (1.0 + depth * 0.07) * mix(0.3, 1.0, raised),
     openness: mix(0.08, 1.0, ramp(unfurled, 0.45, 1.0)),

@@ -1,4 +1,5 @@
 // All that the stage shows in one frame. The garden changes at once, and the scene catches up.
+import math
 import ./camera { Camera }
 import ./garden { Specimen }
 import ./geometry { Point, approach }
@@ -56,6 +57,9 @@ fn Scene.start_cut(edit self, index: Int) {
   @unfurled = 1.0
   @ripeness = ripeness_of_bud
   @turntable.shake()
+
+  // From a little to one side, the new shoot stands clear of the stump.
+  @turntable.send_to(pose.turn_to_face(index) - math.tau / 8.0)
   plant = @specimen.plant.cut_above(index) else return
   origin = joints[index + 1].center.moved(0.0, pose.lowest_node_height)
   @offcut = Offcut { plant, origin, turn: @turntable.angle - pose.turn_to_face(index + 1) }

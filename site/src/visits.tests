@@ -7,6 +7,7 @@ import ./garden { Garden }
 import ./geometry { Point }
 import ./plant { Plant }
 import ./pose
+import ./slice
 
 pub fn open_with(garden: Garden) -> BrowserTab {
   tab = open_blank_tab()
@@ -34,6 +35,16 @@ pub fn tissue(color: TestColor) -> Cell? {
 pub fn on_stage(tab: BrowserTab, plant: Plant, point: Point) -> Point {
   box = tab.bounding_box(css(".stage"))
   camera.fit(box.width, box.height, pose.height_of(plant)).on_canvas(point)
+}
+
+// Reads a slice's ring of cells back from its pixels.
+pub fn read_slice(tab: BrowserTab, selector: Str) -> List<Cell> {
+  half = tab.bounding_box(css(selector)).width / 2.0
+  List.filled_by(cells.ring_size, place => {
+    center = slice.cell_center(place)
+    color = tab.color_at(css(selector), half * (1.0 + center.x), half * (1.0 + center.y))
+    tissue(color) else panic("no cell is drawn at place {place}")
+  })
 }
 
 // The colors to the left and the right of the stem's middle, just above the soil.

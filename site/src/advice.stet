@@ -1,0 +1,47 @@
+// What a grower would say about a plant.
+import ./cells { count_green, count_white, is_mixed }
+import ./plant { Plant }
+
+// A color is in danger once the tip has this few cells of it.
+const few_cells = 7
+
+table Outlook | needs_cut: Bool | remark: Str {
+  full        | true            | "It's as tall as it can get."
+  starving    | true            | "It has too little green to spare any sugar."
+  reverted    | true            | "The tip is all green, and will stay green."
+  bleached    | true            | "The tip is all white, and its leaves will only eat."
+  fading      | true            | "The white is nearly gone."
+  pale        | false           | "The tip is very white. Its leaves will be lovely, and hungry."
+  balanced    | false           | "Both colors are holding on. Green gains a little with most leaves."
+}
+
+fn outlook_of(plant: Plant) -> Outlook {
+  if plant.is_full() { return :full }
+  if not plant.can_grow() { return :starving }
+  if not plant.tip.has(:white) { return :reverted }
+  if not plant.tip.has(:green) { return :bleached }
+  if count_white(plant.tip) <= few_cells { return :fading }
+  if count_green(plant.tip) <= few_cells { return :pale }
+  :balanced
+}
+
+// Whether a cut above this bud would leave a plant that can grow on in both colors.
+fn would_rescue(plant: Plant, index: Int) -> Bool {
+  if not plant.has_sleeping_bud(index) { return false }
+  var trial = copy plant
+  _ = trial.cut_above(index)
+  trial.can_grow() and is_mixed(trial.tip)
+}
+
+// It says whether there's a good bud, and leaves the finding of it to the player.
+pub fn advice_for(plant: Plant) -> Text {
+  outlook = outlook_of(plant)
+  if not outlook.needs_cut { return outlook.remark }
+  for index in 0..plant.nodes.size {
+    if would_rescue(plant, index) {
+      return "{outlook.remark} Cut back to a bud with both colors."
+    }
+  }
+
+  "{outlook.remark} No cut here will help, so try another plant."
+}

@@ -1,0 +1,25 @@
+import ./samples { all_green, all_white, half_moon, plant_of, streaked }
+
+fn outlook(stems: [Str]) -> Outlook { outlook_of(plant_of(stems)) }
+
+expect outlook(List.filled(8, half_moon)) == :full
+expect outlook([all_green, all_white, all_white, all_white]) == :starving
+expect outlook([half_moon, all_green]) == :reverted
+expect outlook([all_green, all_white]) == :bleached
+expect outlook([".......#########################"]) == :fading
+expect outlook(["........########################"]) == :balanced
+expect outlook(["........#######................."]) == :pale
+
+fn suggests_cut(stems: [Str]) -> Bool { advice_for(plant_of(stems)).contains("Cut back") }
+
+expect suggests_cut([streaked, all_green])
+expect not suggests_cut([half_moon, half_moon])
+
+// The only white here misses the bud.
+expect not suggests_cut(["............####################", all_green])
+
+// This bud has both colors, but what's below it would starve.
+expect not suggests_cut([all_white, all_white, half_moon])
+
+// This bud would do, but it's at the top of a plant that's fully grown.
+expect not suggests_cut(List.filled(7, all_green) + [half_moon])
