@@ -12,7 +12,7 @@ table Outlook | needs_cut: Bool | remark: Str {
   bleached    | true            | "The tip is all white, and its leaves will only eat."
   fading      | true            | "The white is nearly gone."
   pale        | false           | "The tip is very white. Its leaves will be lovely, and hungry."
-  balanced    | false           | "Both colors are holding on. Green gains a little with most leaves."
+  balanced    | false           | "Both colors are holding on, though green tends to gain."
 }
 
 fn outlook_of(plant: Plant) -> Outlook {
@@ -43,5 +43,5 @@ pub fn advice_for(plant: Plant) -> Text {
     }
   }
 
-  "{outlook.remark} No cut here will help, so try another plant."
+  "{outlook.remark} No bud of it can grow on in both colors. Try another plant."
 }

@@ -1,6 +1,8 @@
+import widgets/dialog
 import ./bench { Bench }
 import ./bud_card { BudCard }
 import ./tip_card { TipCard }
+import ./shelf { Shelf }
 import ./sugar_card { SugarCard }
 
 view Page() {
@@ -18,6 +20,8 @@ view Page() {
         <SugarCard/>
         <BudCard/>
       </div>
+      <Shelf/>
     </main>
+    <dialog.ConfirmDialog/>
   </div>
 }

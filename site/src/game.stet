@@ -4,7 +4,13 @@ import ./garden { Garden }
 import ./leaf { Leaf }
 import ./nursery
 
-live saved = storage.slot("garden", Garden(nursery.first_plant()), on.outside_change: grow.stop())
+const no_room = "The shelf is full. Give a plant away to make room."
+
+live saved = storage.slot(
+  "garden",
+  Garden(nursery.first_plant()),
+  on.outside_change: look_afresh("Your plants were tended in another tab."),
+)
 
 pub live garden = @saved.value
 pub live plant = @garden.bench.plant
@@ -27,7 +33,7 @@ pub action grow() {
   choice_before = copy @choice
   while @plant.can_grow() {
     await sleep(min(180ms, 1300ms / days))
-    luck = nursery.draw_luck(u32(Random.below(1 << 32)))
+    luck = nursery.draw_luck(draw_seed())
     if @saved.change(it => it.pass_day(luck)) is some(opened) {
       @news = announcement(opened)
 
@@ -43,7 +49,7 @@ fn announcement(opened: Leaf) -> Text { "A new leaf: {opened.description()}." }
 pub fn cut() {
   index = @chosen
   taken = @saved.change(it => it.cut_above(index)) catch refusal {
-    if refusal == :shelf_is_full { @news = "The shelf is full. Give a plant away to make room." }
+    if refusal == :shelf_is_full { @news = no_room }
     return
   }
 
@@ -55,3 +61,33 @@ pub fn cut() {
     none => "The old tip is pinched out, and bud {index + 1} wakes in its place."
   }
 }
+
+// Whatever was under way belonged to the plant that was on the bench before.
+fn look_afresh(message: Str) {
+  grow.stop()
+  @choice = none
+  @news = message
+}
+
+pub fn bring_to_bench(id: Int) {
+  resting = @garden.bench.name()
+  @saved.change(it => it.bring_to_bench(id))
+  look_afresh("{@garden.bench.name()} is on the bench, and {resting} rests on the shelf.")
+}
+
+pub fn adopt() {
+  young = nursery.young_plant(draw_seed())
+  @saved.change(it => it.adopt(young)) catch _ {
+    @news = no_room
+    return
+  }
+
+  look_afresh("{@garden.bench.name()} has arrived from the nursery.")
+}
+
+pub fn give_away(id: Int, name: Str) {
+  @saved.change(it => it.give_away(id))
+  @news = "{name} has gone to a good home."
+}
+
+fn draw_seed() -> u32 { u32(Random.below(1 << 32)) }

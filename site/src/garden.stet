@@ -16,6 +16,11 @@ Specimen is Json
 
 pub fn Specimen.name(self) -> Text { nursery.name_for(@id) }
 
+// How far its roots have come. They grow in four weekly steps, and are only for show.
+pub fn Specimen.share_rooted(self, day: Int) -> F64 {
+  if @is_potted { 1.0 } else { F64(((day - @since_day) / 7).clamp(0, 4)) / 4.0 }
+}
+
 pub type Refusal = no_sleeping_bud | shelf_is_full
 
 pub type Garden {

@@ -40,19 +40,19 @@ fn shadow_of(blade: HTMLCanvasElement) -> HTMLCanvasElement {
   pen.canvas
 }
 
-// A plant in its pot or its jar, as it is on some day.
+// A plant in its pot or its jar.
 pub fn paint_specimen(
   pen: Pen,
   edit sprites: Sprites,
   specimen: Specimen,
   stance: Stance,
-  day: Int,
+  share_rooted: F64,
 ) {
   if specimen.is_potted {
     paint_room.paint_pot(pen, stance.turn)
     paint_plant(pen, edit sprites, specimen.plant, stance, 0.0)
   } else {
-    paint_room.paint_roots(pen, stance.turn, day - specimen.since_day)
+    paint_room.paint_roots(pen, stance.turn, share_rooted)
     paint_plant(pen, edit sprites, specimen.plant, stance, paint_room.water_depth)
     paint_room.paint_glass(pen)
   }

@@ -108,11 +108,10 @@ fn on_rim(angle: F64, y: F64, radius: F64) -> Point {
   Point { x: angle.sin() * radius, y: y + angle.cos() * radius * tilt }
 }
 
-// The back of a jar, and the roots that a cutting has made in it after some days.
-pub fn paint_roots(pen: Pen, turn: F64, days: Int) {
+// The back of a jar, and the roots that a cutting has made in it, which are full grown at 1.
+pub fn paint_roots(pen: Pen, turn: F64, grown: F64) {
   fill_disc(pen, vessel_depth + 1.0, 56.0, "rgb(30 15 5 / 0.18)")
   fill_disc(pen, 0.0, 46.0, "rgb(225 245 245 / 0.22)")
-  grown = min(F64(days) / 20.0, 1.0)
   for root in 0..7 {
     angle = F64(root) * 2.4 - turn
     start = on_rim(angle, water_depth - F64(root) * 3.0, 18.0)

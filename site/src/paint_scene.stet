@@ -13,9 +13,14 @@ pub fn paint_scene(pen: Pen, edit sprites: Sprites, scene: Scene, width: F64, he
   paint_wall(pen, width, height, scene.sun)
   pen.translate(camera.origin.x, camera.origin.y)
   pen.scale(camera.scale, camera.scale)
+  pen.global_alpha = scene.arrived
   paint_shadow(pen, edit sprites, scene.specimen.plant, stance)
+  pen.global_alpha = 1
   paint_bench(pen, stance.turn)
-  paint_specimen(pen, edit sprites, scene.specimen, stance, scene.day)
+
+  // A plant that has just been brought over is set down from the shelf's side.
+  pen.translate((scene.arrived - 1.0) * 260.0, (scene.arrived - 1.0) * 50.0)
+  paint_specimen(pen, edit sprites, scene.specimen, stance, scene.specimen.share_rooted(scene.day))
   if scene.offcut is some(offcut) { paint_offcut(pen, edit sprites, offcut) }
   paint_choice(
     pen,

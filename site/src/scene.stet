@@ -23,6 +23,7 @@ pub data Scene {
   unfurled: F64 = 1.0,
   ripeness: F64 = 0.0,
   sun: F64 = 0.0,
+  arrived: F64 = 1.0,
   offcut: Offcut? = none,
 }
 
@@ -37,6 +38,12 @@ pub fn Scene.stance(self) -> Stance {
 
 // Takes in the bench as it now is, and starts whatever movement leads there.
 pub fn Scene.follow(edit self, specimen: Specimen, day: Int, chosen: Int) {
+  if specimen.id != @specimen.id {
+    self = Scene { ..Scene(specimen, day, chosen), plant_height: @plant_height, arrived: 0.0 }
+    @turntable.shake()
+    return
+  }
+
   top = specimen.plant.nodes.size - 1
   if top >= @specimen.plant.nodes.size {
     @unfurled = 0.0
@@ -74,6 +81,7 @@ pub fn Scene.camera(self, width: F64, height: F64) -> Camera {
 pub fn Scene.advance(edit self, seconds: F64) {
   @turntable.advance(seconds)
   @plant_height = approach(@plant_height, pose.height_of(@specimen.plant), 4.0 * seconds)
+  @arrived = approach(@arrived, 1.0, 9.0 * seconds)
   @unfurled = min(@unfurled + seconds / seconds_to_unfurl, 1.0)
   @ripeness = approach(@ripeness, @share_saved(), 5.0 * seconds)
   if edit @offcut is some(offcut) { offcut.progress += seconds / seconds_to_carry_off }
@@ -88,6 +96,6 @@ pub fn Scene.advance(edit self, seconds: F64) {
 pub fn Scene.settle(edit self) {
   @turntable.settle()
   @offcut = none
-  (@unfurled, @ripeness, @sun) = (1.0, 0.0, 0.0)
+  (@arrived, @unfurled, @ripeness, @sun) = (1.0, 1.0, 0.0, 0.0)
   @plant_height = pose.height_of(@specimen.plant)
 }

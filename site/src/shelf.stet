@@ -1,0 +1,67 @@
+// The shelf of cuttings, and of plants that are waiting for their turn on the bench.
+import icons { Icon }
+import widgets/dialog
+import ./game
+import ./garden { Specimen, shelf_size }
+import ./thumbnail { Thumbnail }
+
+action ask_to_give_away(id: Int, name: Text) {
+  skip if running
+
+  detail = "It goes to a good home, and you can't get it back."
+  if await dialog.confirm(
+    "Give {name} away?",
+    detail: detail,
+    accept: "Give away",
+    is_destructive: true,
+  ) {
+    game.give_away(id, name)
+  }
+}
+
+pub view Shelf() {
+  <section class="shelf" aria-label="Shelf">
+    <header>
+      <h2>"Shelf"</h2>
+      <p>"{game.garden.shelf.size} of {shelf_size}"</p>
+    </header>
+    <div class="planks" tabindex="-1">
+      if game.garden.shelf.is_empty() {
+        <p class="hint">"What you cut off roots here in a jar. Tap one to grow it on the bench."</p>
+      }
+      <ul>
+        // The places are the keys, so that the focus stays where it is when two plants swap.
+        for index, specimen in game.garden.shelf key index { <Place specimen={specimen}/> }
+      </ul>
+    </div>
+    <button class="adopt" on.click={if event.click_count <= 1 { game.adopt() }}>
+      <Icon name={icons.store}/>"Get a nursery plant"
+    </button>
+  </section>
+}
+
+view Place(specimen: Specimen) {
+  <li>
+    // The second click of a double click would only swap the two plants back.
+    <button
+      class="plain fetch"
+      aria-label="Put {specimen.name()} on the bench"
+      on.click={if event.click_count <= 1 { game.bring_to_bench(specimen.id) }}
+    >
+      <Thumbnail specimen={specimen} day={game.garden.day}/>
+      <span class="name">
+        {specimen.name()}
+        if specimen.plant.leaves().any(leaf => leaf.pattern() == :half_moon) {
+          <span class="moon" title="It has a half-moon leaf">" ◐"</span>
+        }
+      </span>
+    </button>
+    <button
+      class="give"
+      aria-label="Give {specimen.name()} away"
+      on.click={ask_to_give_away(specimen.id, specimen.name())}
+    >
+      <Icon name={icons.x}/>
+    </button>
+  </li>
+}

@@ -1,0 +1,86 @@
+import test_tabs { BrowserTab, css, open_tab, wait }
+import ./cells
+import ./garden { Garden }
+import ./samples { all_green, all_white, half_moon, plant_of, streaked }
+import ./visits { open_with, saved_garden, stem_colors, tissue }
+
+with test_tabs
+
+fn names(tab: BrowserTab) -> List<Text> { tab.texts(css(".shelf .name")) }
+
+fn with_shelf_of(count: Int) -> Garden {
+  var garden = Garden(plant_of([all_green]))
+  for _ in 0..count { garden.adopt(plant_of([streaked, all_green])) }
+  garden
+}
+
+test "a cutting appears on the shelf, and can take its parent's place on the bench" {
+  tab = open_with(Garden(plant_of([all_green, half_moon])))
+  expect tab.texts(css(".shelf header")) == ["Shelf 0 of 16"] and tab.is_visible(css(".hint"))
+  tab.click("Cut above bud 1")
+  expect names(tab) == ["Pip ◐"] and not tab.is_visible(css(".hint"))
+  tab.double_click("Put Pip on the bench")
+  wait(2s)
+  expect names(tab) == ["Alba"]
+  expect tab.texts(css(".bench hgroup")) == ["Pip Cut from Alba on day 1"]
+  expect stem_colors(tab, plant_of([half_moon])) == [:white, :green]
+}
+
+test "a picture on the shelf is of the plant that's there now" {
+  var garden = Garden(plant_of([all_white]))
+  garden.adopt(plant_of([all_green]))
+  tab = open_with(garden)
+  expect thumbnail_leaf(tab) == :white
+  tab.click("Put Alba on the bench")
+  wait(100ms)
+  expect thumbnail_leaf(tab) == :green
+}
+
+fn thumbnail_leaf(tab: BrowserTab) -> cells.Cell? {
+  tissue(tab.color_at(css(".shelf canvas"), 90.0, 62.0))
+}
+
+test "swapping while a leaf is on its way grows neither plant" {
+  tab = open_with(with_shelf_of(1))
+  tab.click("Grow a leaf")
+  wait(400ms)
+  tab.click("Put Alba on the bench")
+  wait(3s)
+  garden = saved_garden(tab)
+  expect (garden.bench.plant.sugar, garden.shelf[0].plant.sugar, garden.day) == (0, 152, 3)
+}
+
+test "a plant is given away only after a yes" {
+  tab = open_with(with_shelf_of(3))
+  tab.click("Give Pip away")
+  tab.press("escape")
+  expect names(tab) == ["Luna", "Pip", "Alba"]
+  tab.click("Give Pip away")
+  tab.click("Give away")
+  expect names(tab) == ["Luna", "Alba"]
+}
+
+test "a full shelf says so, and the plant stays whole" {
+  garden = with_shelf_of(16)
+  tab = open_with(garden)
+  tab.click(each("Cut above bud 1", "Get a nursery plant"))
+  expect tab.texts(css(".news")) == ["The shelf is full. Give a plant away to make room."]
+  expect saved_garden(tab) == garden
+}
+
+test "the nursery sends one plant, even for a double click" {
+  tab = open_with(with_shelf_of(0))
+  tab.double_click("Get a nursery plant")
+  expect names(tab) == ["Alba"]
+  expect tab.texts(css(".bench hgroup")) == ["Pip From the nursery on day 1"]
+}
+
+test "a cut in another tab shows here, and stops what was growing" {
+  tab = open_with(with_shelf_of(1))
+  other = open_tab("/")
+  tab.click("Grow a leaf")
+  other.click("Cut above bud 1")
+  wait(2s)
+  expect names(tab) == ["Luna", "Alba"]
+  expect tab.name_of(css(".stage")) == "Pip, a plant with 1 leaf"
+}

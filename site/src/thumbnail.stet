@@ -1,0 +1,36 @@
+// A small picture of a plant on the shelf.
+import browser
+import json
+import ./garden { Specimen }
+import ./paint_plant { Sprites, paint_specimen }
+import ./paint_room { vessel_depth }
+import ./pen { fresh_pen }
+import ./pose { Stance }
+
+// The picture is this wide, in the plant's own units.
+const span = 550.0
+
+fn paint(canvas: HTMLCanvasElement, specimen: Specimen, share_rooted: F64) {
+  pen = fresh_pen(canvas) else return
+  (width, height) = (F64(canvas.client_width), F64(canvas.client_height))
+  foot = vessel_depth + 12.0
+  scale = min(width / span, height / (pose.height_of(specimen.plant) + foot))
+
+  // A lone leaf would hang off one side, so it's turned to stand over its jar and drawn larger.
+  is_lone = specimen.plant.nodes.size == 1
+  zoom = if is_lone { scale * 1.45 } else { scale }
+  pen.translate(width / 2.0 - if is_lone { 55.0 * zoom } else { 0.0 }, height - foot * zoom)
+  pen.scale(zoom, zoom)
+  var sprites = Sprites(F64(canvas.width))
+  turn = if is_lone { -8.0 * pose.cell_angle } else { 0.0 }
+  paint_specimen(pen, edit sprites, specimen, Stance { turn }, share_rooted)
+}
+
+pub view Thumbnail(specimen: Specimen, day: Int) {
+  live share_rooted = specimen.share_rooted(day)
+
+  <canvas
+    key="{json.encode(specimen)} {@share_rooted}"
+    on.mount={ResizeObserver(_ => paint(element, specimen, @share_rooted)).observe(element)}
+  ></canvas>
+}
