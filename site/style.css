@@ -35,3 +35,6 @@ h1, h2, h3 { font-family: var(--font-heading); letter-spacing: 0 }
   & .count { font-weight: 600 }
   & .pair { display: grid; grid-template-columns: 1fr 1fr; align-items: center; gap: 1rem }
 }
+
+/* Toasts go at the top, where they cover none of the bench's buttons. */
+.toasts { --toasts-inset: 0.6rem 0 auto; margin-inline: auto }

@@ -7,7 +7,10 @@ hgroup p { margin: 0; font-size: 0.9rem }
 
 main {
   display: grid;
-  grid-template: "shelf bench notes" max(38rem, 100dvh - 5.5rem) / 16rem minmax(0, 1fr) 20rem;
+  grid-template:
+    "shelf bench notes" max(42rem, 100dvh - 5.5rem)
+    "album album album" auto
+    / 16rem minmax(0, 1fr) 20rem;
   gap: 0.75rem;
 }
 

@@ -1,4 +1,6 @@
 import widgets/dialog
+import widgets/toasts
+import ./album_page { AlbumPage, Scores }
 import ./bench { Bench }
 import ./bud_card { BudCard }
 import ./tip_card { TipCard }
@@ -12,6 +14,7 @@ view Page() {
         <h1>"Keeping the White Streak"</h1>
         <p>"White is prized, green pays the bills, and green is winning."</p>
       </hgroup>
+      <Scores/>
     </header>
     <main>
       <Bench/>
@@ -21,7 +24,9 @@ view Page() {
         <BudCard/>
       </div>
       <Shelf/>
+      <AlbumPage/>
     </main>
+    <toasts.ToastList/>
     <dialog.ConfirmDialog/>
   </div>
 }

@@ -1,5 +1,6 @@
 // The player's garden, which is saved in the browser, and what they can do to it.
 import storage
+import widgets/toasts
 import ./garden { Garden }
 import ./leaf { Leaf }
 import ./nursery
@@ -31,11 +32,12 @@ pub action grow() {
   days = @plant.days_to_next_leaf() else return
   @news = "{@garden.bench.name()} is saving up for a leaf…"
   choice_before = copy @choice
+  streak_before = copy @garden.album.streak
   while @plant.can_grow() {
     await sleep(min(180ms, 1300ms / days))
     luck = nursery.draw_luck(draw_seed())
     if @saved.change(it => it.pass_day(luck)) is some(opened) {
-      @news = announcement(opened)
+      announce(opened, streak_before)
 
       // Someone who picked a bud meanwhile may be about to cut there, so that choice stands.
       if @choice == choice_before { @choice = @plant.nodes.size - 1 }
@@ -44,7 +46,16 @@ pub action grow() {
   }
 }
 
-fn announcement(opened: Leaf) -> Text { "A new leaf: {opened.description()}." }
+fn announce(opened: Leaf, streak_before: Int) {
+  @news = "A new leaf: {opened.description()}."
+  if streak_before > 1 and @garden.album.streak == 0 { @news += " That ends a streak of {streak_before}." }
+  pattern = opened.pattern()
+  if pattern == :half_moon {
+    toasts.show("A perfect half-moon!", kind: :success)
+  } else if @garden.album.entry(pattern)?.count == 1 {
+    toasts.show("New in your album: {pattern.title}", duration: 3s)
+  }
+}
 
 pub fn cut() {
   index = @chosen

@@ -3,9 +3,9 @@ import browser
 import math { tau }
 import ./paint_plant { Sprites, paint_plant, paint_shadow, paint_specimen }
 import ./paint_room { paint_bench, paint_wall }
-import ./pen { Pen, gold, stroke_line }
+import ./pen { Pen, fill_shape, gold, stroke_line }
 import ./pose { Joint, Stance }
-import ./geometry { ramp }
+import ./geometry { Point, ramp }
 import ./scene { Offcut, Scene }
 
 pub fn paint_scene(pen: Pen, edit sprites: Sprites, scene: Scene, width: F64, height: F64) {
@@ -22,11 +22,27 @@ pub fn paint_scene(pen: Pen, edit sprites: Sprites, scene: Scene, width: F64, he
   pen.translate((scene.arrived - 1.0) * 260.0, (scene.arrived - 1.0) * 50.0)
   paint_specimen(pen, edit sprites, scene.specimen, stance, scene.specimen.share_rooted(scene.day))
   if scene.offcut is some(offcut) { paint_offcut(pen, edit sprites, offcut) }
-  paint_choice(
-    pen,
-    pose.joints(scene.specimen.plant, stance)[scene.chosen],
-    ramp(scene.unfurled, 0.7, 1.0),
-  )
+  joints = pose.joints(scene.specimen.plant, stance)
+  paint_choice(pen, joints[scene.chosen], ramp(scene.unfurled, 0.7, 1.0))
+  if scene.sparkle > 0.0 {
+    paint_sparkles(pen, joints[joints.size - 1].frond(1.0, 0.0).middle(), 1.0 - scene.sparkle)
+  }
+}
+
+// Stars spread out from a half-moon once it has unfurled.
+fn paint_sparkles(pen: Pen, center: Point, progress: F64) {
+  pen.global_alpha = 1
+  pen.fill_style = "#ffe9a8"
+  for star in 0..26 {
+    age = ((progress - 0.25 - F64(star % 7) * 0.04) / 0.5).clamp(0.0, 1.0)
+    distance = 70.0 + age.sqrt() * (25.0 + F64(star % 5) * 17.0)
+    place = center.moved((F64(star) * 2.4).cos() * distance, (F64(star) * 2.4).sin() * distance)
+    size = (age * tau / 2.0).sin() * (7.0 + F64(star % 3) * 3.0)
+    fill_shape(pen, List.filled_by(8, corner => {
+      (angle, reach) = (F64(corner) * tau / 8.0, if corner % 2 == 0 { size } else { size / 4.0 })
+      place.moved(angle.cos() * reach, angle.sin() * reach)
+    }))
+  }
 }
 
 fn paint_offcut(pen: Pen, edit sprites: Sprites, offcut: Offcut) {

@@ -1,1 +1,3 @@
-.portrait { display: block; width: 100%; aspect-ratio: 1; border-radius: 10px; background: var(--wall) }
+canvas { display: block; width: 100%; aspect-ratio: 1; border-radius: 10px }
+.portrait { background: var(--wall) }
+.silhouette { background: var(--paper) }

@@ -32,3 +32,17 @@ pub view Portrait(leaf: Leaf) {
     on.mount={ResizeObserver(_ => paint(element, leaf)).observe(element)}
   ></canvas>
 }
+
+fn paint_silhouette(canvas: HTMLCanvasElement) {
+  pen = fresh_pen(canvas) else return
+  size = F64(canvas.client_width)
+  scale = size * (1.0 - 2.0 * margin) / paint_leaf.blade_span
+  pen.transform(scale, 0, 0, scale, size / 2.0, size * margin - paint_leaf.blade_top * scale)
+  pen.fill_style = "#dfd2b8"
+  paint_leaf.fill_outline(pen)
+}
+
+// It stands in for a leaf that hasn't been grown.
+pub view Silhouette() {
+  <canvas class="silhouette" on.mount={ResizeObserver(_ => paint_silhouette(element)).observe(element)}></canvas>
+}

@@ -8,6 +8,7 @@ import ./pose { Stance }
 import ./turntable { Turntable }
 
 const seconds_to_unfurl = 1.5
+const seconds_to_sparkle = 4.0
 const seconds_to_carry_off = 1.0
 const ripeness_of_bud = -1.3
 
@@ -23,6 +24,7 @@ pub data Scene {
   unfurled: F64 = 1.0,
   ripeness: F64 = 0.0,
   sun: F64 = 0.0,
+  sparkle: F64 = 0.0,
   arrived: F64 = 1.0,
   offcut: Offcut? = none,
 }
@@ -47,6 +49,7 @@ pub fn Scene.follow(edit self, specimen: Specimen, day: Int, chosen: Int) {
   top = specimen.plant.nodes.size - 1
   if top >= @specimen.plant.nodes.size {
     @unfurled = 0.0
+    @sparkle = if specimen.plant.nodes[top].leaf().pattern() == :half_moon { 1.0 } else { 0.0 }
   } else if @specimen.plant.has_sleeping_bud(top) and specimen.plant.nodes[top].is_awake {
     @start_cut(top)
   }
@@ -61,7 +64,7 @@ pub fn Scene.face(edit self, index: Int) { @turntable.send_to(pose.turn_to_face(
 
 fn Scene.start_cut(edit self, index: Int) {
   joints = pose.joints(@specimen.plant, @stance())
-  @unfurled = 1.0
+  (@unfurled, @sparkle) = (1.0, 0.0)
   @ripeness = ripeness_of_bud
   @turntable.shake()
 
@@ -82,6 +85,7 @@ pub fn Scene.advance(edit self, seconds: F64) {
   @turntable.advance(seconds)
   @plant_height = approach(@plant_height, pose.height_of(@specimen.plant), 4.0 * seconds)
   @arrived = approach(@arrived, 1.0, 9.0 * seconds)
+  @sparkle = max(@sparkle - seconds / seconds_to_sparkle, 0.0)
   @unfurled = min(@unfurled + seconds / seconds_to_unfurl, 1.0)
   @ripeness = approach(@ripeness, @share_saved(), 5.0 * seconds)
   if edit @offcut is some(offcut) { offcut.progress += seconds / seconds_to_carry_off }
@@ -95,7 +99,7 @@ pub fn Scene.advance(edit self, seconds: F64) {
 // Skips to the end of all that's moving, for someone who has asked for less motion.
 pub fn Scene.settle(edit self) {
   @turntable.settle()
-  @offcut = none
+  (@offcut, @sparkle) = (none, 0.0)
   (@arrived, @unfurled, @ripeness, @sun) = (1.0, 1.0, 0.0, 0.0)
   @plant_height = pose.height_of(@specimen.plant)
 }
