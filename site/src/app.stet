@@ -4,17 +4,20 @@ import ./album_page { AlbumPage, Scores }
 import ./bench { Bench }
 import ./bud_card { BudCard }
 import ./tip_card { TipCard }
+import ./commands
+import ./help { Help }
 import ./shelf { Shelf }
 import ./sugar_card { SugarCard }
 
 view Page() {
-  <div class="page light">
+  <div class="page light" on.keydown={commands.press(event)}>
     <header>
       <hgroup>
         <h1>"Keeping the White Streak"</h1>
         <p>"White is prized, green pays the bills, and green is winning."</p>
       </hgroup>
       <Scores/>
+      <Help/>
     </header>
     <main>
       <Bench/>

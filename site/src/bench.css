@@ -38,8 +38,8 @@ button {
 
 button:focus-visible { outline: 2px solid var(--cream); outline-offset: 2px }
 
-.turn { flex: none; width: 2.9rem; padding: 0; background: #ffffff1c; color: var(--cream) }
-.turn:hover { background: #ffffff33 }
+.round { flex: none; width: 2.9rem; padding: 0; background: #ffffff1c; color: var(--cream) }
+.round:hover { background: #ffffff33 }
 
 .grow { padding: 0 1.3rem; background: var(--cream); color: #173f28 }
 .grow:hover { background: white }
@@ -61,3 +61,5 @@ button[aria-disabled="true"] { opacity: 0.45; cursor: default }
   line-height: 1.25;
   text-align: center;
 }
+
+.photo { grid-area: 1 / 1; place-self: end; margin: 0 1.25rem 0.9rem 0 }

@@ -27,8 +27,11 @@ pub view Bench() {
       <h2>{game.garden.bench.name()}</h2>
       <p>{history_of(game.garden.bench)}</p>
     </hgroup>
+    <button class="round photo" aria-label="Save a photo" title="Save a photo" on.click={stage.take_photo()}>
+      <Icon name={icons.camera}/>
+    </button>
     <div class="tools">
-      <button class="turn" aria-label="Turn left" on.click={stage.turn(-1)}>
+      <button class="round" aria-label="Turn left" on.click={stage.turn(-1)}>
         <Icon name={icons.rotate_cw}/>
       </button>
       <button
@@ -45,7 +48,7 @@ pub view Bench() {
       >
         <Icon name={icons.scissors}/>{@cut_label}
       </button>
-      <button class="turn" aria-label="Turn right" on.click={stage.turn(1)}>
+      <button class="round" aria-label="Turn right" on.click={stage.turn(1)}>
         <Icon name={icons.rotate_ccw}/>
       </button>
     </div>

@@ -5,6 +5,7 @@ import ./garden { Garden }
 import ./leaf { Leaf }
 import ./nursery
 
+const welcome = "Grow a leaf, or drag the plant to read its stripes. Tap a bud to choose it."
 const no_room = "The shelf is full. Give a plant away to make room."
 
 live saved = storage.slot(
@@ -23,7 +24,7 @@ pub live chosen = (@choice else (@plant.nodes.size - 2)).clamp(0, @plant.nodes.s
 pub fn choose(index: Int) { @choice = index }
 
 // What has just happened, in a sentence.
-pub var news = "Drag the plant to turn it and read its stripes. Tap a bud or a leaf to choose it."
+pub var news: Text = welcome
 
 // Lets days pass until the plant has paid for a leaf. If that's cut short, it keeps what it saved.
 pub action grow() {
@@ -99,6 +100,11 @@ pub fn adopt() {
 pub fn give_away(id: Int, name: Str) {
   @saved.change(it => it.give_away(id))
   @news = "{name} has gone to a good home."
+}
+
+pub fn start_over() {
+  @saved.set(Garden(nursery.first_plant()))
+  look_afresh(welcome)
 }
 
 fn draw_seed() -> u32 { u32(Random.below(1 << 32)) }

@@ -22,7 +22,12 @@ pub fn paint_scene(pen: Pen, edit sprites: Sprites, scene: Scene, width: F64, he
   pen.translate((scene.arrived - 1.0) * 260.0, (scene.arrived - 1.0) * 50.0)
   paint_specimen(pen, edit sprites, scene.specimen, stance, scene.specimen.share_rooted(scene.day))
   if scene.offcut is some(offcut) { paint_offcut(pen, edit sprites, offcut) }
-  joints = pose.joints(scene.specimen.plant, stance)
+}
+
+// What's drawn over the plant for the player, and is left out of a photo. It goes on from
+// `paint_scene`, with the pen as that left it.
+pub fn paint_marks(pen: Pen, scene: Scene) {
+  joints = pose.joints(scene.specimen.plant, scene.stance())
   paint_choice(pen, joints[scene.chosen], ramp(scene.unfurled, 0.7, 1.0))
   if scene.sparkle > 0.0 {
     paint_sparkles(pen, joints[joints.size - 1].frond(1.0, 0.0).middle(), 1.0 - scene.sparkle)

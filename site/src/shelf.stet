@@ -27,7 +27,7 @@ pub view Shelf() {
     </header>
     <div class="planks" tabindex="-1">
       if game.garden.shelf.is_empty() {
-        <p class="hint">"What you cut off roots here in a jar. Tap one to grow it on the bench."</p>
+        <p class="hint">"Cuttings go here, in jars of water. Tap one to grow it on the bench."</p>
       }
       <ul>
         // The places are the keys, so that the focus stays where it is when two plants swap.

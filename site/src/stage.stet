@@ -4,7 +4,8 @@ import math { tau }
 import extra/gestures
 import ./game
 import ./paint_plant { Sprites }
-import ./paint_scene { paint_scene }
+import ./paint_scene { paint_marks, paint_scene }
+import ./photo
 import ./pen { fresh_pen }
 import ./geometry { Point }
 import ./pose
@@ -27,6 +28,8 @@ pub fn show_bud(index: Int) {
   game.choose(index)
   @scene.face(game.chosen)
 }
+
+pub fn take_photo() { photo.save_photo(@scene) }
 
 fn press(event: PointerEvent) {
   if event.button != 0 { return }
@@ -67,6 +70,7 @@ fn animate(canvas: HTMLCanvasElement) {
     if painted == wanted { continue }
     pen = fresh_pen(canvas) else continue
     paint_scene(pen, edit sprites, @scene, width, height)
+    paint_marks(pen, @scene)
     if @scene.offcut is none { sprites.keep_only(game.plant.leaves()) }
     painted = wanted
   }

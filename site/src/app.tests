@@ -1,0 +1,81 @@
+import json
+import test_tabs { becomes_true, css, open_blank_tab, open_tab, wait }
+import ./garden { Garden }
+import ./nursery
+import ./samples { all_green, half_moon, plant_of, streaked }
+import ./visits { open_with, saved_garden, stem_colors }
+
+with test_tabs
+
+const plant = plant_of([half_moon, streaked, all_green])
+
+test "a first visit has a plant that's ready to grow or to cut" {
+  tab = open_tab("/")
+  expect tab.name_of(css(".stage")) == "Alba, a plant with 4 leaves"
+  expect tab.is_enabled("Grow a leaf") and tab.is_enabled("Cut above bud 3")
+  expect tab.has_text(css(".prospects"), "straddles both colors")
+}
+
+test "a saved garden that can't be read gives way to a new one" {
+  tab = open_blank_tab()
+  tab.store(
+    :local,
+    "garden",
+    each("\{", json.encode(Garden(plant)).replace(`"sugar":0`, `"sugar":900`)),
+  )
+  tab.visit("/")
+  expect tab.name_of(css(".stage")) == "Alba, a plant with 4 leaves"
+}
+
+test "the game goes on when the browser can't save it" {
+  tab = open_with(Garden(plant))
+  tab.set_storage_full(true)
+  tab.click("Grow a leaf")
+  wait(2s)
+  expect tab.name_of(css(".stage")) == "Alba, a plant with 4 leaves"
+}
+
+test "it can be played by the keys, which stop at the ends of the stem" {
+  tab = open_with(Garden(plant))
+  for _ in 0..3 { tab.press("up") }
+  expect tab.is_visible("Pinch above bud 3")
+  for _ in 0..4 { tab.press("down") }
+  for key in ["left", "left", "left", "right"] { tab.press(key) }
+  wait(2s)
+  expect stem_colors(tab, plant) == [:green, :green]
+  tab.press("c")
+  tab.press("g")
+  wait(2s)
+  garden = saved_garden(tab)
+  expect garden.bench.plant.nodes.size == 2 and garden.shelf[0].plant.nodes.size == 2
+}
+
+test "the keys do nothing behind the help" {
+  tab = open_with(Garden(plant))
+  tab.click("How to play")
+  tab.press("c")
+  tab.click("Back to the plant")
+  expect saved_garden(tab) == Garden(plant)
+}
+
+test "starting over asks first, and then brings back the first plant" {
+  tab = open_with(Garden(plant))
+  tab.click("Cut above bud 2")
+  tab.click("How to play")
+  tab.click("Start over")
+  tab.press("escape")
+  expect saved_garden(tab).shelf.size == 1
+  tab.click("Start over")
+  tab.click("Erase everything")
+  expect saved_garden(tab) == Garden(nursery.first_plant())
+  expect tab.is_enabled("Cut above bud 3")
+}
+
+test "a photo is a picture that's named for the plant" {
+  tab = open_with(Garden(plant))
+  tab.click("Save a photo")
+  expect becomes_true(10s, () => tab.downloads().size == 1)
+  photo = tab.downloads()[0]
+  expect photo.name == "Alba.png" and photo.body[1..4] == "PNG".bytes
+  expect (photo.body.be32(16), photo.body.be32(20)) == (some(1200), some(1500))
+}

@@ -1,0 +1,62 @@
+// How to play, and the way to start over.
+import icons { Icon }
+import widgets/dialog
+import widgets/shortcuts
+import ./commands { commands }
+import ./game
+
+var is_open = false
+
+action ask_to_start_over() {
+  skip if running
+
+  detail = "Your plants, your album and your best streak will all be gone."
+  if await dialog.confirm("Start over?", detail: detail, accept: "Erase everything", is_destructive: true) {
+    game.start_over()
+    @is_open = false
+  }
+}
+
+pub view Help() {
+  <button class="opener" aria-label="How to play" on.click={@is_open = true}>
+    <Icon name={icons.circle_question_mark}/><span>"How to play"</span>
+  </button>
+  if @is_open {
+    <dialog.Dialog aria-labelledby="help-title" class="help" on.close={@is_open = false}>
+      <h2 id="help-title" tabindex="-1" autofocus>"How to keep the white"</h2>
+      <Steps/>
+      <div class="keys"><shortcuts.Sheet commands={commands}/></div>
+      <footer>
+        <button class="ghost" on.click={ask_to_start_over()}>"Start over"</button>
+        <button class="primary" on.click={@is_open = false}>"Back to the plant"</button>
+      </footer>
+    </dialog.Dialog>
+  }
+}
+
+view Steps() {
+  <ol>
+    <li>
+      <strong>"Grow. "</strong>
+      "Green and white cells jostle for the tip, and green usually gains. "
+      "Each leaf unfolds from the cells on its side of the stem."
+    </li>
+    <li>
+      <strong>"Read the stem. "</strong>
+      "Its stripes are what the tip used to be, and each bud holds the cells that it sits on."
+    </li>
+    <li>
+      <strong>"Cut. "</strong>
+      "When the white fades, cut above a bud that straddles both colors. "
+      "It becomes the new tip, and the top goes on your shelf."
+    </li>
+    <li>
+      <strong>"Keep some green. "</strong>
+      "Only green makes sugar. A plant needs more than a quarter of its leaves' cells to be green, or it stops."
+    </li>
+  </ol>
+  <p>
+    "Your streak counts the leaves in a row that open with both colors. "
+    "For a half-moon, watch for a tip that's green along one half of its gold arc, and white along the other."
+  </p>
+}
