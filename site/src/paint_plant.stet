@@ -20,6 +20,8 @@ pub fn Sprites.new(pixels: F64) -> Sprites { Sprites { pixels, made: Map() } }
 
 pub fn Sprites.keep_only(edit self, leaves: [Leaf]) { @made.retain((leaf, _) => leaves.has(leaf)) }
 
+pub fn Sprites.has(self, leaf: Leaf) -> Bool { @made.has(leaf) }
+
 fn Sprites.of(edit self, leaf: Leaf) -> Sprite {
   if @made.get(leaf) is some(sprite) { return sprite }
   blade = paint_leaf.picture_of(leaf, @pixels)

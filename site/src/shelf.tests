@@ -1,6 +1,7 @@
 import test_tabs { BrowserTab, css, open_tab, wait }
 import ./cells
 import ./garden { Garden }
+import ./nursery
 import ./samples { all_green, all_white, half_moon, plant_of, streaked }
 import ./visits { open_with, saved_garden, stem_colors, tissue }
 
@@ -83,4 +84,22 @@ test "a cut in another tab shows here, and stops what was growing" {
   wait(2s)
   expect names(tab) == ["Luna", "Alba"]
   expect tab.name_of(css(".stage")) == "Pip, a plant with 1 leaf"
+}
+
+test "a shelf that's full of tall plants is painted to its end" {
+  set_time_limit(2m)
+  var garden = Garden(plant_of([streaked]))
+  for seed in 0..16 {
+    var plant = nursery.young_plant(u32(seed * 100))
+    for day in 0..90 {
+      _ = plant.live_a_day(nursery.draw_luck(u32(seed * 100 + day)))
+    }
+
+    garden.adopt(plant)
+  }
+
+  tab = open_with(garden)
+  wait(1s)
+  tab.focus("Put Alba on the bench")
+  expect tab.color_at(css(".shelf li:last-child canvas"), 45.0, 110.0).a == 255
 }
