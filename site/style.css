@@ -25,7 +25,7 @@ h1, h2, h3 { font-family: var(--font-heading); letter-spacing: 0 }
   padding: 0.8rem 1rem;
   border-radius: var(--panel-radius);
   background: var(--card-paper);
-  box-shadow: 0 0 0 1px #4a332714;
+  box-shadow: inset 0 0 0 1px #4a332714;
   font-size: 0.875rem;
   line-height: 1.35;
 
@@ -33,8 +33,15 @@ h1, h2, h3 { font-family: var(--font-heading); letter-spacing: 0 }
   & h2 { font-size: 1.15rem }
   & p { margin: 0 }
   & .count { font-weight: 600 }
-  & .pair { display: grid; grid-template-columns: 1fr 1fr; align-items: center; gap: 1rem }
+  & .pair { display: grid; grid-template-columns: repeat(2, minmax(0, 10rem)); place-content: center; align-items: center; gap: 1rem }
 }
 
 /* Toasts go at the top, where they cover none of the bench's buttons. */
 .toasts { --toasts-inset: 0.6rem 0 auto; margin-inline: auto }
+
+/* On a short screen the cards tighten up, so that all three fit beside the bench. */
+@media (width >= 50rem) and (height < 47rem) {
+  .note { gap: 0.35rem; padding-block: 0.6rem }
+  .note .pair { grid-template-columns: 6.25rem 6.25rem }
+  .note.tip .pair { grid-template-columns: 6.25rem 1fr }
+}

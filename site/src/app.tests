@@ -79,3 +79,13 @@ test "a photo is a picture that's named for the plant" {
   expect photo.name == "Alba.png" and photo.body[1..4] == "PNG".bytes
   expect (photo.body.be32(16), photo.body.be32(20)) == (some(1200), some(1500))
 }
+
+test "the page fits the screen, with the plant and its buttons in view" {
+  (width, height) = each((320, 640), (390, 750), (820, 1100), (1366, 650))
+  tab = open_with(Garden(plant))
+  tab.resize(width, height)
+  expect not tab.overflows_horizontally(css("html"))
+  expect not tab.overflows_horizontally(css(".tools, .tools button"))
+  cut = tab.bounding_box("Cut above bud 2")
+  expect cut.y + cut.height < F64(height)
+}

@@ -1,6 +1,6 @@
 .bench {
   grid-area: bench;
-  position: relative;
+  container-type: inline-size;
   display: grid;
   grid-template-rows: minmax(0, 1fr) auto auto;
   grid-template-columns: minmax(0, 1fr);
@@ -63,3 +63,19 @@ button[aria-disabled="true"] { opacity: 0.45; cursor: default }
 }
 
 .photo { grid-area: 1 / 1; place-self: end; margin: 0 1.25rem 0.9rem 0 }
+
+/* On a narrow bench, the label has no room beside the turntable and goes on the wall. */
+@container (width < 34rem) {
+  hgroup { place-self: start; max-width: none; padding: 0.6rem 0.9rem; color: var(--wall-ink) }
+  h2 { display: inline; margin-right: 0.5rem; font-size: 1.25rem }
+  hgroup p { display: inline }
+  .photo { margin-right: 0.75rem }
+  .news { min-height: 3.25rem; font-size: 0.85rem }
+}
+
+/* On a phone, the plant is turned by a finger, and the two main buttons get the whole row. */
+@container (width < 29rem) {
+  .tools .round { display: none }
+  .grow { flex: 2; padding: 0; font-size: 0.95rem }
+  .cut { flex: 3; font-size: 0.95rem }
+}

@@ -21,13 +21,18 @@ live cut_label = if not game.plant.has_sleeping_bud(game.chosen) {
 }
 
 pub view Bench() {
-  <section class="bench" aria-label="Bench">
+  <section id="bench" class="bench" aria-label="Bench">
     <Stage/>
     <hgroup>
       <h2>{game.garden.bench.name()}</h2>
       <p>{history_of(game.garden.bench)}</p>
     </hgroup>
-    <button class="round photo" aria-label="Save a photo" title="Save a photo" on.click={stage.take_photo()}>
+    <button
+      class="round photo"
+      aria-label="Save a photo"
+      title="Save a photo"
+      on.click={stage.take_photo()}
+    >
       <Icon name={icons.camera}/>
     </button>
     <div class="tools">

@@ -1,6 +1,7 @@
 // The player's garden, which is saved in the browser, and what they can do to it.
 import storage
 import widgets/toasts
+import ./advice { advice_for }
 import ./garden { Garden }
 import ./leaf { Leaf }
 import ./nursery
@@ -30,7 +31,11 @@ pub var news: Text = welcome
 pub action grow() {
   skip if running
 
-  days = @plant.days_to_next_leaf() else return
+  days = @plant.days_to_next_leaf() else {
+    @news = advice_for(@plant)
+    return
+  }
+
   @news = "{@garden.bench.name()} is saving up for a leaf…"
   choice_before = copy @choice
   streak_before = copy @garden.album.streak
@@ -49,7 +54,10 @@ pub action grow() {
 
 fn announce(opened: Leaf, streak_before: Int) {
   @news = "A new leaf: {opened.description()}."
-  if streak_before > 1 and @garden.album.streak == 0 { @news += " That ends a streak of {streak_before}." }
+  if streak_before > 1 and @garden.album.streak == 0 {
+    @news += " That ends a streak of {streak_before}."
+  }
+
   pattern = opened.pattern()
   if pattern == :half_moon {
     toasts.show("A perfect half-moon!", kind: :success)

@@ -38,6 +38,7 @@ test "a plant that can't pay, or is fully grown, says so and doesn't grow" {
   expect tab.texts(css(".forecast")) == [forecast] and tab.is_disabled("Grow a leaf")
   tab.press_in("Grow a leaf", "enter")
   wait(2s)
+  expect tab.texts(css(".news")) == tab.texts(css(".advice"))
   expect saved_garden(tab) == garden
 }
 

@@ -11,7 +11,12 @@ action ask_to_start_over() {
   skip if running
 
   detail = "Your plants, your album and your best streak will all be gone."
-  if await dialog.confirm("Start over?", detail: detail, accept: "Erase everything", is_destructive: true) {
+  if await dialog.confirm(
+    "Start over?",
+    detail: detail,
+    accept: "Erase everything",
+    is_destructive: true,
+  ) {
     game.start_over()
     @is_open = false
   }

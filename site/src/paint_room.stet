@@ -57,12 +57,12 @@ pub fn paint_wall(pen: Pen, width: F64, height: F64, hour: F64) {
   pen.restore()
 }
 
-// The bench, and the wooden turntable that's on it.
-pub fn paint_bench(pen: Pen, turn: F64) {
+// The bench, which meets the wall at `back`, and the wooden turntable that's on it.
+pub fn paint_bench(pen: Pen, back: F64, turn: F64) {
   pen.fill_style = "#4a3327"
-  pen.fill_rect(-4000, vessel_depth - 56.0, 8000, 4000)
+  pen.fill_rect(-4000, back, 8000, 4000)
   pen.fill_style = "rgb(255 220 170 / 0.14)"
-  pen.fill_rect(-4000, vessel_depth - 56.0, 8000, 2)
+  pen.fill_rect(-4000, back, 8000, 2)
   fill_disc(pen, vessel_depth + 15.0, 136.0, "rgb(20 10 5 / 0.3)")
   shade_across(pen, -126.0, 126.0, [(0.0, "#b4895a"), (1.0, "#7d5835")])
   trace_side(pen, vessel_depth - 1.0, 126.0, vessel_depth + 11.0, 126.0)

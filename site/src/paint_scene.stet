@@ -16,7 +16,9 @@ pub fn paint_scene(pen: Pen, edit sprites: Sprites, scene: Scene, width: F64, he
   pen.global_alpha = scene.arrived
   paint_shadow(pen, edit sprites, scene.specimen.plant, stance)
   pen.global_alpha = 1
-  paint_bench(pen, stance.turn)
+
+  // However small the plant is drawn, the bench is deep enough for its label.
+  paint_bench(pen, min(48.0, (height - 80.0 - camera.origin.y) / camera.scale), stance.turn)
 
   // A plant that has just been brought over is set down from the shelf's side.
   pen.translate((scene.arrived - 1.0) * 260.0, (scene.arrived - 1.0) * 50.0)

@@ -44,5 +44,8 @@ fn paint_silhouette(canvas: HTMLCanvasElement) {
 
 // It stands in for a leaf that hasn't been grown.
 pub view Silhouette() {
-  <canvas class="silhouette" on.mount={ResizeObserver(_ => paint_silhouette(element)).observe(element)}></canvas>
+  <canvas
+    class="silhouette"
+    on.mount={ResizeObserver(_ => paint_silhouette(element)).observe(element)}
+  ></canvas>
 }

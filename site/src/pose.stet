@@ -140,7 +140,7 @@ pub fn Joint.frond(self, unfurled: F64, sway: F64) -> Frond {
   quirk = F64(@node.seed % 101) / 100.0
   raised = ramp(unfurled, 0.0, 0.6)
   lowered = ramp(unfurled, 0.35, 1.0)
-  reach = mix(115.0, 165.0, angle.sin().abs()) * side * raised
+  reach = (mix(115.0, 160.0, angle.sin().abs()) + depth * 30.0 * depth.abs()) * side * raised
   droop = -side * mix(0.5, 0.95, quirk) + sway * mix(0.6, 1.2, quirk)
   Frond {
     leaf: @node.leaf(),

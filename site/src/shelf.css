@@ -16,6 +16,7 @@ header p { margin: 0; font-size: 0.875rem; font-weight: 600 }
 /* The planks are a background, so that the empty ones show too. */
 .planks {
   position: relative;
+  min-height: var(--row);
   overflow: auto;
   outline: none;
   scrollbar-color: var(--bench) transparent;

@@ -19,6 +19,20 @@ action ask_to_give_away(id: Int, name: Text) {
   }
 }
 
+// The second click of a double click would only swap the two plants back. On a phone, the bench
+// has been scrolled out of sight by now.
+fn fetch(event: PointerEvent, id: Int) {
+  if event.click_count > 1 { return }
+  game.bring_to_bench(id)
+  Window.scroll_into_view("bench")
+}
+
+fn adopt(event: PointerEvent) {
+  if event.click_count > 1 { return }
+  game.adopt()
+  Window.scroll_into_view("bench")
+}
+
 pub view Shelf() {
   <section class="shelf" aria-label="Shelf">
     <header>
@@ -34,7 +48,7 @@ pub view Shelf() {
         for index, specimen in game.garden.shelf key index { <Place specimen={specimen}/> }
       </ul>
     </div>
-    <button class="adopt" on.click={if event.click_count <= 1 { game.adopt() }}>
+    <button class="adopt" on.click={adopt(event)}>
       <Icon name={icons.store}/>"Get a nursery plant"
     </button>
   </section>
@@ -42,11 +56,10 @@ pub view Shelf() {
 
 view Place(specimen: Specimen) {
   <li>
-    // The second click of a double click would only swap the two plants back.
     <button
       class="plain fetch"
       aria-label="Put {specimen.name()} on the bench"
-      on.click={if event.click_count <= 1 { game.bring_to_bench(specimen.id) }}
+      on.click={fetch(event, specimen.id)}
     >
       <Thumbnail specimen={specimen} day={game.garden.day}/>
       <span class="name">

@@ -103,3 +103,11 @@ test "a shelf that's full of tall plants is painted to its end" {
   tab.focus("Put Alba on the bench")
   expect tab.color_at(css(".shelf li:last-child canvas"), 45.0, 110.0).a == 255
 }
+
+test "on a phone, fetching a plant scrolls back to the bench" {
+  tab = open_with(with_shelf_of(1))
+  tab.resize(390, 750)
+  tab.click("Put Alba on the bench")
+  wait(1s)
+  expect -1.0 < tab.bounding_box(css(".bench")).y < 200.0
+}

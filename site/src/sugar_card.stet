@@ -14,7 +14,7 @@ pub view SugarCard() {
   <section class="note sugar" aria-label="Sugar">
     <header>
       <h2>"Sugar"</h2>
-      <p class="forecast" class.danger={not game.plant.can_grow()}>{forecast(game.plant)}</p>
+      <p class="forecast" class.danger={game.plant.surplus() <= 0}>{forecast(game.plant)}</p>
     </header>
     <progress
       aria-label="Sugar saved for the next leaf"
