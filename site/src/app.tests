@@ -36,6 +36,7 @@ test "the game goes on when the browser can't save it" {
 }
 
 test "it can be played by the keys, which stop at the ends of the stem" {
+  set_time_limit(2m)
   tab = open_with(Garden(plant))
   for _ in 0..3 { tab.press("up") }
   expect tab.is_visible("Pinch above bud 3")
@@ -88,4 +89,11 @@ test "the page fits the screen, with the plant and its buttons in view" {
   expect not tab.overflows_horizontally(css(".tools, .tools button"))
   cut = tab.bounding_box("Cut above bud 2")
   expect cut.y + cut.height < F64(height)
+}
+
+test "clicking about at random breaks nothing" {
+  set_time_limit(3m)
+  tab = open_tab("/")
+  tab.set_frame_rate(4)
+  tab.run_random_steps(60)
 }

@@ -1,7 +1,8 @@
-import test_tabs { BrowserTab, css, wait }
+import test_tabs { BrowserTab, TestColor, css, wait }
 import ./cells { Cell, from_sketch }
 import ./garden { Garden }
 import ./samples { all_green, all_white, half_moon, plant_of, streaked }
+import ./slice
 import ./visits { open_with, read_slice, tissue }
 
 with test_tabs
@@ -43,4 +44,37 @@ test "the tip's card shows a green tip, and then the bud that takes its place" {
   expect tab.texts(css(".tip .count")) == ["8 white, 24 green"]
   expect read_slice(tab, ".tip canvas") == from_sketch("########################........")
   expect tab.has_text(css(".prospects"), "wakes only once")
+}
+
+// Whether the rim of a slice is marked beside a cell.
+fn is_marked(tab: BrowserTab, selector: Str, place: Int) -> Bool {
+  half = tab.bounding_box(css(selector)).width / 2.0
+  center = slice.cell_center(place)
+  tab.color_at(css(selector), half * (1.0 + center.x * 1.32), half * (1.0 + center.y * 1.32)).a > 200
+}
+
+test "the gold arcs mark the cells of the bud, and those of the next leaf" {
+  tab = open_with(Garden(plant_of([streaked])))
+  expect [11, 12, 19, 20].map(place => is_marked(tab, ".bud figure canvas", place)) == [false, true, true, false]
+  expect [7, 8, 23, 24].map(place => is_marked(tab, ".tip canvas", place)) == [false, true, true, false]
+}
+
+fn sample_leaf(tab: BrowserTab) -> List<TestColor> {
+  wait(100ms)
+  List.filled_by(24, step => tab.color_at(css(".bud .portrait"), 30.0 + F64(step % 6) * 7.0, 35.0 + F64(step / 6) * 15.0))
+}
+
+test "a leaf is painted the same after it has been cut off, grown on and reloaded" {
+  set_time_limit(2m)
+  tab = open_with(Garden(plant_of([all_green, streaked])))
+  tab.press("up")
+  before = sample_leaf(tab)
+  expect before.any(color => tissue(color) == :white) and before.any(color => tissue(color) == :green)
+  for key in ["down", "c"] { tab.press(key) }
+  tab.click("Put Pip on the bench")
+  tab.click("Grow a leaf")
+  wait(1500ms)
+  tab.reload()
+  expect tab.name_of(css(".stage")) == "Pip, a plant with 2 leaves"
+  expect sample_leaf(tab) == before
 }

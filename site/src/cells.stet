@@ -15,7 +15,11 @@ Cell is Json
 pub type Ring = List<Cell> where it.size == ring_size
 pub type Bud = List<Cell> where it.size == bud_size
 
-pub fn count_green(cells: [Cell]) -> Int { cells.count(cell => cell == :green) }
+pub fn count_green(cells: [Cell]) -> Int {
+  claim (result == 0) == not cells.has(:green)
+
+  cells.count(cell => cell == :green)
+}
 
 pub fn count_white(cells: [Cell]) -> Int { cells.count(cell => cell == :white) }
 
@@ -32,6 +36,7 @@ pub fn cell_at(ring: Ring, place: Int) -> Cell { ring[place.floor_mod(ring_size)
 // The same ring, read from `steps` cells further round.
 pub fn turned(ring: Ring, steps: Int) -> Ring {
   require 0 <= steps < ring_size
+  claim every place in 0..ring_size { result[place] == ring[(place + steps) % ring_size] }
   claim count_green(result) == count_green(ring)
   claim every cell: Cell { result.has(cell) == ring.has(cell) }
 

@@ -62,7 +62,7 @@ pub fn Garden.pass_day(edit self, luck: Luck) -> Leaf? {
 }
 
 // Why the bench's plant can't be cut above this bud, or none if it can.
-pub fn Garden.refusal_to_cut(self, index: Int) -> Refusal? {
+fn Garden.refusal_to_cut(self, index: Int) -> Refusal? {
   if not @bench.plant.has_sleeping_bud(index) { return :no_sleeping_bud }
   if @is_shelf_full() and index < @bench.plant.nodes.size - 1 { return :shelf_is_full }
   none
@@ -70,8 +70,14 @@ pub fn Garden.refusal_to_cut(self, index: Int) -> Refusal? {
 
 // Cuts the bench's plant, and returns the cutting, which goes at the front of the shelf.
 pub fn Garden.cut_above(edit self, index: Int) -> Specimen? {
-  claim fails == (old @refusal_to_cut(index) is not none)
+  // A cut is refused only if there's no bud to wake, or no room for the leaves above it.
+  spec count = old @bench.plant.nodes.size
+  spec has_bud = 0 <= index < count and not old @bench.plant.nodes[index].is_awake
+  claim succeeds == (has_bud and (index == count - 1 or old @shelf.size < 16))
   claim if fails { identical(self, old self) }
+
+  // The leaves below the cut stay on the bench as they were.
+  claim if succeeds { @bench.plant.leaves() == (old @bench.plant.leaves())[..index + 1] }
 
   // The leaves above the cut are on the shelf, and no other plant there has been touched.
   claim if succeeds {

@@ -60,3 +60,6 @@ pub view Slice(ring: Ring, marked: Int, label: Str, caption: Str) {
     <figcaption>{caption}</figcaption>
   </figure>
 }
+
+// The middle of a ring is at the front, and its cells run from left to right there.
+expect cell_center(15).x < 0.0 < cell_center(16).x and cell_center(16).y > 0.7

@@ -1,43 +1,85 @@
-import test_tabs { css, wait }
+import test_tabs { BrowserTab, css, wait }
 import ./garden { Garden }
-import ./samples { half_moon, plant_of }
-import ./visits { open_with, stem_colors }
+import ./samples { all_green, all_white, half_moon, plant_of }
+import ./visits { on_stage, open_with, stem_colors, tissue }
+import ./cells { Cell }
+import ./geometry { Point }
+import ./plant { Plant }
+import ./pose
 
 with test_tabs
 
-const plant = plant_of([half_moon])
+const halved = plant_of([half_moon])
 
 test "the buttons turn the stem, and show its other side" {
-  tab = open_with(Garden(plant))
-  expect stem_colors(tab, plant) == [:white, :green]
+  tab = open_with(Garden(halved))
+  expect stem_colors(tab, halved) == [:white, :green]
   tab.click("Turn right")
   tab.click("Turn right")
   wait(2s)
-  expect stem_colors(tab, plant) == [:white, :white]
+  expect stem_colors(tab, halved) == [:white, :white]
   for _ in 0..6 { tab.click("Turn left") }
   wait(2s)
-  expect stem_colors(tab, plant) == [:green, :white]
+  expect stem_colors(tab, halved) == [:green, :white]
 }
 
 test "the stem follows a drag, and stays put once it's let go" {
-  tab = open_with(Garden(plant))
+  tab = open_with(Garden(halved))
   tab.point_at(css(".stage"), 400.0, 200.0)
   tab.pointer_down()
   tab.point_at(css(".stage"), 260.0, 200.0)
   wait(500ms)
-  expect stem_colors(tab, plant) == [:green, :green]
+  expect stem_colors(tab, halved) == [:green, :green]
   tab.pointer_up()
   tab.point_at(css(".stage"), 500.0, 200.0)
   wait(1s)
-  expect stem_colors(tab, plant) == [:green, :green]
+  expect stem_colors(tab, halved) == [:green, :green]
 }
 
 test "a touch that's interrupted doesn't spoil the next" {
-  tab = open_with(Garden(plant))
+  tab = open_with(Garden(halved))
   tab.finger_down(css(".stage"), 100.0, 200.0)
   tab.cancel_touch()
   tab.finger_down(css(".stage"), 260.0, 200.0, finger: 2)
   tab.finger_move(css(".stage"), 400.0, 200.0, finger: 2)
   wait(500ms)
-  expect stem_colors(tab, plant) == [:white, :white]
+  expect stem_colors(tab, halved) == [:white, :white]
+}
+
+fn tissue_at(tab: BrowserTab, shown: Plant, point: Point) -> Cell? {
+  place = on_stage(tab, shown, point)
+  tissue(tab.color_at(css(".stage"), place.x, place.y))
+}
+
+test "each leaf on the stage is its own node's, and a bud has its own stripes" {
+  shown = plant_of([all_white, "################................", all_green])
+  tab = open_with(Garden(shown))
+  joints = pose.joints(shown, pose.Stance { turn: pose.turn_to_face(1) })
+
+  // These points are on each side of a blade's midrib, near its point.
+  sides = joints.map(joint => [-1.0, 1.0].map(side => {
+    frond = joint.frond(1.0, 0.0)
+    (across, along) = (side * 0.08 * frond.length, 0.8 * frond.length)
+    (sin, cos) = (frond.rotation.sin(), frond.rotation.cos())
+    tissue_at(tab, shown, frond.end.moved(across * cos - along * sin, across * sin + along * cos))
+  }))
+
+  expect sides == [[:white, :white], [:green, :white], [:green, :green]]
+  bud = joints[1].bud_center()
+  expect [-7.0, 7.0].map(x => tissue_at(tab, shown, bud.moved(x, 2.0))) == [:green, :white]
+}
+
+test "a shoot is painted with its bud's cells, and not the stem's" {
+  var garden = Garden(plant_of(["............########............", all_white]))
+  _ = garden.cut_above(0)
+  tab = open_with(garden)
+  expect tissue_at(tab, garden.bench.plant, Point { x: 8.0, y: -92.0 }) == :green
+}
+
+test "with less motion, the plant is where it's going at once" {
+  tab = open_with(Garden(halved))
+  tab.set_reduced_motion(true)
+  for _ in 0..4 { tab.click("Turn left") }
+  wait(100ms)
+  expect stem_colors(tab, halved) == [:green, :white]
 }
