@@ -50,18 +50,28 @@ test "the tip's card shows a green tip, and then the bud that takes its place" {
 fn is_marked(tab: BrowserTab, selector: Str, place: Int) -> Bool {
   half = tab.bounding_box(css(selector)).width / 2.0
   center = slice.cell_center(place)
-  tab.color_at(css(selector), half * (1.0 + center.x * 1.32), half * (1.0 + center.y * 1.32)).a > 200
+  tab.color_at(css(selector), half * (1.0 + center.x * 1.32), half * (1.0 + center.y * 1.32)).a
+    > 200
 }
 
 test "the gold arcs mark the cells of the bud, and those of the next leaf" {
   tab = open_with(Garden(plant_of([streaked])))
-  expect [11, 12, 19, 20].map(place => is_marked(tab, ".bud figure canvas", place)) == [false, true, true, false]
-  expect [7, 8, 23, 24].map(place => is_marked(tab, ".tip canvas", place)) == [false, true, true, false]
+  expect [11, 12, 19, 20].map(place => is_marked(tab, ".bud figure canvas", place))
+    == [false, true, true, false]
+  expect [7, 8, 23, 24].map(place => is_marked(tab, ".tip canvas", place))
+    == [false, true, true, false]
 }
 
 fn sample_leaf(tab: BrowserTab) -> List<TestColor> {
   wait(100ms)
-  List.filled_by(24, step => tab.color_at(css(".bud .portrait"), 30.0 + F64(step % 6) * 7.0, 35.0 + F64(step / 6) * 15.0))
+  List.filled_by(
+    24,
+    step => tab.color_at(
+      css(".bud .portrait"),
+      30.0 + F64(step % 6) * 7.0,
+      35.0 + F64(step / 6) * 15.0,
+    ),
+  )
 }
 
 test "a leaf is painted the same after it has been cut off, grown on and reloaded" {
@@ -69,7 +79,8 @@ test "a leaf is painted the same after it has been cut off, grown on and reloade
   tab = open_with(Garden(plant_of([all_green, streaked])))
   tab.press("up")
   before = sample_leaf(tab)
-  expect before.any(color => tissue(color) == :white) and before.any(color => tissue(color) == :green)
+  expect before.any(color => tissue(color) == :white)
+    and before.any(color => tissue(color) == :green)
   for key in ["down", "c"] { tab.press(key) }
   tab.click("Put Pip on the bench")
   tab.click("Grow a leaf")

@@ -77,7 +77,9 @@ pub fn Garden.cut_above(edit self, index: Int) -> Specimen? {
   claim if fails { identical(self, old self) }
 
   // The leaves below the cut stay on the bench as they were.
-  claim if succeeds { @bench.plant.leaves() == (old @bench.plant.leaves())[..index + 1] }
+  claim if succeeds {
+    @bench.plant.leaves() == (old @bench.plant.leaves())[..index + 1]
+  }
 
   // The leaves above the cut are on the shelf, and no other plant there has been touched.
   claim if succeeds {

@@ -1,7 +1,7 @@
-import test_tabs { BrowserTab, css, wait }
+import test_tabs { BrowserTab, TestColor, css, wait }
 import ./garden { Garden }
 import ./samples { all_green, all_white, half_moon, plant_of }
-import ./visits { on_stage, open_with, stem_colors, tissue }
+import ./visits { on_stage, open_with, saved_garden, stem_colors, tissue }
 import ./cells { Cell }
 import ./geometry { Point }
 import ./plant { Plant }
@@ -82,4 +82,28 @@ test "with less motion, the plant is where it's going at once" {
   for _ in 0..4 { tab.click("Turn left") }
   wait(100ms)
   expect stem_colors(tab, halved) == [:green, :white]
+}
+
+test "the stem has each node's own stripes where it reaches that node" {
+  shown = plant_of([all_green, all_white])
+  tab = open_with(Garden(shown))
+  upper = pose.joints(shown, pose.Stance { turn: 0.0 })[1]
+  expect tissue_at(tab, shown, upper.center.moved(-6.0, 13.0)) == :white
+}
+
+test "the gold ring is round the chosen bud" {
+  shown = plant_of([all_green, all_green, all_green])
+  tab = open_with(Garden(shown))
+  bud = pose.joints(shown, pose.Stance { turn: pose.turn_to_face(1) })[1].bud_center()
+  place = on_stage(tab, shown, bud.moved(0.0, 21.0))
+  expect tab.color_at(css(".stage"), place.x, place.y)
+    == TestColor { r: 243, g: 201, b: 105, a: 255 }
+}
+
+test "the plant turns to show a new leaf's bud" {
+  set_time_limit(2m)
+  tab = open_with(Garden(halved))
+  tab.click("Grow a leaf")
+  wait(3500ms)
+  expect stem_colors(tab, saved_garden(tab).bench.plant) == [:green, :green]
 }
