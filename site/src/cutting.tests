@@ -68,3 +68,13 @@ test "a new leaf is chosen, unless a bud was picked while it grew" {
   expect tab.texts(css(".news")) == ["The old tip is pinched out, and bud 5 wakes in its place."]
   expect saved_garden(tab).shelf.is_empty()
 }
+
+test "picking the same bud again while a leaf grows also keeps it chosen" {
+  tab = open_with(Garden(plant))
+  click_node(tab, plant, 0)
+  tab.click("Grow a leaf")
+  click_node(tab, plant, 0)
+  wait(1s)
+  expect saved_garden(tab).bench.plant.nodes.size == 4
+  expect tab.is_visible("Cut above bud 1")
+}

@@ -22,7 +22,13 @@ pub live plant = @garden.bench.plant
 var choice: Int? = none
 pub live chosen = (@choice else (@plant.nodes.size - 2)).clamp(0, @plant.nodes.size - 1)
 
-pub fn choose(index: Int) { @choice = index }
+// Someone who picks a bud while a leaf is on its way may be about to cut, so their choice stands.
+var follows_new_leaf = false
+
+pub fn choose(index: Int) {
+  @choice = index.clamp(0, @plant.nodes.size - 1)
+  @follows_new_leaf = false
+}
 
 // What has just happened, in a sentence.
 pub var news: Text = welcome
@@ -37,16 +43,14 @@ pub action grow() {
   }
 
   @news = "{@garden.bench.name()} is saving up for a leaf…"
-  choice_before = copy @choice
+  @follows_new_leaf = true
   streak_before = copy @garden.album.streak
   while @plant.can_grow() {
     await sleep(min(180ms, 1300ms / days))
     luck = nursery.draw_luck(draw_seed())
     if @saved.change(it => it.pass_day(luck)) is some(opened) {
       announce(opened, streak_before)
-
-      // Someone who picked a bud meanwhile may be about to cut there, so that choice stands.
-      if @choice == choice_before { @choice = @plant.nodes.size - 1 }
+      if @follows_new_leaf { @choice = @plant.nodes.size - 1 }
       return
     }
   }
