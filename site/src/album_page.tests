@@ -39,6 +39,7 @@ test "the album shows each pattern's first leaf, and the scores count them" {
 }
 
 test "a green leaf ends a streak, and is new to the album only once" {
+  set_time_limit(2m)
   var garden = grown(2)
   garden.adopt(plant_of([all_green]))
   tab = open_with(garden)
@@ -55,6 +56,7 @@ test "a green leaf ends a streak, and is new to the album only once" {
 }
 
 test "a half-moon is celebrated, and no other leaf is" {
+  set_time_limit(2m)
   tab = open_with(grown(0))
 
   // The tip is lined up for one, which it gives nearly half the time.

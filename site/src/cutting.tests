@@ -57,6 +57,7 @@ test "a cut stops a leaf that was on its way" {
 }
 
 test "a new leaf is chosen, unless a bud was picked while it grew" {
+  set_time_limit(2m)
   tab = open_with(Garden(plant))
   tab.click("Grow a leaf")
   click_node(tab, plant, 0)

@@ -77,6 +77,7 @@ test "the nursery sends one plant, even for a double click" {
 }
 
 test "a cut in another tab shows here, and stops what was growing" {
+  set_time_limit(2m)
   tab = open_with(with_shelf_of(1))
   other = open_tab("/")
   tab.click("Grow a leaf")

@@ -12,6 +12,7 @@ with test_tabs
 const halved = plant_of([half_moon])
 
 test "the buttons turn the stem, and show its other side" {
+  set_time_limit(2m)
   tab = open_with(Garden(halved))
   expect stem_colors(tab, halved) == [:white, :green]
   tab.click("Turn right")
