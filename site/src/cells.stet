@@ -73,6 +73,9 @@ claim every challenge: Challenge {
 claim any resistance in 0..100 { vigor(:white) <= resistance < vigor(:green) }
 
 pub fn draw_contest(edit rng: random.Rng) -> Contest {
+  // A challenger is a neighbor up to two places away, and never the cell itself.
+  claim every challenge in result { 1 <= challenge.offset.abs() <= 2 }
+
   offsets = [-2, -1, 1, 2]
   List.filled_by(ring_size, _ => Challenge {
     offset: offsets[rng.below(offsets.size)],
@@ -84,6 +87,13 @@ pub fn draw_contest(edit rng: random.Rng) -> Contest {
 pub fn compete(tip: Ring, contest: Contest) -> Ring {
   claim every place in 0..ring_size {
     result[place] == tip[place] or result[place] == cell_at(tip, place + contest[place].offset)
+  }
+
+  // Of the 100 resistances, a green challenger overcomes 52 and a white one 28.
+  claim every place in 0..32 {
+    challenger = tip[(place + contest[place].offset + 32) % 32]
+    odds = if challenger == :green { 52 } else { 28 }
+    result[place] == if contest[place].resistance < odds { challenger } else { tip[place] }
   }
 
   // No cell ever changes its kind, so a color that the tip has lost can't come back.
