@@ -16,14 +16,23 @@ pub type Ring = List<Cell> where it.size == ring_size
 pub type Bud = List<Cell> where it.size == bud_size
 
 pub fn count_green(cells: [Cell]) -> Int {
+  claim result == cells.count_of(:green)
   claim (result == 0) == not cells.has(:green)
 
   cells.count(cell => cell == :green)
 }
 
-pub fn count_white(cells: [Cell]) -> Int { cells.count(cell => cell == :white) }
+pub fn count_white(cells: [Cell]) -> Int {
+  claim result == cells.size - cells.count_of(:green)
 
-pub fn is_mixed(cells: [Cell]) -> Bool { cells.has(:green) and cells.has(:white) }
+  cells.count(cell => cell == :white)
+}
+
+pub fn is_mixed(cells: [Cell]) -> Bool {
+  claim result == (0 < cells.count_of(:green) < cells.size)
+
+  cells.has(:green) and cells.has(:white)
+}
 
 // Reads cells from a sketch such as "##..", where a dot is a white cell.
 pub fn from_sketch(sketch: Str) -> List<Cell> {

@@ -40,18 +40,42 @@ pub type Plant { pub readonly nodes: List<Node>, pub readonly tip: Ring, pub rea
 
 pub Plant is Json
 
+// The budget as README.md gives it, for the claims here and in the garden. It shares no constant
+// with the code, so that a slip there can't change both.
+pub spec fn green_cells(plant: Plant) -> Int {
+  plant.nodes.sum(node => cells.count_green(node.stem[8..24]))
+}
+
+pub spec fn savings_after(plant: Plant, days: Int) -> Int {
+  plant.sugar + days * (4 * green_cells(plant) - 16 * plant.nodes.size)
+}
+
+// A plant grows while it has room for a leaf and is more than a quarter green.
+pub spec fn is_growing(plant: Plant) -> Bool {
+  plant.nodes.size < 8 and green_cells(plant) > 16 * plant.nodes.size / 4
+}
+
 // A plant whose tip has just made its top node.
 pub fn Plant.new(take nodes: List<Node>) -> Plant {
   require 1 <= nodes.size <= max_leaves
+  claim result.nodes == nodes and result.sugar == 0
+  claim result.tip == cells.turned(nodes[nodes.size - 1].stem, 12)
 
   tip = cells.turned(nodes[nodes.size - 1].stem, turn_between_leaves)
   Plant { nodes, tip, sugar: 0 }
 }
 
-pub fn Plant.leaves(self) -> List<Leaf> { @nodes.map(node => node.leaf()) }
+pub fn Plant.leaves(self) -> List<Leaf> {
+  claim result.size == @nodes.size
+  claim every index, node in @nodes {
+    result[index].founders == node.stem[8..24] and result[index].seed == node.seed
+  }
+
+  @nodes.map(node => node.leaf())
+}
 
 pub fn Plant.sugar_made(self) -> Int {
-  claim result == 4 * @nodes.sum(node => cells.count_green(node.stem[8..24]))
+  claim result == 4 * green_cells(self)
 
   @nodes.sum(node => node.leaf().sugar_made())
 }
@@ -63,13 +87,17 @@ pub fn Plant.surplus(self) -> Int { @sugar_made() - @sugar_eaten() }
 
 pub fn Plant.is_full(self) -> Bool { @nodes.size == max_leaves }
 
-pub fn Plant.can_grow(self) -> Bool { not @is_full() and @surplus() > 0 }
+pub fn Plant.can_grow(self) -> Bool {
+  claim result == is_growing(self)
+
+  not @is_full() and @surplus() > 0
+}
 
 // How long the next leaf will take, or none if it will never come.
 pub fn Plant.days_to_next_leaf(self) -> Int? {
-  claim (result is none) == not @can_grow()
+  claim (result is none) == not is_growing(self)
   claim if result is some(days) {
-    @sugar + (days - 1) * @surplus() < leaf_cost <= @sugar + days * @surplus()
+    savings_after(self, days - 1) < 300 <= savings_after(self, days)
   }
 
   if not @can_grow() { return none }
@@ -80,12 +108,11 @@ pub fn Plant.days_to_next_leaf(self) -> Int? {
 // that was saved.
 pub fn Plant.live_a_day(edit self, luck: Luck) -> Leaf? {
   spec count = old @nodes.size
-  spec green_cells = old @nodes.sum(node => cells.count_green(node.stem[8..24]))
-  spec savings = old @sugar + 4 * green_cells - 16 * count
-  claim (result is not none) == (count < max_leaves and savings >= leaf_cost)
+  spec savings = savings_after(old self, 1)
+  claim (result is not none) == (count < 8 and savings >= 300)
   claim if result is none { @nodes == old @nodes and @tip == old @tip }
   claim if result is none {
-    @sugar == if old @can_grow() { savings } else { old @sugar }
+    @sugar == if is_growing(old self) { savings } else { old @sugar }
   }
 
   claim if result is some(opened) {
@@ -95,11 +122,18 @@ pub fn Plant.live_a_day(edit self, luck: Luck) -> Leaf? {
       and @nodes[count].stem == cells.compete(old @tip, luck.contest)
   }
 
+  // The new bud is asleep, and the tip goes on from the new node, 135 degrees further round.
+  claim if result is not none {
+    not @nodes[count].is_awake
+      and @nodes[count].seed == luck.seed
+      and @tip == cells.turned(@nodes[count].stem, 12)
+  }
+
   // Existing leaves keep their patterns.
   claim @nodes[..count] == old @nodes
 
   // No leaf is ever opened on white tissue alone, whatever was saved.
-  claim if green_cells == 0 { result is none }
+  claim if green_cells(old self) == 0 { result is none }
 
   // A wholly green tip stays green and makes green leaves, and likewise for white.
   claim every cell in @tip { (old @tip).has(cell) }
@@ -132,7 +166,7 @@ pub fn Plant.cut_above(edit self, index: Int) -> Plant? {
   spec node = old @nodes[index]
 
   // The new tip has exactly the cell types at the bud's place on the stem, in the same order.
-  claim @tip == cells.turned(cells.spread(node.stem[12..20]), turn_between_leaves)
+  claim @tip == cells.turned(cells.spread(node.stem[12..20]), 12)
   claim every cell: cells.Cell { @tip.has(cell) == node.stem[12..20].has(cell) }
 
   // Every leaf ends up on one piece or the other, just as it was.
