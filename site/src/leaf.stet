@@ -42,6 +42,13 @@ pub fn Leaf.pattern(self) -> Pattern {
     every right in 8..16 { @founders[left] != @founders[right] }
   }
 
+  // Any other leaf is marbled if its color changes four times, and else is named for its white.
+  spec borders = range_list(1, 16).count(place => @founders[place] != @founders[place - 1])
+  spec white = @founders.count_of(:white)
+  claim (result == :marbled) == (borders >= 4)
+  claim (result == :splash) == (borders < 4 and 1 <= white <= 4)
+  claim (result == :snowdrift) == (borders < 4 and 12 <= white <= 15)
+
   if not @founders.has(:white) { return :green }
   if not @founders.has(:green) { return :ghost }
   if is_half_moon(@founders) { return :half_moon }
