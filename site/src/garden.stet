@@ -1,6 +1,6 @@
 // All that a player has: a plant on the bench, a shelf of others, and an album.
 import json { Json }
-import ./album { Album }
+import ./album { Album, is_counted, loses_nothing, streak_follows }
 import ./leaf { Leaf }
 import ./nursery
 import ./plant { Luck, Plant }
@@ -40,6 +40,11 @@ pub type Garden {
     every earlier in 0..later { @shelf[earlier].id != @shelf[later].id }
   }
 
+  // Only a day's growth touches the album, the streaks or the calendar, and nothing takes back
+  // what the player has earned. These cover any move that's added later.
+  claim every method except [pass_day] { @album == old @album and @day == old @day }
+  claim every method { loses_nothing(old @album, @album) }
+
 pub Garden is Json
 
 pub fn Garden.new(take plant: Plant) -> Garden {
@@ -53,6 +58,13 @@ pub fn Garden.is_shelf_full(self) -> Bool { @shelf.size == shelf_size }
 pub fn Garden.pass_day(edit self, luck: Luck) -> Leaf? {
   claim @shelf == old @shelf and @day == old @day + 1
   claim @bench.plant.nodes[..old @bench.plant.nodes.size] == old @bench.plant.nodes
+
+  // The album is given each leaf that opens, and nothing else.
+  claim match result {
+    some(opened) =>
+      streak_follows(old @album, @album, opened) and is_counted(old @album, @album, opened, @day)
+    none => @album == old @album
+  }
 
   @day += 1
   opened = try @bench.plant.live_a_day(luck)

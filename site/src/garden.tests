@@ -26,6 +26,21 @@ test "a full shelf refuses a cutting or a new plant, but not a pinched tip" {
   expect garden.cut_above(0) is not none
 }
 
+test "the album and the streaks outlast a cut, a swap, a gift and a new plant" {
+  var garden = Garden(plant_of([all_green, half_moon]))
+  for _ in 0..5 { _ = garden.pass_day(calm()) }
+  earned = copy garden.album
+  expect (earned.streak, earned.best_streak, earned.entries.size) == (1, 1, 1)
+  _ = garden.cut_above(0)
+  expect garden.album == earned
+  garden.bring_to_bench(1)
+  expect garden.album == earned
+  garden.give_away(0)
+  expect garden.album == earned and garden.shelf.is_empty()
+  garden.adopt(plant_of([all_green]))
+  expect garden.album == earned
+}
+
 type Move = grow(u32) | cut(u8) | fetch(u8) | adopt(u32)
 
 fn all_leaves(garden: Garden) -> List<Leaf> {
