@@ -1,9 +1,10 @@
 // All that a player has: a plant on the bench, a shelf of others, and an album.
 import json { Json }
 import ./album { Album, is_counted, loses_nothing, streak_follows }
+import ./cells
 import ./leaf { Leaf }
 import ./nursery
-import ./plant { Luck, Plant }
+import ./plant { Luck, Node, Plant, green_cells, is_growing, savings_after }
 
 pub const shelf_size = 16
 
@@ -19,6 +20,10 @@ pub fn Specimen.name(self) -> Text { nursery.name_for(@id) }
 // How far its roots have come. They grow in four weekly steps, and are only for show.
 pub fn Specimen.share_rooted(self, day: Int) -> F64 {
   if @is_potted { 1.0 } else { F64(((day - @since_day) / 7).clamp(0, 4)) / 4.0 }
+}
+
+spec fn has_same_label(was: Specimen, now: Specimen) -> Bool {
+  now.id == was.id and now.origin == was.origin and now.since_day == was.since_day
 }
 
 pub type Refusal = no_sleeping_bud | shelf_is_full
@@ -45,9 +50,27 @@ pub type Garden {
   claim every method except [pass_day] { @album == old @album and @day == old @day }
   claim every method { loses_nothing(old @album, @album) }
 
+  // A plant changes only by growing or being cut, and leaves only by being given away.
+  claim every method except [pass_day, cut_above] {
+    every was in old @specimens() {
+      every now in @specimens() { now.id != was.id or now.plant == was.plant }
+    }
+  }
+
+  claim every method except [give_away] {
+    every was in old @specimens() {
+      any now in @specimens() { now.id == was.id }
+    }
+  }
+
 pub Garden is Json
 
+spec fn Garden.specimens(self) -> [Specimen] { [@bench] + @shelf }
+
 pub fn Garden.new(take plant: Plant) -> Garden {
+  claim result.bench.plant == plant and result.shelf.is_empty()
+  claim result.album.entries.is_empty() and result.album.best_streak == 0
+
   bench = Specimen { id: 0, plant, origin: :nursery, since_day: 1, is_potted: true }
   Garden { bench, shelf: [], album: Album(), day: 1, next_id: 1 }
 }
@@ -56,8 +79,44 @@ pub fn Garden.is_shelf_full(self) -> Bool { @shelf.size == shelf_size }
 
 // Only the plant on the bench grows, so no streak is lost while the player is looking elsewhere.
 pub fn Garden.pass_day(edit self, luck: Luck) -> Leaf? {
+  spec before = old @bench.plant
+  spec count = before.nodes.size
   claim @shelf == old @shelf and @day == old @day + 1
-  claim @bench.plant.nodes[..old @bench.plant.nodes.size] == old @bench.plant.nodes
+
+  // Existing leaves keep their patterns.
+  claim @bench.plant.nodes[..count] == before.nodes
+
+  // A leaf opens on the day that it's paid for, and never on white tissue alone.
+  spec savings = savings_after(before, 1)
+  claim (result is not none) == (count < 8 and savings >= 300)
+  claim if green_cells(before) == 0 { result is none }
+
+  // On any other day, the plant does nothing but save.
+  claim if result is none {
+    @bench.plant.nodes == before.nodes
+      and @bench.plant.tip == before.tip
+      and @bench.plant.sugar == if is_growing(before) { savings } else { before.sugar }
+  }
+
+  // The new leaf comes from the tip's own cells, and uses up all that was saved.
+  claim if result is some(opened) {
+    stem = cells.compete(before.tip, luck.contest)
+    @bench.plant.nodes == before.nodes + [Node { stem, seed: luck.seed, is_awake: false }]
+      and opened.founders == stem[8..24]
+      and opened.seed == luck.seed
+      and @bench.plant.tip == cells.turned(stem, 12)
+      and @bench.plant.sugar == 0
+  }
+
+  // A wholly green tip stays green and makes green leaves, and likewise for white.
+  claim every cell in @bench.plant.tip { before.tip.has(cell) }
+  claim if result is some(opened) {
+    every cell in opened.founders { before.tip.has(cell) }
+  }
+
+  // The plant keeps its label, and a cutting is potted when it opens a leaf.
+  claim has_same_label(old @bench, @bench)
+  claim @bench.is_potted == (old @bench.is_potted or result is not none)
 
   // The album is given each leaf that opens, and nothing else.
   claim match result {
@@ -83,10 +142,34 @@ fn Garden.refusal_to_cut(self, index: Int) -> Refusal? {
 // Cuts the bench's plant, and returns the cutting, which goes at the front of the shelf.
 pub fn Garden.cut_above(edit self, index: Int) -> Specimen? {
   // A cut is refused only if there's no bud to wake, or no room for the leaves above it.
-  spec count = old @bench.plant.nodes.size
-  spec has_bud = 0 <= index < count and not old @bench.plant.nodes[index].is_awake
+  spec before = old @bench.plant
+  spec count = before.nodes.size
+  spec has_bud = 0 <= index < count and not before.nodes[index].is_awake
   claim succeeds == (has_bud and (index == count - 1 or old @shelf.size < 16))
   claim if fails { identical(self, old self) }
+
+  // The new tip has exactly the cells at the bud's place on the stem, four of each and in order.
+  // It's read from 12 cells further round, where the next leaf will be.
+  claim if succeeds {
+    every place in 0..32 {
+      @bench.plant.tip[place] == before.nodes[index].stem[12 + (place + 12) % 32 / 4]
+    }
+  }
+
+  claim if succeeds {
+    every cell: cells.Cell {
+      @bench.plant.tip.has(cell) == before.nodes[index].stem[12..20].has(cell)
+    }
+  }
+
+  // That bud wakes, and no other.
+  claim if succeeds {
+    @bench.plant.nodes == before.nodes[..index] + [Node { ..before.nodes[index], is_awake: true }]
+  }
+
+  // The plant keeps its sugar, its label and its pot.
+  claim @bench.plant.sugar == before.sugar
+  claim has_same_label(old @bench, @bench) and @bench.is_potted == old @bench.is_potted
 
   // The leaves below the cut stay on the bench as they were.
   claim if succeeds {
@@ -102,6 +185,15 @@ pub fn Garden.cut_above(edit self, index: Int) -> Specimen? {
     }
   }
 
+  // A cutting carries off the old tip, and starts in a jar with no sugar.
+  claim if succeeds and result is some(cutting) {
+    cutting.plant.tip == before.tip
+      and cutting.plant.sugar == 0
+      and not cutting.is_potted
+      and cutting.origin == :cut_from(@bench.id)
+      and cutting.since_day == @day
+  }
+
   if @refusal_to_cut(index) is some(refusal) { fail refusal }
   plant = try @bench.plant.cut_above(index)
   origin = Origin.cut_from(@bench.id)
@@ -114,7 +206,11 @@ pub fn Garden.cut_above(edit self, index: Int) -> Specimen? {
 // A plant from the shelf changes places with the one on the bench.
 pub fn Garden.bring_to_bench(edit self, id: Int) {
   claim is_permutation(@shelf + [@bench], old @shelf + [old @bench])
-  claim if (old @shelf).any(other => other.id == id) { @bench.id == id }
+  claim if (old @shelf).any(other => other.id == id) {
+    @bench.id == id
+  } else {
+    identical(self, old self)
+  }
 
   index = @shelf.find_where(other => other.id == id) else return
   chosen = copy @shelf[index]
@@ -124,6 +220,7 @@ pub fn Garden.bring_to_bench(edit self, id: Int) {
 pub fn Garden.give_away(edit self, id: Int) {
   claim @bench == old @bench
   claim every other in old @shelf { @shelf.has(other) == (other.id != id) }
+  claim @shelf == (old @shelf).filter(other => other.id != id)
 
   index = @shelf.find_where(other => other.id == id) else return
   _ = @shelf.remove(index)
@@ -131,8 +228,11 @@ pub fn Garden.give_away(edit self, id: Int) {
 
 // Puts a new plant on the bench, and the one that was there on the shelf.
 pub fn Garden.adopt(edit self, take plant: Plant) {
-  claim fails == old @is_shelf_full()
+  claim fails == (old @shelf.size == 16)
   claim if fails { identical(self, old self) } else { @shelf == [old @bench] + old @shelf }
+  claim if succeeds {
+    @bench.plant == plant and @bench.origin == :nursery and @bench.is_potted
+  }
 
   if @is_shelf_full() { fail Refusal.shelf_is_full }
   adopted = Specimen { id: @next_id, plant, origin: :nursery, since_day: @day, is_potted: true }
