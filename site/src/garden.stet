@@ -239,3 +239,18 @@ pub fn Garden.adopt(edit self, take plant: Plant) {
   @next_id += 1
   @shelf.insert(0, replace(edit @bench, adopted))
 }
+
+// The game can't be lost. From any garden, and whatever the nursery sends, these moves are accepted
+// and leave a plant that's growing, with both colors in its tip. The page never calls this. It's
+// here to prove that a player could.
+fn find_way_out(edit garden: Garden, seed: u32) {
+  claim succeeds
+  claim is_growing(garden.bench.plant)
+  claim garden.bench.plant.tip.has(:green) and garden.bench.plant.tip.has(:white)
+
+  // The shelf needs room for the plant that's on the bench, and for a cutting.
+  if garden.shelf.size == 16 { garden.give_away(garden.shelf[0].id) }
+  if garden.shelf.size == 15 { garden.give_away(garden.shelf[0].id) }
+  garden.adopt(nursery.young_plant(seed))
+  _ = garden.cut_above(0)
+}

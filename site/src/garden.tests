@@ -1,4 +1,4 @@
-import ./samples { all_green, calm, half_moon, plant_of, streaked }
+import ./samples { all_green, all_white, calm, half_moon, plant_of, streaked }
 
 test "a cutting goes to the shelf in a jar, and is potted when it opens a leaf" {
   var garden = Garden(plant_of([streaked, all_green]))
@@ -39,6 +39,16 @@ test "the album and the streaks outlast a cut, a swap, a gift and a new plant" {
   expect garden.album == earned and garden.shelf.is_empty()
   garden.adopt(plant_of([all_green]))
   expect garden.album == earned
+}
+
+test "a garden that's full of starving white plants can grow a two-colored leaf again" {
+  var garden = Garden(plant_of([all_white]))
+  for _ in 0..shelf_size { garden.adopt(plant_of([all_white])) }
+  find_way_out(edit garden, 1)
+
+  // The nursery's lowest leaf has 12 green cells, which leave 32 to spare each day.
+  for _ in 0..9 { expect garden.pass_day(calm()) is none }
+  expect garden.pass_day(calm()) is not none and garden.album.streak == 1
 }
 
 type Move = grow(u32) | cut(u8) | fetch(u8) | adopt(u32)

@@ -1,7 +1,7 @@
 // Where plants and their names come from.
 import random
 import ./cells { Ring, from_sketch }
-import ./plant { Luck, Node, Plant }
+import ./plant { Luck, Node, Plant, is_growing }
 
 pub fn draw_luck(seed: u32) -> Luck {
   var rng = random.new(seed)
@@ -26,7 +26,16 @@ fn raise(seed: u32, leaf_count: Int) -> Plant {
 pub fn first_plant() -> Plant { raise(230, 4) }
 
 // A plant for someone whose white has run out.
-pub fn young_plant(seed: u32) -> Plant { raise(seed, 2) }
+pub fn young_plant(seed: u32) -> Plant {
+  claim is_growing(result)
+
+  // Its lowest bud is asleep and has both colors, and that bud's leaf could feed a shoot by itself.
+  spec lowest = result.nodes[0]
+  claim not lowest.is_awake and lowest.stem[12..20].has(:green) and lowest.stem[12..20].has(:white)
+  claim cells.count_green(lowest.stem[8..24]) > 4
+
+  raise(seed, 2)
+}
 
 const names: List<Text> = [
   "Alba", "Pip", "Luna", "Milo", "Pearl", "Otis", "Bianca", "Moss", "Opal", "Finn", "Ivory",

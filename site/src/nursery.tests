@@ -5,3 +5,7 @@ test "a young plant can always grow, and has a bud of both colors" (seed: u32) {
   expect young.can_grow()
   expect cells.is_mixed(young.nodes[0].bud())
 }
+
+test "the first plant can grow, and has both colors in its tip" {
+  expect first_plant().can_grow() and cells.is_mixed(first_plant().tip)
+}
