@@ -56,9 +56,15 @@ pub fn sector(side: Side, from: F64, to: F64) -> List<Point> {
   out + along + back
 }
 
+// The cells that founded one side of a leaf, from the midrib outward.
+spec fn from_midrib(leaf: Leaf, side: Side) -> [Cell] {
+  if side == :left { leaf.founders[..8].reversed() } else { leaf.founders[8..] }
+}
+
 // The founders next to the midrib make the point of the leaf, and the outermost make its lobes.
 pub fn founder(leaf: Leaf, side: Side, band: Int) -> Cell {
   require 0 <= band < founders_per_side
+  claim result == from_midrib(leaf, side)[band]
 
   match side {
     :left => leaf.founders[founders_per_side - 1 - band]
@@ -88,6 +94,10 @@ pub fn flecks(leaf: Leaf, side: Side) -> List<Fleck> {
   // Cells never cross the midrib, so a side has only the colors that founded it.
   spec founders = if side == :left { leaf.founders[..8] } else { leaf.founders[8..] }
   claim every fleck in result { fleck.shape.side == side and founders.has(fleck.cell) }
+
+  // The founders take turns, so each has as many flecks as the others, all in its own color.
+  claim result.size > 0 and result.size % 8 == 0
+  claim every index, fleck in result { fleck.cell == from_midrib(leaf, side)[index % 8] }
 
   var rng = random.stream(leaf.seed, Int(side))
   count = flecks_per_founder * founders_per_side
