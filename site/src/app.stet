@@ -5,9 +5,15 @@ import ./bench { Bench }
 import ./bud_card { BudCard }
 import ./tip_card { TipCard }
 import ./commands
+import ./game
+import ./garden { Garden }
 import ./help { Help }
 import ./shelf { Shelf }
 import ./sugar_card { SugarCard }
+
+// What can't be got back is asked about first, whichever button or key leads there.
+claim before Garden.give_away(_, _) { dialog.confirm returned true }
+claim before game.start_over() { dialog.confirm returned true }
 
 view Page() {
   <div class="page light" on.keydown={commands.press(event)}>

@@ -5,7 +5,8 @@ import ./stage
 
 pub type Verb = turn_left | turn_right | bud_above | bud_below | grow | cut
 
-pub const commands: List<Command<Verb>> = [
+// As a constant, this list would stop the claims in app.stet from being proved.
+pub live commands: List<Command<Verb>> = [
   Command { id: Verb.turn_left, label: "Turn left", keys: "left" },
   Command { id: Verb.turn_right, label: "Turn right", keys: "right" },
   Command { id: Verb.bud_above, label: "Choose the bud above", keys: "up" },
@@ -17,7 +18,7 @@ pub const commands: List<Command<Verb>> = [
 var listener = Listener()
 
 pub fn press(event: KeyEvent) {
-  verb = @listener.press(event, commands) else return
+  verb = @listener.press(event, @commands) else return
   match verb {
     :turn_left => stage.turn(-1)
     :turn_right => stage.turn(1)

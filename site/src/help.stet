@@ -2,7 +2,7 @@
 import icons { Icon }
 import widgets/dialog
 import widgets/shortcuts
-import ./commands { commands }
+import ./commands
 import ./game
 
 var is_open = false
@@ -30,7 +30,7 @@ pub view Help() {
     <dialog.Dialog aria-labelledby="help-title" class="help" on.close={@is_open = false}>
       <h2 id="help-title" tabindex="-1" autofocus>"How to keep the white"</h2>
       <Steps/>
-      <div class="keys"><shortcuts.Sheet commands={commands}/></div>
+      <div class="keys"><shortcuts.Sheet commands={commands.commands}/></div>
       <footer>
         <button class="ghost" on.click={ask_to_start_over()}>"Start over"</button>
         <button class="primary" on.click={@is_open = false}>"Back to the plant"</button>
