@@ -9,3 +9,8 @@ test "a young plant can always grow, and has a bud of both colors" (seed: u32) {
 test "the first plant can grow, and has both colors in its tip" {
   expect first_plant().can_grow() and cells.is_mixed(first_plant().tip)
 }
+
+test "luck is a fair draw from its seed, which the leaf keeps" (seed: u32) {
+  var rng = random.new(seed)
+  expect draw_luck(seed) == Luck { contest: cells.draw_contest(edit rng), seed }
+}
