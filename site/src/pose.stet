@@ -31,6 +31,8 @@ pub fn wrapped(angle: F64) -> F64 { (angle + pi).floor_mod(tau) - pi }
 pub data Joint { node: Node, center: Point, angle: F64 }
 
 pub fn joints(plant: Plant, stance: Stance) -> List<Joint> {
+  claim result.map(joint => joint.node) == plant.nodes
+
   var found = List<Joint>()
   for index, node in plant.nodes {
     grown = if index == plant.nodes.size - 1 { ramp(stance.unfurled, 0.0, 0.5) } else { 1.0 }
@@ -92,12 +94,21 @@ pub fn Tube.angle_of(self, place: Int) -> F64 {
 
 // A straight piece with this node's own stripes, between two heights above it.
 pub fn Joint.sleeve(self, from: F64, to: F64) -> Tube {
+  claim result.lower == @node.stem and result.upper == @node.stem
+
   (bottom, top) = (@center.moved(0.0, -from), @center.moved(0.0, -to))
   Tube { bottom, top, lower: @node.stem, upper: @node.stem, angle: @angle }
 }
 
 // The stem that runs from this node up to a ring, which is the next node's or the tip.
 pub fn Joint.tube_to(self, top: Point, upper: Ring) -> Tube {
+  // It starts with the node's stripes, or if it's a shoot, with just those of the bud.
+  claim result.upper == upper
+  claim every place in 0..32 {
+    below = (place + 12) % 32
+    result.lower[place] == @node.stem[if @node.is_awake { 12 + below / 4 } else { below }]
+  }
+
   angle = @angle + turn_to_face(1)
   if not @node.is_awake {
     lower = cells.turned(@node.stem, turn_between_leaves)
@@ -111,6 +122,8 @@ pub fn Joint.tube_to(self, top: Point, upper: Ring) -> Tube {
 
 // The growing tip, which lengthens as the plant saves up for a leaf.
 pub fn spear(plant: Plant, top: Joint, stance: Stance) -> Tube {
+  claim result.upper == plant.tip
+
   length = mix(88.0, 135.0, stance.ripeness)
   point = Point { x: top.next_center().x, y: top.center.y - length }
   Tube { ..top.tube_to(point, plant.tip), is_pointed: true }
@@ -132,6 +145,9 @@ pub data Frond {
 const stalk_curl = 6.0 * cell_angle
 
 pub fn Joint.frond(self, unfurled: F64, sway: F64) -> Frond {
+  // However the plant is turned or cut, a node shows the same leaf.
+  claim result.leaf == @node.leaf()
+
   angle = @angle + stalk_curl
   depth = angle.cos()
 
@@ -159,6 +175,8 @@ pub fn Frond.middle(self) -> Point {
 
 // A plant's leaves, from the farthest to the nearest.
 pub fn fronds(joints: [Joint], stance: Stance) -> List<Frond> {
+  claim is_permutation(result.map(frond => frond.leaf), joints.map(joint => joint.node.leaf()))
+
   var found = List<Frond>()
   for index, joint in joints {
     found.push(
