@@ -1,10 +1,8 @@
-import test_tabs { BrowserTab, TestColor, css, wait }
+import test_tabs { TestColor, css, wait }
 import ./garden { Garden }
 import ./samples { all_green, all_white, half_moon, plant_of }
-import ./visits { on_stage, open_with, saved_garden, stem_colors, tissue }
-import ./cells { Cell }
+import ./visits { on_stage, open_with, saved_garden, stem_colors, tissue_at }
 import ./geometry { Point }
-import ./plant { Plant }
 import ./pose
 
 with test_tabs
@@ -45,11 +43,6 @@ test "a touch that's interrupted doesn't spoil the next" {
   tab.finger_move(css(".stage"), 400.0, 200.0, finger: 2)
   wait(500ms)
   expect stem_colors(tab, halved) == [:white, :white]
-}
-
-fn tissue_at(tab: BrowserTab, shown: Plant, point: Point) -> Cell? {
-  place = on_stage(tab, shown, point)
-  tissue(tab.color_at(css(".stage"), place.x, place.y))
 }
 
 test "each leaf on the stage is its own node's, and a bud has its own stripes" {

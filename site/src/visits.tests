@@ -37,6 +37,12 @@ pub fn on_stage(tab: BrowserTab, plant: Plant, point: Point) -> Point {
   camera.fit(box.width, box.height, pose.height_of(plant)).on_canvas(point)
 }
 
+// Which tissue the stage shows at a point of the bench's plant.
+pub fn tissue_at(tab: BrowserTab, shown: Plant, point: Point) -> Cell? {
+  place = on_stage(tab, shown, point)
+  tissue(tab.color_at(css(".stage"), place.x, place.y))
+}
+
 // Reads a slice's ring of cells back from its pixels.
 pub fn read_slice(tab: BrowserTab, selector: Str) -> List<Cell> {
   half = tab.bounding_box(css(selector)).width / 2.0
@@ -49,10 +55,7 @@ pub fn read_slice(tab: BrowserTab, selector: Str) -> List<Cell> {
 
 // The colors to the left and the right of the stem's middle, just above the soil.
 pub fn stem_colors(tab: BrowserTab, plant: Plant) -> List<Cell?> {
-  [-9.0, 9.0].map(x => {
-    point = on_stage(tab, plant, Point { x, y: -18.0 })
-    tissue(tab.color_at(css(".stage"), point.x, point.y))
-  })
+  [-9.0, 9.0].map(x => tissue_at(tab, plant, Point { x, y: -18.0 }))
 }
 
 // Clicks the stem beside a node, which is there however the plant is turned.
