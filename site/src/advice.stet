@@ -27,6 +27,13 @@ fn outlook_of(plant: Plant) -> Outlook {
 
 // Whether a cut above this bud would leave a plant that can grow on in both colors.
 fn would_rescue(plant: Plant, index: Int) -> Bool {
+  // A cut is final, so the advice mustn't promise one that leaves a starving or one-colored plant.
+  claim result
+    == (plant.has_sleeping_bud(index)
+      and index < 7
+      and is_mixed(plant.nodes[index].stem[12..20])
+      and plant.nodes[..index + 1].sum(node => count_green(node.stem[8..24])) > 4 * (index + 1))
+
   if not plant.has_sleeping_bud(index) { return false }
   var trial = copy plant
   _ = trial.cut_above(index)

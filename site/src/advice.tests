@@ -23,3 +23,13 @@ expect not suggests_cut([all_white, all_white, half_moon])
 
 // This bud would do, but it's at the top of a plant that's fully grown.
 expect not suggests_cut(List.filled(7, all_green) + [half_moon])
+
+test "the one good bud is found at any height, until it has woken" {
+  index = each(0..7)
+  var stems = List.filled(8, all_green)
+  stems[index] = half_moon
+  expect suggests_cut(stems)
+  var nodes = copy plant_of(stems).nodes
+  nodes[index].is_awake = true
+  expect advice_for(Plant(nodes)).ends_with("Try another plant.")
+}

@@ -32,6 +32,8 @@ test "the bud's card shows the chosen node's cells and its leaf" {
   expect tab.name_of(css(".bud .portrait")) == "half-moon, with 8 of its 16 cells white"
   tab.click(css(".picker button", text: "4"))
   expect tab.has_text(css(".prospects"), "only green")
+  wait(100ms)
+  expect read_slice(tab, ".bud figure canvas") == from_sketch(all_green)
 }
 
 test "the tip's card shows a green tip, and then the bud that takes its place" {

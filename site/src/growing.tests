@@ -13,6 +13,7 @@ test "the sugar card adds up, and the leaf comes on the day that it said" {
   tab.click("Grow a leaf")
   wait(400ms)
   expect tab.texts(css(".sugar dd"))[2] == "88 of 300"
+  expect ["value", "max"].map(name => tab.attribute(css(".sugar progress"), name)) == ["88", "300"]
   expect tab.texts(css(".forecast")) == ["Next leaf in 5 days"]
   wait(1s)
   garden = saved_garden(tab)

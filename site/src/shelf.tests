@@ -1,3 +1,4 @@
+import json
 import test_tabs { BrowserTab, css, open_tab, wait }
 import ./cells
 import ./garden { Garden }
@@ -25,6 +26,27 @@ test "a cutting appears on the shelf, and can take its parent's place on the ben
   expect names(tab) == ["Alba"]
   expect tab.texts(css(".bench hgroup")) == ["Pip Cut from Alba on day 1"]
   expect stem_colors(tab, plant_of([half_moon])) == [:white, :green]
+}
+
+test "a cutting's label names its own parent" {
+  tab = open_with(with_shelf_of(1))
+  tab.click("Cut above bud 1")
+  tab.click("Put Luna on the bench")
+  expect tab.texts(css(".bench hgroup")) == ["Luna Cut from Pip on day 1"]
+}
+
+test "a picture on the shelf follows a plant that another tab has changed" {
+  gardens = [all_white, all_green].map(stem => {
+    var garden = Garden(plant_of([stem]))
+    garden.adopt(plant_of([half_moon]))
+    garden
+  })
+
+  tab = open_with(gardens[0])
+  expect thumbnail_leaf(tab) == :white
+  tab.store(:local, "garden", json.encode(gardens[1]))
+  wait(200ms)
+  expect thumbnail_leaf(tab) == :green
 }
 
 test "a picture on the shelf is of the plant that's there now" {
