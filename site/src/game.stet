@@ -110,6 +110,12 @@ pub fn adopt() {
 }
 
 pub fn give_away(id: Int, name: Str) {
+  // Another tab may have moved the plant while the player was being asked.
+  if not @garden.shelf.any(other => other.id == id) {
+    @news = "{name} is no longer on the shelf."
+    return
+  }
+
   @saved.change(it => it.give_away(id))
   @news = "{name} has gone to a good home."
 }

@@ -109,6 +109,19 @@ test "a cut in another tab shows here, and stops what was growing" {
   expect tab.name_of(css(".stage")) == "Pip, a plant with 1 leaf"
 }
 
+test "a plant that another tab fetches while it's being given away stays, and the page says so" {
+  set_time_limit(2m)
+  tab = open_with(with_shelf_of(1))
+  other = open_tab("/")
+  tab.click("Give Alba away")
+  other.click("Put Alba on the bench")
+  wait(200ms)
+  swapped = saved_garden(other)
+  tab.click("Give away")
+  expect saved_garden(tab) == swapped
+  expect tab.texts(css(".news")) == ["Alba is no longer on the shelf."]
+}
+
 test "a shelf that's full of tall plants is painted to its end" {
   set_time_limit(2m)
   var garden = Garden(plant_of([streaked]))
