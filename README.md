@@ -30,26 +30,44 @@ The brief left these open, so they were decided here.
 
 ## What's proved
 
-These hold for every plant and all luck. The claims are in cells.stet, leaf.stet, plant.stet, garden.stet, album.stet and blade.stet.
+These hold for every garden and all luck. A proof says nothing of a call that panics, as one would if a saved day or count were edited to be near the largest number.
+
+**The brief's rules** are proved of a plant, and again of the garden's two moves that the page calls, `pass_day` and `cut_above`. No other move can change a plant.
 
 - **A bud starts with exactly the cells at its place on the stem,** four of each and in the same order.
 - **A wholly green tip stays green,** and its leaves are green. Likewise for white: a color that the tip has lost never comes back by growing.
-- **A leaf opens only when green tissue has paid for it,** and opens on that very day if the plant has room. A plant with no green in its leaves never opens one. The forecast is the first day on which the savings reach the cost.
+- **A leaf opens only when green tissue has paid for it,** at the rates above, and opens on that very day if the plant has room. A plant with no green in its leaves never opens one. The forecast is the first day on which the savings reach the cost.
 - **Existing leaves keep their patterns.** Growing and cutting change no leaf's founding cells or seed, and after a cut each leaf is on the plant or its cutting.
-- A cut is refused only if there's no sleeping bud there or no room for the cutting, and a refused cut changes nothing.
-- Swapping loses no plant, and giving one away removes only that one.
-- A leaf is called a half-moon exactly when one side is all white and the other all green. It's called all green or a ghost exactly when it has one color.
-- The streak goes up by one for each two-colored leaf that the album is given, and back to 0 for any other.
-- The flecks worked out for one side of a leaf have only the colors that founded that side.
+
+**The rest of the game** (cells, leaf, plant, garden, album, nursery and advice)
+
+- A challenger is one or two places away. Of the 100 numbers that can be drawn for a challenge, a green one wins with 52 and a white one with 28. The new node is the tip after those challenges, and the tip goes on from it, 135 degrees round.
+- A cut is refused only if there's no sleeping bud there or no room for the cutting, and a refused cut changes nothing. A cut wakes only its own bud. A cutting has the old tip and no sugar, and is potted when it opens a leaf.
+- Only the plant on the bench grows. No move loses a plant but giving it away, and that removes only that one.
+- **The album and the streaks change only when a leaf opens.** It's counted once, under its own pattern, and kept if it's the first. The streak goes up by one if it has both colors, and else back to 0. No move lowers the best streak or takes anything from the album. Starting over isn't a move, and replaces the whole garden.
+- A leaf is called a half-moon exactly when one side is all white and the other all green, and all green or a ghost exactly when it has one color. It's marbled if its color changes four times or more. Any other is a splash with up to 4 white cells, a snowdrift with up to 4 green ones, and else sectoral.
+- **The game can't be lost.** Every plant that the nursery sends can grow, and has a sleeping bud of both colors. From any garden, a player who gives away at most two plants can get one and cut above that bud, which leaves a growing tip of both colors. What it grows then is up to luck.
+- A bud counts as a rescue exactly when a cut there would leave a growing plant with both colors in its tip. Finding one, and the advice's words, are only tested.
+
+**The page** (blade, pose and app)
+
+- The founders on each side of a leaf have equal shares of its flecks, each in its own color. Where the flecks fall is only tested.
+- The shapes that are worked out for a plant have each node's own leaf, once, and the stripes of its nodes, buds and tip. Placing and painting them is only tested.
+- No button or key gives a plant away or starts over unless a question was answered with a yes. That it's the right question about the right plant is only tested. This proof rests on Stet's experimental model of a page.
 
 ## What's only tested
 
-- That green takes over most tips in the long run. It's proved only that green is given better odds in a challenge.
-- All that's drawn. Page tests read back pixels of the stem, the buds, the leaves, the slices and the shelf. One checks that a leaf is painted the same after it has been cut off, grown on and reloaded.
-- The other four patterns, the album's counts, the advice, and the figures on the cards.
-- That the buttons, the keys and the pointer ask for the right things, including double clicks, interrupted gestures, a second tab, saving and small screens.
+- That the draw is fair, so that 52 numbers in 100 mean 52 times in 100, and that each leaf and nursery plant gets fresh luck.
+- That green takes over most tips in the long run, and that the first plant can grow and has both colors.
+- All that's painted. Page tests read a stem, a bud, a leaf and the slices back from their pixels, cell by cell, and sample the cut face, the stage's leaves and the shelf. One checks that a leaf is painted the same after it has been cut off, grown on and reloaded.
+- The advice, and the figures on the cards.
+- That each button saves its own move and nothing else, and that the keys and the pointer ask for the right things. That includes double clicks, interrupted gestures, a second tab, full storage and small screens.
 
-The animations, the roots and what's in the downloaded photo have no tests of how they look.
+The animations, the roots, the stalks and what's in the downloaded photo have no tests of how they look.
+
+## What's checked as it runs
+
+A saved garden is checked as it's read: each plant has 1 to 8 nodes, rings of 32 cells and less than a leaf's worth of sugar, the shelf has at most 16 plants, no two plants share an id, and the streak is from 0 to the best. One that fails gives way to a new garden. The moves are proved to keep all of that true.
 
 ## The code
 
