@@ -52,7 +52,7 @@ These hold for every garden and all luck. A proof says nothing of a call that pa
 **The page** (blade, pose and app)
 
 - The founders on each side of a leaf have equal shares of its flecks, each in its own color. Where the flecks fall is only tested.
-- The shapes that are worked out for a plant have each node's own leaf, once, and the stripes of its nodes, buds and tip. Placing and painting them is only tested.
+- The shapes that are worked out for a plant have each node's own leaf, once, and the stripes of its nodes, shoots and tip. Placing and painting them is only tested.
 - No button or key gives a plant away or starts over unless a question was answered with a yes. That it's the right question about the right plant is only tested. This proof rests on Stet's experimental model of a page.
 
 ## What's only tested
