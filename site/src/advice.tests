@@ -33,3 +33,20 @@ test "the one good bud is found at any height, until it has woken" {
   nodes[index].is_awake = true
   expect advice_for(Plant(nodes)).ends_with("Try another plant.")
 }
+
+test "a plant isn't given up on when a cutting of it would grow in both colors" {
+  // One is fully grown and one is starving, and each has a tip that's half white.
+  var plant = plant_of(each(List.filled(7, all_green) + [half_moon], [all_white, half_moon]))
+  advice = advice_for(plant)
+  cutting = plant.cut_above(0) else panic("there's a leaf above the cut")
+  expect cutting.can_grow() and is_mixed(cutting.tip)
+  expect not advice.contains("Try another plant")
+}
+
+test "a plant isn't given up on just after the cut that was advised" {
+  var plant = plant_of(["###############.################", all_green])
+  expect advice_for(plant).contains("Cut back")
+  _ = plant.cut_above(0)
+  expect plant.can_grow() and is_mixed(plant.tip)
+  expect not advice_for(plant).contains("Try another plant")
+}
