@@ -1,3 +1,4 @@
+import ./plant { Node }
 import ./samples { all_green, all_white, half_moon, plant_of, streaked }
 
 fn outlook(stems: [Str]) -> Outlook { outlook_of(plant_of(stems)) }
@@ -49,4 +50,45 @@ test "a plant isn't given up on just after the cut that was advised" {
   _ = plant.cut_above(0)
   expect plant.can_grow() and is_mixed(plant.tip)
   expect not advice_for(plant).contains("Try another plant")
+}
+
+// Tries every run of cuts, on both of the pieces that each one makes.
+fn can_be_saved(plant: Plant) -> Bool {
+  if plant.can_grow() and plant.tip.has(:green) and plant.tip.has(:white) { return true }
+  for index, node in plant.nodes {
+    if node.is_awake { continue }
+    var stump = copy plant
+    if stump.cut_above(index) is some(cutting) and can_be_saved(cutting) { return true }
+    if can_be_saved(stump) { return true }
+  }
+
+  false
+}
+
+table Stem  | sketch: Str {
+  green     | "################################"
+  white     | "................................"
+  halved    | "................################"
+  faint     | "###############.################"
+  faint_bud | "...............#................"
+  green_bud | "............########............"
+  white_bud | "############........############"
+}
+
+test "the advice gives up on a plant exactly when no cuts can save it" (
+  lowest: (Stem, Bool),
+  others: List<(Stem, Bool)>,
+  is_pinched: Bool,
+) {
+  var stems = [lowest] + others
+  stems.truncate(8)
+  var plant = Plant(stems.map(((stem, is_awake)) => Node {
+    stem: cells.from_sketch(stem.sketch),
+    seed: 0,
+    is_awake,
+  }))
+
+  top = stems.size - 1
+  if is_pinched and plant.has_sleeping_bud(top) { _ = plant.cut_above(top) }
+  expect advice_for(plant).contains("Try another plant") == not can_be_saved(plant)
 }
