@@ -41,7 +41,7 @@ test "a plant isn't given up on when a cutting of it would grow in both colors" 
   advice = advice_for(plant)
   cutting = plant.cut_above(0) else panic("there's a leaf above the cut")
   expect cutting.can_grow() and is_mixed(cutting.tip)
-  expect not advice.contains("Try another plant")
+  expect advice.ends_with("Take a cutting, since part of its top can be saved.")
 }
 
 test "a plant isn't given up on just after the cut that was advised" {
@@ -49,7 +49,13 @@ test "a plant isn't given up on just after the cut that was advised" {
   expect advice_for(plant).contains("Cut back")
   _ = plant.cut_above(0)
   expect plant.can_grow() and is_mixed(plant.tip)
-  expect not advice_for(plant).contains("Try another plant")
+  expect advice_for(plant).ends_with("Grow on, and watch for a bud with both colors.")
+}
+
+test "a cutting is advised when it would need a cut of its own" {
+  var plant = plant_of([all_white, all_white, half_moon, all_green])
+  expect advice_for(plant).contains("Take a cutting")
+  expect advice_for(plant.cut_above(1) else panic("there are leaves above")).contains("Cut back")
 }
 
 // Tries every run of cuts, on both of the pieces that each one makes.
