@@ -122,6 +122,20 @@ test "a plant that another tab fetches while it's being given away stays, and th
   expect tab.texts(css(".news")) == ["Alba is no longer on the shelf."]
 }
 
+test "a yes doesn't give away a new plant that has the name of the one that was asked about" {
+  set_time_limit(2m)
+  tab = open_with(with_shelf_of(2))
+  other = open_tab("/")
+  tab.click("Give Pip away")
+  for button in ["How to play", "Start over", "Erase everything", "Cut above bud 3"] {
+    other.click(button)
+  }
+
+  wait(200ms)
+  tab.click("Give away")
+  expect saved_garden(tab).shelf.map(it => it.name()) == ["Pip"]
+}
+
 test "a shelf that's full of tall plants is painted to its end" {
   set_time_limit(2m)
   var garden = Garden(plant_of([streaked]))
