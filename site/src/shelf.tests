@@ -3,7 +3,7 @@ import test_tabs { BrowserTab, css, open_tab, wait }
 import ./cells
 import ./garden { Garden }
 import ./nursery
-import ./samples { all_green, all_white, half_moon, plant_of, streaked }
+import ./samples { all_green, all_white, calm, half_moon, plant_of, streaked }
 import ./visits { open_with, saved_garden, stem_colors, tissue }
 
 with test_tabs
@@ -134,6 +134,43 @@ test "a yes doesn't give away a new plant that has the name of the one that was 
   wait(200ms)
   tab.click("Give away")
   expect saved_garden(tab).shelf.map(it => it.name()) == ["Pip"]
+}
+
+type Meanwhile = nothing | grow_bench | give_it_away | fetch_it | grow_it | cut_it | start_over
+
+// What another tab does to a garden that has Pip on its shelf.
+fn after(meanwhile: Meanwhile, take garden: Garden) -> Garden {
+  match meanwhile {
+    :nothing => {}
+    :grow_bench => _ = garden.pass_day(calm())
+    :give_it_away => garden.give_away(1)
+    :fetch_it => garden.bring_to_bench(1)
+    :grow_it | :cut_it => {
+      garden.bring_to_bench(1)
+      if meanwhile == :grow_it { _ = garden.pass_day(calm()) } else { _ = garden.cut_above(0) }
+      garden.bring_to_bench(2)
+    }
+    :start_over => {
+      garden = Garden(nursery.first_plant())
+      _ = garden.cut_above(0)
+    }
+  }
+
+  garden
+}
+
+test "a yes gives away just the plant that was seen, whatever another tab did meanwhile" {
+  set_time_limit(2m)
+  garden = with_shelf_of(2)
+  seen = garden.shelf[0]
+  changed = after(each(Meanwhile.all), garden)
+  tab = open_with(garden)
+  tab.click("Give Pip away")
+  tab.store(:local, "garden", json.encode(changed))
+  tab.click("Give away")
+  expect saved_garden(tab).bench == changed.bench
+  expect saved_garden(tab).shelf == changed.shelf.filter(other => other != seen)
+  expect tab.has_text(css(".news"), "a good home") == changed.shelf.has(seen)
 }
 
 test "a shelf that's full of tall plants is painted to its end" {
