@@ -43,7 +43,7 @@ These hold for every garden and all luck. A proof says nothing of a call that pa
 
 - A challenger is one or two places away. Of the 100 numbers that can be drawn for a challenge, a green one wins with 52 and a white one with 28. The new node is the tip after those challenges, and the tip goes on from it, 135 degrees round.
 - A cut is refused only if there's no sleeping bud there or no room for the cutting, and a refused cut changes nothing. A cut wakes only its own bud. A cutting has the old tip and no sugar, and is potted when it opens a leaf.
-- Only the plant on the bench grows. No move loses a plant but giving it away, and that removes only that one.
+- Only the plant on the bench grows. No move loses a plant but giving it away, and that removes only that one, and only if it's still just as the player saw it.
 - **The album and the streaks change only when a leaf opens.** It's counted once, under its own pattern, and kept if it's the first. The streak goes up by one if it has both colors, and else back to 0. No move lowers the best streak or takes anything from the album. Starting over isn't a move, and replaces the whole garden.
 - A leaf is called a half-moon exactly when one side is all white and the other all green, and all green or a ghost exactly when it has one color. It's marbled if its color changes four times or more. Any other is a splash with up to 4 white cells, a snowdrift with up to 4 green ones, and else sectoral.
 - **The game can't be lost.** Every plant that the nursery sends can grow, and has a sleeping bud of both colors. From any garden, a player who gives away at most two plants can get one and cut above that bud, which leaves a growing tip of both colors. What it grows then is up to luck.

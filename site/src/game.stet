@@ -2,7 +2,7 @@
 import storage
 import widgets/toasts
 import ./advice { advice_for }
-import ./garden { Garden }
+import ./garden { Garden, Specimen }
 import ./leaf { Leaf }
 import ./nursery
 
@@ -109,15 +109,15 @@ pub fn adopt() {
   look_afresh("{@garden.bench.name()} has arrived from the nursery.")
 }
 
-pub fn give_away(id: Int, name: Str) {
-  // Another tab may have moved the plant while the player was being asked.
-  if not @garden.shelf.any(other => other.id == id) {
-    @news = "{name} is no longer on the shelf."
-    return
+// Another tab may have changed the plant, or moved it, while the player was being asked.
+pub fn give_away(seen: Specimen) {
+  @news = if @saved.change(it => it.give_away(seen)) {
+    "{seen.name()} has gone to a good home."
+  } else if @garden.shelf.any(other => other.id == seen.id) {
+    "{seen.name()} has changed in another tab, and wasn't given away."
+  } else {
+    "{seen.name()} is no longer on the shelf."
   }
-
-  @saved.change(it => it.give_away(id))
-  @news = "{name} has gone to a good home."
 }
 
 pub fn start_over() {

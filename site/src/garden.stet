@@ -217,13 +217,17 @@ pub fn Garden.bring_to_bench(edit self, id: Int) {
   @shelf[index] = replace(edit @bench, chosen)
 }
 
-pub fn Garden.give_away(edit self, id: Int) {
+// Returns false unless the plant is on the shelf just as the player saw it. Its id wouldn't do,
+// since another tab may have grown the plant, or started over and used the id again.
+pub fn Garden.give_away(edit self, seen: Specimen) -> Bool {
+  claim result == (old @shelf).has(seen)
   claim @bench == old @bench
-  claim every other in old @shelf { @shelf.has(other) == (other.id != id) }
-  claim @shelf == (old @shelf).filter(other => other.id != id)
+  claim every other in old @shelf { @shelf.has(other) == (other != seen) }
+  claim @shelf == (old @shelf).filter(other => other != seen)
 
-  index = @shelf.find_where(other => other.id == id) else return
+  index = @shelf.find(seen) else return false
   _ = @shelf.remove(index)
+  true
 }
 
 // Puts a new plant on the bench, and the one that was there on the shelf.
@@ -249,8 +253,8 @@ fn find_way_out(edit garden: Garden, seed: u32) {
   claim garden.bench.plant.tip.has(:green) and garden.bench.plant.tip.has(:white)
 
   // The shelf needs room for the plant that's on the bench, and for a cutting.
-  if garden.shelf.size == 16 { garden.give_away(garden.shelf[0].id) }
-  if garden.shelf.size == 15 { garden.give_away(garden.shelf[0].id) }
+  if garden.shelf.size == 16 { _ = garden.give_away(copy garden.shelf[0]) }
+  if garden.shelf.size == 15 { _ = garden.give_away(copy garden.shelf[0]) }
   garden.adopt(nursery.young_plant(seed))
   _ = garden.cut_above(0)
 }

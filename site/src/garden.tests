@@ -22,7 +22,7 @@ test "a full shelf refuses a cutting or a new plant, but not a pinched tip" {
   expect garden.cut_above(0) fails :shelf_is_full
   expect garden.cut_above(1) is none
   expect garden.cut_above(1) fails :no_sleeping_bud
-  garden.give_away(3)
+  expect garden.give_away(copy garden.shelf[12])
   expect garden.cut_above(0) is not none
 }
 
@@ -35,7 +35,7 @@ test "the album and the streaks outlast a cut, a swap, a gift and a new plant" {
   expect garden.album == earned
   garden.bring_to_bench(1)
   expect garden.album == earned
-  garden.give_away(0)
+  expect garden.give_away(copy garden.shelf[0])
   expect garden.album == earned and garden.shelf.is_empty()
   garden.adopt(plant_of([all_green]))
   expect garden.album == earned

@@ -5,17 +5,17 @@ import ./game
 import ./garden { Specimen, shelf_size }
 import ./thumbnail { Thumbnail }
 
-action ask_to_give_away(id: Int, name: Text) {
+action ask_to_give_away(specimen: Specimen) {
   skip if running
 
   detail = "It goes to a good home, and you can't get it back."
   if await dialog.confirm(
-    "Give {name} away?",
+    "Give {specimen.name()} away?",
     detail: detail,
     accept: "Give away",
     is_destructive: true,
   ) {
-    game.give_away(id, name)
+    game.give_away(specimen)
   }
 }
 
@@ -72,7 +72,7 @@ view Place(specimen: Specimen) {
     <button
       class="give"
       aria-label="Give {specimen.name()} away"
-      on.click={ask_to_give_away(specimen.id, specimen.name())}
+      on.click={ask_to_give_away(specimen)}
     >
       <Icon name={icons.x}/>
     </button>

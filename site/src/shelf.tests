@@ -134,6 +134,7 @@ test "a yes doesn't give away a new plant that has the name of the one that was 
   wait(200ms)
   tab.click("Give away")
   expect saved_garden(tab).shelf.map(it => it.name()) == ["Pip"]
+  expect tab.texts(css(".news")) == ["Pip has changed in another tab, and wasn't given away."]
 }
 
 type Meanwhile = nothing | grow_bench | give_it_away | fetch_it | grow_it | cut_it | start_over
@@ -143,7 +144,7 @@ fn after(meanwhile: Meanwhile, take garden: Garden) -> Garden {
   match meanwhile {
     :nothing => {}
     :grow_bench => _ = garden.pass_day(calm())
-    :give_it_away => garden.give_away(1)
+    :give_it_away => _ = garden.give_away(copy garden.shelf[0])
     :fetch_it => garden.bring_to_bench(1)
     :grow_it | :cut_it => {
       garden.bring_to_bench(1)
