@@ -2,6 +2,7 @@ import test_tabs { css, wait }
 import ./cells { from_sketch }
 import ./garden { Garden }
 import ./geometry
+import ./nursery
 import ./pose
 import ./samples { all_green, half_moon, plant_of, streaked }
 import ./visits { click_node, on_stage, open_with, saved_garden, stem_colors }
@@ -36,6 +37,20 @@ test "clicking a leaf chooses its bud, and a drag that ends on the stem doesn't"
   tab.point_at(css(".stage"), stem.x, stem.y)
   tab.pointer_up()
   expect tab.is_visible("Pinch above bud 3")
+}
+
+test "clicking a leaf by its point, or where it's close to the stem, chooses its own bud" {
+  first = nursery.first_plant()
+  tab = open_with(Garden(first))
+  frond = pose.joints(first, pose.Stance { turn: pose.turn_to_face(2) })[0].frond(1.0, 0.0)
+  (across, along) = each((-0.42, 0.0), (0.0, 0.97))
+  (sin, cos) = (frond.rotation.sin() * frond.length, frond.rotation.cos() * frond.length)
+  point = frond.end.moved(across * cos - along * sin, across * sin + along * cos)
+  place = on_stage(tab, first, point)
+  tab.point_at(css(".stage"), place.x, place.y)
+  tab.pointer_down()
+  tab.pointer_up()
+  expect tab.texts(css(".bud h2")) == ["Bud 1"]
 }
 
 test "a double click cuts once" {
