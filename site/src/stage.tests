@@ -1,8 +1,9 @@
-import test_tabs { TestColor, css, wait }
+import test_tabs { BrowserTab, TestColor, css, wait }
 import ./garden { Garden }
 import ./samples { all_green, all_white, half_moon, plant_of }
 import ./visits { on_stage, open_with, saved_garden, stem_colors, tissue_at }
 import ./geometry { Point }
+import ./plant { Plant }
 import ./pose
 
 with test_tabs
@@ -100,4 +101,41 @@ test "the plant turns to show a new leaf's bud" {
   tab.click("Grow a leaf")
   wait(3500ms)
   expect stem_colors(tab, saved_garden(tab).bench.plant) == [:green, :green]
+}
+
+test "wherever a leaf is painted, a tap there finds its node" {
+  set_time_limit(2m)
+
+  // A tall plant has a leaf at every angle, and some overlap. Just one of them is white.
+  index = each(0..8)
+  var stems = List.filled(8, all_green)
+  stems[index] = all_white
+  shown = plant_of(stems)
+  tab = open_with(Garden(shown))
+  stance = pose.Stance { turn: pose.turn_to_face(6) }
+  joints = pose.joints(shown, stance)
+  middle = joints[index].frond(1.0, 0.0).middle()
+  var tried = 0
+  for dx in -110..=110 by 11 {
+    for dy in -110..=110 by 11 {
+      point = middle.moved(F64(dx), F64(dy))
+      if joints.any(joint => is_by_stem(point, joint)) { continue }
+      if not is_white_around(tab, shown, point) { continue }
+      expect pose.node_at(shown, stance, point) == index
+      tried += 1
+    }
+  }
+
+  expect tried >= 5
+}
+
+fn is_by_stem(point: Point, joint: pose.Joint) -> Bool {
+  (point.x - joint.center.x).abs() < 30.0 and (point.y - joint.center.y).abs() < 64.0
+}
+
+// This passes over a stalk, and a glimpse through a split in another leaf.
+fn is_white_around(tab: BrowserTab, shown: Plant, point: Point) -> Bool {
+  [(0.0, 0.0), (-5.0, 0.0), (5.0, 0.0), (0.0, -5.0), (0.0, 5.0)].all(
+    ((dx, dy)) => tissue_at(tab, shown, point.moved(dx, dy)) == :white
+  )
 }
