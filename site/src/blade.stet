@@ -56,6 +56,11 @@ pub fn sector(side: Side, from: F64, to: F64) -> List<Point> {
   out + along + back
 }
 
+// Whether a point is within the blade's outline, which takes in its splits and holes.
+pub fn covers(point: Point) -> Bool {
+  Side.all.any(side => geometry.is_inside(point, sector(side, 0.0, last_band)))
+}
+
 // The cells that founded one side of a leaf, from the midrib outward.
 spec fn from_midrib(leaf: Leaf, side: Side) -> [Cell] {
   if side == :left { leaf.founders[..8].reversed() } else { leaf.founders[8..] }

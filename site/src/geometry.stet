@@ -12,6 +12,18 @@ pub fn Point.moved(self, dx: F64, dy: F64) -> Point { Point { x: @x + dx, y: @y 
 
 pub fn Point.distance_to(self, other: Point) -> F64 { (@x - other.x).hypot(@y - other.y) }
 
+// A point is inside a shape if a line from it to the right crosses the edge an odd number of times.
+pub fn is_inside(point: Point, edge: [Point]) -> Bool {
+  var crossings = 0
+  for index, from in edge {
+    to = edge[(index + 1) % edge.size]
+    if (from.y > point.y) == (to.y > point.y) { continue }
+    if point.x < mix(from.x, to.x, (point.y - from.y) / (to.y - from.y)) { crossings += 1 }
+  }
+
+  crossings % 2 == 1
+}
+
 // A point along the curve that leaves `from` and reaches `to`, bending toward `control`.
 pub fn on_curve(from: Point, control: Point, to: Point, share: F64) -> Point {
   from.toward(control, share).toward(control.toward(to, share), share)

@@ -155,7 +155,7 @@ fn bud_line(joint: Joint, cells_across: F64) -> List<Point> {
     rise = F64(step) / F64(steps)
     offset = (cells_across - F64(bud_size / 2)) * cell_angle * (1.0 - rise.powi(2))
     angle = (joint.angle + offset).clamp(-edge, edge)
-    bulge = 7.0 * (rise * 2.2).sin() * geometry.ramp(joint.angle.cos(), -0.6, 0.0)
+    bulge = pose.bud_bulge * (rise * 2.2).sin() * geometry.ramp(joint.angle.cos(), -0.6, 0.0)
     joint.center.moved(
       angle.sin() * (stem_radius + bulge),
       angle.cos() * stem_radius * tilt - 2.0 - rise * 27.0,

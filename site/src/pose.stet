@@ -1,6 +1,7 @@
 // Where each part of a plant is in its picture. The soil is at (0, 0), and y runs downward. An
 // angle round the stem is in radians, and is 0 for what faces the viewer and positive to the right.
 import math { pi, tau }
+import ./blade
 import ./cells { Ring, ring_size }
 import ./geometry { Point, mix, ramp }
 import ./leaf { Leaf }
@@ -10,6 +11,8 @@ pub const stem_radius = 22.0
 pub const cell_angle = tau / F64(ring_size)
 pub const stump_height = 36.0
 pub const lowest_node_height = 44.0
+pub const bud_bulge = 7.0
+const tap_reach = 48.0
 const node_spacing = 64.0
 const shoot_spacing = 86.0
 const shoot_offset = 27.0
@@ -173,6 +176,15 @@ pub fn Frond.middle(self) -> Point {
   @end.moved(-@rotation.sin() * @length * 0.33, @rotation.cos() * @length * 0.33)
 }
 
+fn Frond.covers(self, point: Point) -> Bool {
+  (dx, dy) = (point.x - @end.x, point.y - @end.y)
+  (sin, cos) = (@rotation.sin(), @rotation.cos())
+  blade.covers(Point {
+    x: (dx * cos + dy * sin) / (@length * @openness),
+    y: (dy * cos - dx * sin) / @length,
+  })
+}
+
 // A plant's leaves, from the farthest to the nearest.
 pub fn fronds(joints: [Joint], stance: Stance) -> List<Frond> {
   claim is_permutation(result.map(frond => frond.leaf), joints.map(joint => joint.node.leaf()))
@@ -194,23 +206,25 @@ pub fn height_of(plant: Plant) -> F64 {
   175.0 - top.center.y
 }
 
-// The node whose bud or leaf is at a point. The stem comes first, and then the nearest leaf.
+// The node whose bud or leaf is at a point. The stem comes first, and then the nearest leaf. Where
+// there's no leaf, a tap that just misses the stem counts too.
 pub fn node_at(plant: Plant, stance: Stance, point: Point) -> Int? {
   all = joints(plant, stance)
-  var best: Int? = none, best_score = 0.0
-  for index, joint in all {
-    frond = joint.frond(1.0, stance.sway)
-    from_bud = joint.center.moved(0.0, -13.0).distance_to(point)
-    score = if from_bud < 48.0 {
-      100.0 - from_bud
-    } else if frond.middle().distance_to(point) < frond.length * 0.6 {
-      2.0 + frond.depth
-    } else {
-      0.0
-    }
-
-    if score > best_score { (best, best_score) = (index, score) }
+  closest = all.min_by(joint => joint.distance_to(point)) else panic("a plant has a node")
+  is_near = closest.distance_to(point) < tap_reach
+  is_on_stem = is_near and closest.spans(point.x)
+  if not is_on_stem and fronds(all, stance).last_where(frond => frond.covers(point)) is some(hit) {
+    return all.find_where(joint => joint.center == hit.base)
   }
 
-  best
+  if is_near { all.find(closest) } else { none }
 }
+
+// Whether the stem reaches this far across, with its bud, which may stand out on one side.
+fn Joint.spans(self, x: F64) -> Bool {
+  bulge = @angle.sin() * bud_bulge
+  min(bulge, 0.0) - stem_radius <= x - @center.x <= max(bulge, 0.0) + stem_radius
+}
+
+// How far a point is from the middle of the stem, level with this node's bud.
+fn Joint.distance_to(self, point: Point) -> F64 { @center.moved(0.0, -13.0).distance_to(point) }

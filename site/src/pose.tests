@@ -17,3 +17,13 @@ test "a stripe runs straight on past a node" {
     expect below.angle_of(place).is_near(above.angle_of(continued), 0.001)
   }
 }
+
+test "a tap on a bud finds its node, even with a leaf in front, and one on the wall finds none" {
+  plant = plant_of(List.filled(8, half_moon))
+  stance = Stance { turn: F64(each(0..32)) * cell_angle }
+  for index, joint in joints(plant, stance) {
+    expect node_at(plant, stance, joint.bud_center()) == index
+  }
+
+  expect node_at(plant, stance, Point { x: 280.0, y: 100.0 }) is none
+}

@@ -120,8 +120,8 @@ test "wherever a leaf is painted, a tap there finds its node" {
     for dy in -110..=110 by 11 {
       point = middle.moved(F64(dx), F64(dy))
       if joints.any(joint => is_by_stem(point, joint)) { continue }
-      if not is_white_around(tab, shown, point) { continue }
-      expect pose.node_at(shown, stance, point) == index
+      if tissue_at(tab, shown, point) != :white { continue }
+      expect pose.node_at(shown, stance, point) == index or is_sliver(tab, shown, point)
       tried += 1
     }
   }
@@ -129,13 +129,14 @@ test "wherever a leaf is painted, a tap there finds its node" {
   expect tried >= 5
 }
 
+// The stem is white by a white leaf's node, and so is the tip if that's the top one.
 fn is_by_stem(point: Point, joint: pose.Joint) -> Bool {
-  (point.x - joint.center.x).abs() < 30.0 and (point.y - joint.center.y).abs() < 64.0
+  (point.x - joint.center.x).abs() < 30.0 and -90.0 < point.y - joint.center.y < 64.0
 }
 
-// This passes over a stalk, and a glimpse through a split in another leaf.
-fn is_white_around(tab: BrowserTab, shown: Plant, point: Point) -> Bool {
-  [(0.0, 0.0), (-5.0, 0.0), (5.0, 0.0), (0.0, -5.0), (0.0, 5.0)].all(
-    ((dx, dy)) => tissue_at(tab, shown, point.moved(dx, dy)) == :white
+// Whether some white is too thin to be a blade, as a stalk is, or a glimpse through another leaf.
+fn is_sliver(tab: BrowserTab, shown: Plant, point: Point) -> Bool {
+  [(-5.0, 0.0), (5.0, 0.0), (0.0, -5.0), (0.0, 5.0)].any(
+    ((dx, dy)) => tissue_at(tab, shown, point.moved(dx, dy)) != :white
   )
 }
