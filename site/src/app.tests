@@ -16,7 +16,7 @@ test "a first visit has a plant that's ready to grow or to cut" {
   expect tab.has_text(css(".prospects"), "straddles both colors")
 }
 
-test "a saved garden that can't be read gives way to a new one" {
+test "a saved garden that can't be read gives way to a new one, and the page says so" {
   tab = open_blank_tab()
   tab.store(
     :local,
@@ -25,6 +25,13 @@ test "a saved garden that can't be read gives way to a new one" {
   )
   tab.visit("/")
   expect tab.name_of(css(".stage")) == "Alba, a plant with 4 leaves"
+  expect tab.texts(css(".news")) == ["Your saved garden couldn't be read, so this is a new one."]
+
+  // The first move saves the new garden, and puts the old text aside.
+  unread = tab.stored(:local, "garden")
+  tab.click("Cut above bud 3")
+  expect tab.has_text(css(".news"), "Bud 3 wakes")
+  expect tab.stored(:local, "garden.unread") == unread
 }
 
 test "the game goes on when the browser can't save it" {
