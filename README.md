@@ -67,7 +67,7 @@ The animations, the roots, the stalks and what's in the downloaded photo have no
 
 ## What's checked as it runs
 
-A saved garden is checked as it's read: each plant has 1 to 8 nodes, rings of 32 cells and less than a leaf's worth of sugar, the shelf has at most 16 plants, no two plants share an id, and the streak is from 0 to the best. One that fails gives way to a new garden. The moves are proved to keep all of that true.
+A saved garden is checked as it's read: each plant has 1 to 8 nodes, rings of 32 cells and less than a leaf's worth of sugar, the shelf has at most 16 plants, no two plants share an id, and the streak is from 0 to the best. The moves are proved to keep all of that true. A save that fails the check gives way to a new garden, and the page says so. Its text is kept in the browser under "garden.unread", though the page has no way to bring it back.
 
 ## The code
 

@@ -34,6 +34,13 @@ test "a saved garden that can't be read gives way to a new one, and the page say
   expect tab.stored(:local, "garden.unread") == unread
 }
 
+test "a garden whose save is damaged while the page is open is kept" {
+  tab = open_with(Garden(plant))
+  tab.store(:local, "garden", "\{")
+  tab.click("Get a nursery plant")
+  expect saved_garden(tab).shelf.map(it => it.plant) == [plant]
+}
+
 test "the game goes on when the browser can't save it" {
   tab = open_with(Garden(plant))
   tab.set_storage_full(true)

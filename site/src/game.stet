@@ -7,6 +7,7 @@ import ./leaf { Leaf }
 import ./nursery
 
 const welcome = "Grow a leaf, or drag the plant to read its stripes. Tap a bud to choose it."
+const unreadable = "Your saved garden couldn't be read, so this is a new one."
 const no_room = "The shelf is full. Give a plant away to make room."
 
 live saved = storage.slot(
@@ -31,7 +32,7 @@ pub fn choose(index: Int) {
 }
 
 // What has just happened, in a sentence.
-pub var news: Text = welcome
+pub var news: Text = if @saved.is_unreadable { unreadable } else { welcome }
 
 // Lets days pass until the plant has paid for a leaf. If that's cut short, it keeps what it saved.
 pub action grow() {
