@@ -1,5 +1,5 @@
 import json
-import test_tabs { becomes_true, css, open_blank_tab, open_tab, wait }
+import test_tabs { becomes_true, css, open_blank_tab, open_tab, role, wait }
 import ./garden { Garden }
 import ./nursery
 import ./samples { all_green, half_moon, plant_of, streaked }
@@ -63,6 +63,18 @@ test "it can be played by the keys, which stop at the ends of the stem" {
   wait(2s)
   garden = saved_garden(tab)
   expect garden.bench.plant.nodes.size == 2 and garden.shelf[0].plant.nodes.size == 2
+}
+
+test "a player with only a keyboard is told what the shelf's moon and the camera mean" {
+  var garden = Garden(plant)
+  garden.adopt(plant_of([all_green]))
+  (button, hint) =
+    each(("Put Alba on the bench", "It has a half-moon leaf"), ("Save a photo", "Save a photo"))
+  tab = open_with(garden)
+  tab.press_in(button, "shift+tab")
+  tab.press("tab")
+  wait(500ms)
+  expect tab.is_focused(button) and tab.texts(role(:tooltip)) == [hint]
 }
 
 test "the keys do nothing behind the help" {
