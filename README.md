@@ -81,4 +81,4 @@ It's all in site/src.
 | State | game, commands, photo |
 | Views | app, bench, stage, shelf, help, album_page, the three cards, portrait, slice, thumbnail |
 
-The page uses Stet's look, icons, dialogs, toasts, shortcuts and gestures. It leaves out extra/sortable, since the shelf isn't put in order by hand, and extra/zoomable, since a drag turns the plant and the picture fits itself. It leaves out extra/undo because a cut is meant to be final, and widgets/tooltips because its few hints are short enough for a `title`.
+The page uses Stet's look, icons, dialogs, toasts, tooltips, shortcuts and gestures. It leaves out extra/sortable, since the shelf isn't put in order by hand, and extra/zoomable, since a drag turns the plant and the picture fits itself. It leaves out extra/undo because a cut is meant to be final.

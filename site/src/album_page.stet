@@ -8,7 +8,7 @@ live album = game.garden.album
 pub view Scores() {
   <dl class="scores">
     <div><dt>"Day"</dt><dd>{game.garden.day.with_commas()}</dd></div>
-    <div title="New leaves in a row that had both colors">
+    <div data-tip="New leaves in a row that had both colors">
       <dt>"Streak"</dt><dd>"{@album.streak}"</dd>
     </div>
     <div><dt>"Best"</dt><dd>"{@album.best_streak}"</dd></div>

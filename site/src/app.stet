@@ -1,5 +1,6 @@
 import widgets/dialog
 import widgets/toasts
+import widgets/tooltips
 import ./album_page { AlbumPage, Scores }
 import ./bench { Bench }
 import ./bud_card { BudCard }
@@ -36,6 +37,7 @@ view Page() {
       <AlbumPage/>
     </main>
     <toasts.ToastList/>
+    <tooltips.Tooltips/>
     <dialog.ConfirmDialog/>
   </div>
 }

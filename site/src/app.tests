@@ -74,7 +74,7 @@ test "a player with only a keyboard is told what the shelf's moon and the camera
   tab.press_in(button, "shift+tab")
   tab.press("tab")
   wait(500ms)
-  expect tab.is_focused(button) and tab.texts(role(:tooltip)) == [hint]
+  expect tab.is_focused(role(:button, button)) and tab.texts(role(:tooltip)) == [hint]
 }
 
 test "the keys do nothing behind the help" {

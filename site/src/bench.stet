@@ -30,7 +30,7 @@ pub view Bench() {
     <button
       class="round photo"
       aria-label="Save a photo"
-      title="Save a photo"
+      data-tip="Save a photo"
       on.click={stage.take_photo()}
     >
       <Icon name={icons.camera}/>

@@ -55,18 +55,19 @@ pub view Shelf() {
 }
 
 view Place(specimen: Specimen) {
+  live has_half_moon = specimen.plant.leaves().any(leaf => leaf.pattern() == :half_moon)
+
   <li>
     <button
       class="plain fetch"
       aria-label="Put {specimen.name()} on the bench"
+      data-tip={if @has_half_moon { some("It has a half-moon leaf") } else { none }}
       on.click={fetch(event, specimen.id)}
     >
       <Thumbnail specimen={specimen} day={game.garden.day}/>
       <span class="name">
         {specimen.name()}
-        if specimen.plant.leaves().any(leaf => leaf.pattern() == :half_moon) {
-          <span class="moon" title="It has a half-moon leaf">" ◐"</span>
-        }
+        if @has_half_moon { <span class="moon">" ◐"</span> }
       </span>
     </button>
     <button
