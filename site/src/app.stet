@@ -12,9 +12,12 @@ import ./help { Help }
 import ./shelf { Shelf }
 import ./sugar_card { SugarCard }
 
-// What can't be got back is asked about first, whichever button or key leads there.
+// Giving a plant away and starting over are asked about first, whichever button or key leads there.
 claim before Garden.give_away(_, _) { dialog.confirm returned true }
 claim before game.start_over() { dialog.confirm returned true }
+
+// Nothing else makes a new garden, but for the one that stands in while none is saved.
+claim never uses Garden.new except [game.start_over, game.saved]
 
 view Page() {
   <div class="page light" on.keydown={commands.press(event)}>

@@ -4,6 +4,8 @@ import ./cells { Ring, from_sketch }
 import ./plant { Luck, Node, Plant, is_growing }
 
 pub fn draw_luck(seed: u32) -> Luck {
+  claim every challenge in result.contest { 1 <= challenge.offset.abs() <= 2 }
+
   var rng = random.new(seed)
   Luck { contest: cells.draw_contest(edit rng), seed }
 }
