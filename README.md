@@ -7,7 +7,7 @@ A small game about a variegated houseplant. Green and white cells share its stem
 - **Cut above a bud** that straddles both colors. It becomes the new tip, and the top goes on your shelf. Tap a cutting there to grow it on.
 - Keep up a streak of two-colored leaves, and fill the album with all seven patterns, including the half-moon.
 
-The arrow keys turn the plant and choose a bud, G grows and C cuts. The garden is saved in the browser, and the camera button downloads a picture of the plant.
+The arrow keys turn the plant and choose a bud, G grows and C cuts. The garden is saved in the browser, though one that crashes can lose the last minute of play. The camera button downloads a picture of the plant.
 
 It's written in Stet, whose pages are experimental, and it has been tried only in Chromium. Running it needs Node 22.15 or later, and the page tests need Chromium.
 
@@ -53,7 +53,7 @@ These hold for every garden and all luck. A proof says nothing of a call that pa
 
 - The founders on each side of a leaf have equal shares of its flecks, each in its own color. Where the flecks fall is only tested.
 - The shapes that are worked out for a plant have each node's own leaf, once, and the stripes of its nodes, shoots and tip. Placing and painting them is only tested.
-- No button or key gives a plant away or starts over unless a question was answered with a yes. That it's the right question about the right plant is only tested. This proof rests on Stet's experimental model of a page.
+- No button or key gives a plant away or starts over unless a question was answered with a yes. That it's the right question about the right plant is only tested. A cut is final too, and isn't asked about. This proof rests on Stet's experimental model of a page.
 
 ## What's only tested
 
