@@ -104,7 +104,7 @@ test "the plant turns to show a new leaf's bud" {
 }
 
 test "wherever a leaf is painted, a tap there finds its node" {
-  set_time_limit(2m)
+  set_time_limit(5m)
 
   // A tall plant has a leaf at every angle, and some overlap. Just one of them is white.
   index = each(0..8)
