@@ -9,6 +9,10 @@ pub const half_moon = "................################"
 // This stem's leaf has 11 green cells, and its bud is "#..#####".
 pub const streaked = "########...##..#################"
 
+// Each of these stems has both colors, but its bud has only one.
+pub const green_bud = "........########################"
+pub const white_bud = "........................########"
+
 // A plant with a node for each sketch, from the soil upward.
 pub fn plant_of(stems: [Str]) -> Plant {
   var nodes = List<Node>()
