@@ -63,7 +63,20 @@ pub type Garden {
     }
   }
 
+  // No move costs a tip a color, unless the plant gains a leaf by it or gives up a cutting.
+  claim every method {
+    every was in old @specimens() {
+      every now in @specimens() {
+        now.id != was.id or not only_lost_a_color(was.plant, now.plant)
+      }
+    }
+  }
+
 pub Garden is Json
+
+spec fn only_lost_a_color(was: Plant, now: Plant) -> Bool {
+  now.nodes.size == was.nodes.size and any cell in was.tip { not now.tip.has(cell) }
+}
 
 spec fn Garden.specimens(self) -> [Specimen] { [@bench] + @shelf }
 
