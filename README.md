@@ -24,6 +24,7 @@ The brief left these open, so they were decided here.
 
 - Only leaves count toward sugar. Each day a green cell makes 4, and every cell eats 1. A leaf costs 300 and uses up all that was saved. A plant that's at most a quarter green stops growing, but nothing dies.
 - A bud wakes only once, and each of its cells divides into four to fill the new tip. A cut above the top bud only pinches out the tip, and gives no cutting.
+- A pinch asks first exactly when the tip has a color that the bud lacks. Asking stops any growing, and the plant keeps its sugar. A yes pinches only if the plant is still on the bench just as the player saw it, and otherwise the page says why. Every other cut takes one press.
 - A plant has at most 8 leaves, and the shelf holds 16 plants. When it's full, a cut that would give a cutting is refused until a plant is given away.
 - Only the plant on the bench grows. A cutting starts with no sugar, and is potted when it opens a leaf. Its roots are for show.
 - The nursery has another plant whenever the shelf has room, so the game can't be lost.
@@ -32,7 +33,7 @@ The brief left these open, so they were decided here.
 
 These hold for every garden and all luck. A proof says nothing of a call that panics, as one would if a saved day or count were edited to be near the largest number.
 
-**The brief's rules** are proved of a plant, and again of the garden's two moves that the page calls, `pass_day` and `cut_above`. No other move can change a plant.
+**The brief's rules** are proved of a plant, and again of the garden's three moves that the page calls, `pass_day`, `cut_above` and `pinch`. No other move can change a plant.
 
 - **A bud starts with exactly the cells at its place on the stem,** four of each and in the same order.
 - **A wholly green tip stays green,** and its leaves are green. Likewise for white: a color that the tip has lost never comes back by growing.
@@ -42,7 +43,8 @@ These hold for every garden and all luck. A proof says nothing of a call that pa
 **The rest of the game** (cells, leaf, plant, garden, album, nursery and advice)
 
 - A challenger is one or two places away. Of the 100 numbers that can be drawn for a challenge, a green one wins with 52 and a white one with 28. The new node is the tip after those challenges, and the tip goes on from it, 135 degrees round.
-- A cut is refused only if there's no sleeping bud there or no room for the cutting, and a refused cut changes nothing. A cut wakes only its own bud. A cutting has the old tip and no sugar, and is potted when it opens a leaf.
+- A cut is refused only if there's no sleeping bud there, if there's no room for the cutting, or if it's a pinch that has to be asked about, and a refused cut changes nothing. A cut wakes only its own bud. A cutting has the old tip and no sugar, and is potted when it opens a leaf.
+- **Only one move, `pinch`, can cost a tip a color with no new leaf or cutting to show for it.** It's made exactly when the plant that the player saw is on the bench, unchanged, with its top bud asleep.
 - Only the plant on the bench grows. No move loses a plant but giving it away, and that removes only that one, and only if it's still just as the player saw it.
 - **The album and the streaks change only when a leaf opens.** It's counted once, under its own pattern, and kept if it's the first. The streak goes up by one if it has both colors, and else back to 0. No move lowers the best streak or takes anything from the album. Starting over isn't a move, and replaces the whole garden.
 - A leaf is called a half-moon exactly when one side is all white and the other all green, and all green or a ghost exactly when it has one color. It's marbled if its color changes four times or more. Any other is a splash with up to 4 white cells, a snowdrift with up to 4 green ones, and else sectoral.
@@ -53,7 +55,10 @@ These hold for every garden and all luck. A proof says nothing of a call that pa
 
 - The founders on each side of a leaf have equal shares of its flecks, each in its own color. Where the flecks fall is only tested.
 - The shapes that are worked out for a plant have each node's own leaf, once, and the stripes of its nodes, shoots and tip. Placing and painting them is only tested.
-- No button or key gives a plant away or starts over unless a question was answered with a yes. That it's the right question about the right plant is only tested. A cut is final too, and isn't asked about. This proof rests on Stet's experimental model of a page.
+- No button or key gives a plant away or starts over unless a question was answered with a yes. That it's the right question about the right plant is only tested.
+- **No pinch costs the tip a color without a yes** to "Pinch out Alba's tip?", asked of that very plant and by its own name. The code that asks saves nothing but that pinch, so a no saves nothing. That asking stops the growing, and the color that the question names, are only tested.
+
+The proofs about buttons, keys and questions rest on Stet's experimental model of a page.
 
 ## What's only tested
 

@@ -16,6 +16,12 @@ import ./sugar_card { SugarCard }
 claim before Garden.give_away(_, _) { dialog.confirm returned true }
 claim before game.start_over() { dialog.confirm returned true }
 
+// So is a pinch that loses a color, and the yes has to be about the very plant that's pinched.
+claim before Garden.pinch(_, seen) {
+  game.agrees_to_pinch(seen) returned true
+    and dialog.confirm("Pinch out {seen.name()}'s tip?") returned true
+}
+
 // Nothing else makes a new garden, but for the one that stands in while none is saved.
 claim never uses Garden.new except [game.start_over, game.saved]
 

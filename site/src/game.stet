@@ -1,5 +1,6 @@
 // The player's garden, which is saved in the browser, and what they can do to it.
 import storage
+import widgets/dialog
 import widgets/toasts
 import ./advice { advice_for }
 import ./garden { Garden, Specimen }
@@ -74,10 +75,59 @@ fn announce(opened: Leaf, streak_before: Int) {
 pub fn cut() {
   index = @chosen
   taken = @saved.change(it => it.cut_above(index)) catch refusal {
-    if refusal == :shelf_is_full { @news = no_room }
+    match refusal {
+      :no_sleeping_bud => {}
+      :shelf_is_full => @news = no_room
+      :would_lose_color => {
+        // If the refusal brought word of another tab's move, that has cleared the choice.
+        @choice = index
+        ask_to_pinch(@garden.bench)
+      }
+    }
+
     return
   }
 
+  show_cut(index, taken)
+}
+
+action ask_to_pinch(seen: Specimen) {
+  skip if running
+
+  // Nothing is saved but the pinch itself, so a no leaves the garden as it was.
+  claim never uses Storage.set except [pinch]
+
+  if grow.running {
+    @news = "{seen.name()} has stopped growing, and keeps the sugar that it saved."
+  }
+
+  grow.stop()
+  if await agrees_to_pinch(seen) { pinch(seen) }
+}
+
+// A bud that lacks one color is all of the other.
+fn agrees_to_pinch(seen: Specimen) -> Bool {
+  color = seen.plant.nodes[seen.plant.nodes.size - 1].bud()[0]
+  await dialog.confirm(
+    "Pinch out {seen.name()}'s tip?",
+    detail: "The new tip would be all {color.name}, and there's no cutting.",
+    accept: "Pinch out",
+    is_destructive: true,
+  )
+}
+
+// Another tab may have changed the plant, or moved it, while the player was being asked.
+fn pinch(seen: Specimen) {
+  if @saved.change(it => it.pinch(seen)) {
+    show_cut(seen.plant.nodes.size - 1, none)
+  } else if @garden.bench.id == seen.id {
+    @news = "{seen.name()} has changed in another tab, and wasn't pinched."
+  } else {
+    @news = "{seen.name()} is no longer on the bench, and wasn't pinched."
+  }
+}
+
+fn show_cut(index: Int, taken: Specimen?) {
   grow.stop()
   @choice = index
   @news = match taken {

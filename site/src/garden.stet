@@ -26,7 +26,7 @@ spec fn has_same_label(was: Specimen, now: Specimen) -> Bool {
   now.id == was.id and now.origin == was.origin and now.since_day == was.since_day
 }
 
-pub type Refusal = no_sleeping_bud | shelf_is_full
+pub type Refusal = no_sleeping_bud | shelf_is_full | would_lose_color
 
 pub type Garden {
   pub readonly bench: Specimen,
@@ -51,7 +51,7 @@ pub type Garden {
   claim every method { loses_nothing(old @album, @album) }
 
   // A plant changes only by growing or being cut, and leaves only by being given away.
-  claim every method except [pass_day, cut_above] {
+  claim every method except [pass_day, cut_above, pinch] {
     every was in old @specimens() {
       every now in @specimens() { now.id != was.id or now.plant == was.plant }
     }
@@ -63,8 +63,8 @@ pub type Garden {
     }
   }
 
-  // No move costs a tip a color, unless the plant gains a leaf by it or gives up a cutting.
-  claim every method {
+  // Only `pinch` can cost a tip a color without a new leaf or a cutting to show for it.
+  claim every method except [pinch] {
     every was in old @specimens() {
       every now in @specimens() {
         now.id != was.id or not only_lost_a_color(was.plant, now.plant)
@@ -149,16 +149,22 @@ pub fn Garden.pass_day(edit self, luck: Luck) -> Leaf? {
 fn Garden.refusal_to_cut(self, index: Int) -> Refusal? {
   if not @bench.plant.has_sleeping_bud(index) { return :no_sleeping_bud }
   if @is_shelf_full() and index < @bench.plant.nodes.size - 1 { return :shelf_is_full }
+  if @bench.plant.would_lose_color(index) { return :would_lose_color }
   none
 }
 
 // Cuts the bench's plant, and returns the cutting, which goes at the front of the shelf.
 pub fn Garden.cut_above(edit self, index: Int) -> Specimen? {
-  // A cut is refused only if there's no bud to wake, or no room for the leaves above it.
+  // A cut is refused only if there's no bud to wake, if there's no room for the leaves above it,
+  // or if it's a pinch and the tip has a color that the bud lacks.
   spec before = old @bench.plant
   spec count = before.nodes.size
   spec has_bud = 0 <= index < count and not before.nodes[index].is_awake
-  claim succeeds == (has_bud and (index == count - 1 or old @shelf.size < 16))
+  spec is_costly = has_bud
+    and index == count - 1
+    and any cell in before.tip { not before.nodes[index].stem[12..20].has(cell) }
+  claim succeeds == (has_bud and not is_costly and (index == count - 1 or old @shelf.size < 16))
+  claim (fails :would_lose_color) == is_costly
   claim if fails { identical(self, old self) }
 
   // The new tip has exactly the cells at the bud's place on the stem, four of each and in order.
@@ -214,6 +220,32 @@ pub fn Garden.cut_above(edit self, index: Int) -> Specimen? {
   @next_id += 1
   @shelf.insert(0, cutting)
   cutting
+}
+
+// Pinches out the tip, whatever colors that loses. It returns false unless the plant is on the
+// bench just as the player saw it, with its top bud asleep.
+pub fn Garden.pinch(edit self, seen: Specimen) -> Bool {
+  spec nodes = seen.plant.nodes
+  spec top = nodes[nodes.size - 1]
+  claim result == (old @bench == seen and not top.is_awake)
+  claim if not result { identical(self, old self) }
+
+  // As in any cut, that bud alone wakes, and the new tip has exactly its cells.
+  claim if result {
+    @bench.plant.nodes == nodes[..nodes.size - 1] + [Node { ..top, is_awake: true }]
+      and every place in 0..32 {
+        @bench.plant.tip[place] == top.stem[12 + (place + 12) % 32 / 4]
+      }
+  }
+
+  // The plant keeps its sugar, its label and its pot, and there's no cutting.
+  claim @bench.plant.sugar == old @bench.plant.sugar and @shelf == old @shelf
+  claim has_same_label(old @bench, @bench) and @bench.is_potted == old @bench.is_potted
+
+  index = seen.plant.nodes.size - 1
+  if @bench != seen or not @bench.plant.has_sleeping_bud(index) { return false }
+  _ = @bench.plant.cut_above(index)
+  true
 }
 
 // A plant from the shelf changes places with the one on the bench.

@@ -1,4 +1,4 @@
-import ./samples { all_green, all_white, calm, half_moon, plant_of, streaked }
+import ./samples { all_green, all_white, calm, green_bud, half_moon, plant_of, streaked, white_bud }
 
 test "a cutting goes to the shelf in a jar, and is potted when it opens a leaf" {
   var garden = Garden(plant_of([streaked, all_green]))
@@ -26,6 +26,14 @@ test "a full shelf refuses a cutting or a new plant, but not a pinched tip" {
   expect garden.cut_above(0) is not none
 }
 
+test "a pinch that loses a color is made only by `pinch`, and only once" {
+  var garden = Garden(plant_of([half_moon, each(green_bud, white_bud)]))
+  seen = copy garden.bench
+  expect garden.cut_above(1) fails :would_lose_color
+  expect garden.pinch(seen) and not cells.is_mixed(garden.bench.plant.tip)
+  expect not garden.pinch(seen) and not garden.pinch(copy garden.bench)
+}
+
 test "the album and the streaks outlast a cut, a swap, a gift and a new plant" {
   var garden = Garden(plant_of([all_green, half_moon]))
   for _ in 0..5 { _ = garden.pass_day(calm()) }
@@ -51,7 +59,7 @@ test "a garden that's full of starving white plants can grow a two-colored leaf 
   expect garden.pass_day(calm()) is not none and garden.album.streak == 1
 }
 
-type Move = grow(u32) | cut(u8) | fetch(u8) | adopt(u32)
+type Move = grow(u32) | cut(u8) | pinch | fetch(u8) | adopt(u32)
 
 fn all_leaves(garden: Garden) -> List<Leaf> {
   garden.shelf.flat_map(other => other.plant.leaves()) + garden.bench.plant.leaves()
@@ -64,6 +72,7 @@ test "no run of moves loses or repaints a leaf, and every garden can be saved" (
     match move {
       :grow(seed) => for _ in 0..5 { _ = garden.pass_day(nursery.draw_luck(seed)) }
       :cut(index) => _ = garden.cut_above(index % 8) catch _ { none }
+      :pinch => _ = garden.pinch(copy garden.bench)
       :fetch(id) => garden.bring_to_bench(id % 4)
       :adopt(seed) => if not garden.is_shelf_full() { garden.adopt(nursery.young_plant(seed)) }
     }

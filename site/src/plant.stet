@@ -159,6 +159,11 @@ pub fn Plant.has_sleeping_bud(self, index: Int) -> Bool {
   0 <= index < @nodes.size and not @nodes[index].is_awake
 }
 
+// Whether a cut above this bud would give no cutting, and so lose a color that the bud lacks.
+pub fn Plant.would_lose_color(self, index: Int) -> Bool {
+  index == @nodes.size - 1 and @tip.any(cell => not @nodes[index].bud().has(cell))
+}
+
 // Cuts the stem above a bud, which wakes and becomes the tip. What comes off is returned as a
 // cutting, unless it's only the old tip, which has no node to root from.
 pub fn Plant.cut_above(edit self, index: Int) -> Plant? {
