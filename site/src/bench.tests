@@ -1,0 +1,34 @@
+import test_tabs { BrowserTab, css, wait }
+import ./garden { Garden }
+import ./samples { half_moon, plant_of }
+import ./visits { open_with, saved_garden }
+
+with test_tabs
+
+const uncut = Garden(plant_of([half_moon, half_moon, half_moon]))
+
+fn open_small() -> BrowserTab {
+  tab = open_with(uncut)
+  tab.resize(700, 600)
+  tab
+}
+
+fn scroll_down(tab: BrowserTab, pixels: F64) {
+  tab.scroll_by(css(".stage"), 0.0, pixels)
+  wait(500ms)
+}
+
+fn is_bench_all_in_view(tab: BrowserTab) -> Bool {
+  box = tab.bounding_box(css(".bench"))
+  box.y > -1.0 and box.y + box.height < 601.0
+}
+
+test "down at the album, C brings the bench into view, and only a second C cuts" {
+  tab = open_small()
+  scroll_down(tab, 5000.0)
+  tab.press("c")
+  wait(500ms)
+  expect saved_garden(tab) == uncut and is_bench_all_in_view(tab)
+  tab.press("c")
+  expect saved_garden(tab).bench.plant.nodes.map(node => node.is_awake) == [false, true]
+}
