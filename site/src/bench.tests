@@ -32,3 +32,30 @@ test "down at the album, C brings the bench into view, and only a second C cuts"
   tab.press("c")
   expect saved_garden(tab).bench.plant.nodes.map(node => node.is_awake) == [false, true]
 }
+
+test "a key cuts exactly when some of the bench is on the screen" {
+  set_time_limit(2m)
+  (key, showing) = (each("c", "enter", "space"), each(-3.0, 3.0))
+  tab = open_small()
+
+  // The cut button keeps the focus when it's scrolled away.
+  tab.focus(css(".cut"))
+  box = tab.bounding_box(css(".bench"))
+  scroll_down(tab, box.y + box.height - showing)
+  tab.press(key)
+  wait(500ms)
+  expect saved_garden(tab).shelf.size == if showing > 0.0 { 1 } else { 0 }
+  expect is_bench_all_in_view(tab) == (showing < 0.0)
+}
+
+test "a key that's held doesn't go on to cut once it has brought the bench into view" {
+  key = each("c", "enter")
+  tab = open_small()
+  tab.focus(css(".cut"))
+  scroll_down(tab, 5000.0)
+  tab.key_down(key)
+  wait(500ms)
+  tab.key_repeat(key)
+  tab.key_up(key)
+  expect saved_garden(tab) == uncut and is_bench_all_in_view(tab)
+}
