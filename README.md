@@ -7,7 +7,7 @@ A small game about a variegated houseplant. Green and white cells share its stem
 - **Cut above a bud** that straddles both colors. It becomes the new tip, and the top goes on your shelf. Tap a cutting there to grow it on.
 - Keep up a streak of two-colored leaves, and fill the album with all seven patterns, including the half-moon.
 
-The arrow keys turn the plant and choose a bud, G grows and C cuts. The garden is saved in the browser, though one that crashes can lose the last minute of play. The camera button downloads a picture of the plant.
+The arrow keys turn the plant and choose a bud, G grows and C cuts. While no part of the bench is on the screen, a key that would cut scrolls it into view instead. The garden is saved in the browser, though one that crashes can lose the last minute of play. The camera button downloads a picture of the plant.
 
 It's written in Stet, whose pages are experimental, and it has been tried only in Chromium. Running it needs Node 22.15 or later, and the page tests need Chromium.
 
@@ -57,6 +57,7 @@ These hold for every garden and all luck. A proof says nothing of a call that pa
 - The shapes that are worked out for a plant have each node's own leaf, once, and the stripes of its nodes, shoots and tip. Placing and painting them is only tested.
 - No button or key gives a plant away or starts over unless a question was answered with a yes. That it's the right question about the right plant is only tested.
 - **No pinch costs the tip a color without a yes** to "Pinch out Alba's tip?", asked of that very plant and by its own name. The code that asks saves nothing but that pinch, so a no saves nothing. That asking stops the growing, and the color that the question names, are only tested.
+- No button or key makes a one-press cut unless the page has found some of the bench on the screen. Finding that is only tested.
 
 The proofs about buttons, keys and questions rest on Stet's experimental model of a page.
 

@@ -22,6 +22,9 @@ claim before Garden.pinch(_, seen) {
     and dialog.confirm("Pinch out {seen.name()}'s tip?") returned true
 }
 
+// No button or key cuts a plant without first finding the bench on the screen.
+claim before Garden.cut_above(_, _) { bench.is_on_screen returned true }
+
 // Nothing else makes a new garden, but for the one that stands in while none is saved.
 claim never uses Garden.new except [game.start_over, game.saved]
 

@@ -1,5 +1,6 @@
 // The plant on the bench, with its label and the buttons that act on it.
 import icons { Icon }
+import page
 import ./game
 import ./garden { Specimen }
 import ./nursery
@@ -18,6 +19,17 @@ live cut_label = if not game.plant.has_sleeping_bud(game.chosen) {
   "Pinch above bud {game.chosen + 1}"
 } else {
   "Cut above bud {game.chosen + 1}"
+}
+
+fn is_on_screen() -> Bool {
+  (width, height) = Window.size()
+  bench = page.rect("#bench") else panic("the page always has a bench")
+  bench.overlaps(page.Rect { x: 0.0, y: 0.0, width: F64(width), height: F64(height) })
+}
+
+// A key can ask for a cut while the bench is scrolled out of sight.
+pub fn cut_or_reveal() {
+  if is_on_screen() { game.cut() } else { Window.scroll_into_view("bench") }
 }
 
 pub view Bench() {
@@ -49,7 +61,7 @@ pub view Bench() {
       <button
         class="cut"
         aria-disabled={not game.plant.has_sleeping_bud(game.chosen)}
-        on.click={game.cut()}
+        on.click={cut_or_reveal()}
       >
         <Icon name={icons.scissors}/>{@cut_label}
       </button>

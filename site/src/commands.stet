@@ -1,5 +1,6 @@
 // The keyboard's shortcuts.
 import widgets/shortcuts { Command, Listener }
+import ./bench
 import ./game
 import ./stage
 
@@ -25,6 +26,7 @@ pub fn press(event: KeyEvent) {
     :bud_above => stage.show_bud(game.chosen + 1)
     :bud_below => stage.show_bud(game.chosen - 1)
     :grow => game.grow()
-    :cut => game.cut()
+    // A held key mustn't go on to cut the plant that it has just brought into view.
+    :cut => if not event.repeat { bench.cut_or_reveal() }
   }
 }
