@@ -1,5 +1,6 @@
-import test_tabs { BrowserTab, TestColor, css }
-import ./samples { half_moon, plant_of }
+import math
+import test_tabs { BrowserTab, TestColor, css, wait }
+import ./samples { all_green, all_white, half_moon, plant_of }
 import ./visits { on_stage, open_with, tissue_at }
 import ./garden { Garden }
 
@@ -42,4 +43,34 @@ test "on each side of the stem, a half-moon's stalk has its white where its blad
     == [[:white, :green], [:green, :white]]
   expect [left, right].map(frond => stalk_colors(tab, shown, frond))
     == [[:white, :green], [:green, :white]]
+}
+
+test "however a plant is turned, a stalk has the main color of each half of its leaf, on that side" {
+  set_time_limit(2m)
+
+  // The colors run from the leaf's left to its right, and a side that's half white counts as green.
+  (stem, colors) = each<(Str, List<Cell>)>(
+    (half_moon, [:white, :green]),
+    ("################................", [:green, :white]),
+    ("########.#.#.#..#.#.#.#.########", [:white, :green]),
+    ("........#.#.#.#...#.#.#.........", [:green, :white]),
+    (all_green, [:green]),
+    (all_white, [:white]),
+  )
+
+  shown = plant_of([stem])
+  tab = open_with(Garden(shown))
+  tab.set_reduced_motion(true)
+  var seen = List<List<Cell>>()
+  for eighths in 1..=8 {
+    tab.click("Turn left")
+    wait(100ms)
+    frond = pose.joints(shown, Stance { turn: F64(eighths) * math.tau / 8.0 })[0].frond(1.0, 0.0)
+
+    // Nearer to the stem, a blade hides its stalk.
+    if frond.end.x.abs() > 120.0 { seen.push(stalk_colors(tab, shown, frond)) }
+  }
+
+  // It's seen twice on the left, where a blade's left half is the upper one, and then on the right.
+  expect seen == [colors, colors, colors.reversed(), colors.reversed()]
 }
