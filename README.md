@@ -26,6 +26,7 @@ The brief left these open, so they were decided here.
 - A bud wakes only once, and each of its cells divides into four to fill the new tip. A cut above the top bud only pinches out the tip, and gives no cutting.
 - A pinch asks first exactly when the tip has a color that the bud lacks. Asking stops any growing, and the plant keeps its sugar. A yes pinches only if the plant is still on the bench just as the player saw it, and otherwise the page says why. Every other cut takes one press.
 - A plant has at most 8 leaves, and the shelf holds 16 plants. When it's full, a cut that would give a cutting is refused until a plant is given away.
+- A stalk has a stripe for each half of its leaf, on the side of that half and in its main color. A tie goes to green.
 - Only the plant on the bench grows. A cutting starts with no sugar, and is potted when it opens a leaf. Its roots are for show.
 - The nursery has another plant whenever the shelf has room, so the game can't be lost.
 
@@ -65,11 +66,11 @@ The proofs about buttons, keys and questions rest on Stet's experimental model o
 
 - That the draw is fair, so that 52 numbers in 100 mean 52 times in 100, and that each leaf and nursery plant gets fresh luck.
 - That green takes over most tips in the long run, and that the first plant can grow and has both colors.
-- All that's painted. Page tests read a stem, a bud, a leaf and the slices back from their pixels, cell by cell, and sample the cut face, the stage's leaves and the shelf. One checks that a leaf is painted the same after it has been cut off, grown on and reloaded.
+- All that's painted. Page tests read a stem, a bud, a leaf and the slices back from their pixels, cell by cell, and sample the cut face, the stage's leaves, the stalks and the shelf. One checks that a leaf is painted the same after it has been cut off, grown on and reloaded.
 - The advice, and the figures on the cards. The advice gives up on a plant exactly when no run of cuts would leave a piece that grows in both colors.
 - That each button saves its own move and nothing else, and that the keys and the pointer ask for the right things, such as the leaf that's painted under a tap. That includes double clicks, interrupted gestures, a second tab, full storage and small screens.
 
-The animations, the roots, the stalks and what's in the downloaded photo have no tests of how they look.
+The animations, the roots and what's in the downloaded photo have no tests of how they look.
 
 ## What's checked as it runs
 

@@ -29,6 +29,16 @@ pub fn on_curve(from: Point, control: Point, to: Point, share: F64) -> Point {
   from.toward(control, share).toward(control.toward(to, share), share)
 }
 
+// A line that keeps this far to one side of another. Where that runs down the picture, a positive
+// distance is to its right.
+pub fn beside(line: [Point], distance: F64) -> List<Point> {
+  List.filled_by(line.size, index => {
+    (from, to) = (line[max(index - 1, 0)], line[min(index + 1, line.size - 1)])
+    heading = (to.y - from.y).atan2(to.x - from.x)
+    line[index].moved(heading.sin() * distance, -heading.cos() * distance)
+  })
+}
+
 // A point on the Catmull-Rom spline through `points`, where a position of 2.0 is the third of them.
 pub fn on_spline(points: [Point], position: F64) -> Point {
   last = points.size - 1

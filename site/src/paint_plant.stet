@@ -104,7 +104,8 @@ fn stamp(pen: Pen, picture: HTMLCanvasElement, frond: Frond, offset: Point, opac
   pen.restore()
 }
 
-// A stalk is striped with the main color of each side of its leaf.
+// A stalk is striped with the main color of each side of its leaf. It runs on into the midrib, so
+// each stripe keeps to its own side of the stalk, whichever way that bends.
 fn paint_stalk(pen: Pen, frond: Frond) {
   elbow = Point { x: mix(frond.base.x, frond.end.x, 0.45), y: mix(frond.base.y, frond.end.y, 1.1) }
   start = frond.base.moved((frond.end.x - frond.base.x) * 0.1, 0.0)
@@ -112,12 +113,7 @@ fn paint_stalk(pen: Pen, frond: Frond) {
   stroke_line(pen, line, "#1b4a2e", 9.0)
   for side, founders in frond.leaf.founders.chunks(founders_per_side) {
     main: Cell = if cells.count_white(founders) * 2 > founders_per_side { :white } else { :green }
-    shift = F64(side) * 3.0 - 1.5
-    stroke_line(
-      pen,
-      line.map(point => point.moved(0.0, shift)),
-      if main == :white { "#e6e6c4" } else { "#3c8050" },
-      4.0,
-    )
+    stripe = geometry.beside(line, F64(side) * 3.4 - 1.7)
+    stroke_line(pen, stripe, if main == :white { "#e6e6c4" } else { "#3c8050" }, 3.8)
   }
 }
