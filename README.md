@@ -66,11 +66,11 @@ The proofs about buttons, keys and questions rest on Stet's experimental model o
 
 - That the draw is fair, so that 52 numbers in 100 mean 52 times in 100, and that each leaf and nursery plant gets fresh luck.
 - That green takes over most tips in the long run, and that the first plant can grow and has both colors.
-- All that's painted. Page tests read a stem, a bud, a leaf and the slices back from their pixels, cell by cell, and sample the cut face, the stage's leaves, the stalks and the shelf. One checks that a leaf is painted the same after it has been cut off, grown on and reloaded.
+- All that's painted. Page tests read a stem, a bud, a leaf and the slices back from their pixels, cell by cell, and sample the cut face, the stage's leaves, the stalks and the shelf. One checks that a leaf is painted the same after it has been cut off, grown on and reloaded. The downloaded photo is decoded, and each half of each leaf is read from it.
 - The advice, and the figures on the cards. The advice gives up on a plant exactly when no run of cuts would leave a piece that grows in both colors.
 - That each button saves its own move and nothing else, and that the keys and the pointer ask for the right things, such as the leaf that's painted under a tap. That includes double clicks, interrupted gestures, a second tab, full storage and small screens.
 
-The animations, the roots and what's in the downloaded photo have no tests of how they look.
+The animations, the roots and the photo's caption have no tests of how they look.
 
 ## What's checked as it runs
 
