@@ -27,7 +27,7 @@ The brief left these open, so they were decided here.
 - A pinch asks first exactly when the tip has a color that the bud lacks. Asking stops any growing, and the plant keeps its sugar. A yes pinches only if the plant is still on the bench just as the player saw it, and otherwise the page says why. Every other cut takes one press.
 - A plant has at most 8 leaves, and the shelf holds 16 plants. When it's full, a cut that would give a cutting is refused until a plant is given away.
 - A stalk has a stripe for each half of its leaf, on the side of that half and in its main color. A tie goes to green.
-- Only the plant on the bench grows. A cutting starts with no sugar, and is potted when it opens a leaf. Its roots are for show.
+- Only the plant on the bench grows. A cutting starts with no sugar, and is potted when it opens a leaf. Its roots are for show, and grow in four weekly steps.
 - The nursery has another plant whenever the shelf has room, so the game can't be lost.
 
 ## What's proved
@@ -47,6 +47,7 @@ These hold for every garden and all luck. A proof says nothing of a call that pa
 - A cut is refused only if there's no sleeping bud there, if there's no room for the cutting, or if it's a pinch that has to be asked about, and a refused cut changes nothing. A cut wakes only its own bud. A cutting has the old tip and no sugar, and is potted when it opens a leaf.
 - **Only one move, `pinch`, can cost a tip a color with no new leaf or cutting to show for it.** It's made exactly when the plant that the player saw is on the bench, unchanged, with its top bud asleep.
 - Only the plant on the bench grows. No move loses a plant but giving it away, and that removes only that one, and only if it's still just as the player saw it.
+- A cutting in a jar has no roots for its first week, and a quarter more after each of four weeks. Painting them is only tested.
 - **The album and the streaks change only when a leaf opens.** It's counted once, under its own pattern, and kept if it's the first. The streak goes up by one if it has both colors, and else back to 0. No move lowers the best streak or takes anything from the album. Starting over isn't a move, and replaces the whole garden.
 - A leaf is called a half-moon exactly when one side is all white and the other all green, and all green or a ghost exactly when it has one color. It's marbled if its color changes four times or more. Any other is a splash with up to 4 white cells, a snowdrift with up to 4 green ones, and else sectoral.
 - **The game can't be lost.** Every plant that the nursery sends can grow, and has a sleeping bud of both colors. From any garden, a player who gives away at most two plants can get one and cut above that bud, which leaves a growing tip of both colors. What it grows then is up to luck.
@@ -66,11 +67,11 @@ The proofs about buttons, keys and questions rest on Stet's experimental model o
 
 - That the draw is fair, so that 52 numbers in 100 mean 52 times in 100, and that each leaf and nursery plant gets fresh luck.
 - That green takes over most tips in the long run, and that the first plant can grow and has both colors.
-- All that's painted. Page tests read a stem, a bud, a leaf and the slices back from their pixels, cell by cell, and sample the cut face, the stage's leaves, the stalks and the shelf. One checks that a leaf is painted the same after it has been cut off, grown on and reloaded. The downloaded photo is decoded, and each half of each leaf is read from it.
+- All that's painted. Page tests read a stem, a bud, a leaf and the slices back from their pixels, cell by cell, and sample the cut face, the stage's leaves, the stalks, the roots and the shelf. One checks that a leaf is painted the same after it has been cut off, grown on and reloaded. The downloaded photo is decoded, and each half of each leaf is read from it.
 - The advice, and the figures on the cards. The advice gives up on a plant exactly when no run of cuts would leave a piece that grows in both colors.
 - That each button saves its own move and nothing else, and that the keys and the pointer ask for the right things, such as the leaf that's painted under a tap. That includes double clicks, interrupted gestures, a second tab, full storage and small screens.
 
-The animations, the roots and the photo's caption have no tests of how they look.
+The animations and the photo's caption have no tests of how they look.
 
 ## What's checked as it runs
 

@@ -19,6 +19,12 @@ pub fn Specimen.name(self) -> Text { nursery.name_for(@id) }
 
 // How far its roots have come. They grow in four weekly steps, and are only for show.
 pub fn Specimen.share_rooted(self, day: Int) -> F64 {
+  spec age = day - @since_day
+  claim if @is_potted or age >= 28 { result == 1.0 } else if age < 7 { result == 0.0 }
+  claim every week in 1..4 {
+    if not @is_potted and 7 * week <= age < 7 * week + 7 { result == F64(week) / 4.0 }
+  }
+
   if @is_potted { 1.0 } else { F64(((day - @since_day) / 7).clamp(0, 4)) / 4.0 }
 }
 
