@@ -2,7 +2,7 @@ import json
 import test_tabs { becomes_true, css, open_blank_tab, open_tab, role, wait }
 import ./garden { Garden }
 import ./nursery
-import ./samples { all_green, half_moon, plant_of, streaked }
+import ./samples { all_green, all_white, half_moon, plant_of, streaked }
 import ./visits { open_with, saved_garden, stem_colors }
 
 with test_tabs
@@ -14,6 +14,18 @@ test "a first visit has a plant that's ready to grow or to cut" {
   expect tab.name_of(css(".stage")) == "Alba, a plant with 4 leaves"
   expect tab.is_enabled("Grow a leaf") and tab.is_enabled("Cut above bud 3")
   expect tab.has_text(css(".prospects"), "straddles both colors")
+}
+
+test "the welcome offers a leaf only if the plant can grow one" {
+  set_time_limit(2m)
+  offer = "Grow a leaf, or drag the plant to read its stripes. Tap a bud to choose it."
+  expect open_tab("/").texts(css(".news")) == [offer]
+
+  // One plant is starving, and the other is fully grown.
+  tab = open_with(Garden(plant_of(each(List.filled(2, all_white), List.filled(8, half_moon)))))
+  expect tab.texts(css(".news")) == ["Drag the plant to read its stripes. Tap a bud to choose it."]
+  for button in ["How to play", "Start over", "Erase everything"] { tab.click(button) }
+  expect tab.texts(css(".news")) == [offer]
 }
 
 test "a saved garden that can't be read gives way to a new one, and the page says so" {

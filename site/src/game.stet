@@ -7,7 +7,6 @@ import ./garden { Garden, Specimen }
 import ./leaf { Leaf }
 import ./nursery
 
-const welcome = "Grow a leaf, or drag the plant to read its stripes. Tap a bud to choose it."
 const unreadable = "Your saved garden couldn't be read, so this is a new one."
 const no_room = "The shelf is full. Give a plant away to make room."
 
@@ -32,8 +31,14 @@ pub fn choose(index: Int) {
   @follows_new_leaf = false
 }
 
+live welcome = if @plant.can_grow() {
+  "Grow a leaf, or drag the plant to read its stripes. Tap a bud to choose it."
+} else {
+  "Drag the plant to read its stripes. Tap a bud to choose it."
+}
+
 // What has just happened, in a sentence.
-pub var news: Text = if @saved.is_unreadable { unreadable } else { welcome }
+pub var news: Text = if @saved.is_unreadable { unreadable } else { @welcome }
 
 // Lets days pass until the plant has paid for a leaf. If that's cut short, it keeps what it saved.
 pub action grow() {
@@ -173,7 +178,7 @@ pub fn give_away(seen: Specimen) {
 
 pub fn start_over() {
   @saved.set(Garden(nursery.first_plant()))
-  look_afresh(welcome)
+  look_afresh(@welcome)
 }
 
 fn draw_seed() -> u32 { u32(Random.below(1 << 32)) }
