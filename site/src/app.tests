@@ -129,6 +129,14 @@ test "the page fits the screen, with the plant and its buttons in view" {
   expect cut.y + cut.height < F64(height)
 }
 
+test "on a narrow screen, the label is clear of the plant's picture" {
+  (width, height) = each((320, 640), (390, 750), (540, 750))
+  tab = open_with(Garden(plant_of(List.filled(8, half_moon))))
+  tab.resize(width, height)
+  (stage, label) = (tab.bounding_box(css(".stage")), tab.bounding_box(css(".bench hgroup")))
+  expect stage.y + stage.height <= label.y
+}
+
 test "clicking about at random breaks nothing" {
   set_time_limit(3m)
   tab = open_tab("/")

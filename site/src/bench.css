@@ -64,9 +64,9 @@ button[aria-disabled="true"] { opacity: 0.45; cursor: default }
 
 .photo { grid-area: 1 / 1; place-self: end; margin: 0 1.25rem 0.9rem 0 }
 
-/* On a narrow bench, the label has no room beside the turntable and goes on the wall. */
+/* On a narrow bench, the label has no room beside the turntable and gets a row below it. */
 @container (width < 34rem) {
-  hgroup { place-self: start; max-width: none; padding: 0.6rem 0.9rem; color: var(--wall-ink) }
+  hgroup { grid-area: 2 / 1; place-self: center; max-width: none; padding: 0 0.9rem 0.5rem; text-align: center }
   h2 { display: inline; margin-right: 0.5rem; font-size: 1.25rem }
   hgroup p { display: inline }
   .photo { margin-right: 0.75rem }
