@@ -63,22 +63,25 @@ fn paint_offcut(pen: Pen, edit sprites: Sprites, offcut: Offcut) {
   pen.restore()
 }
 
-// Rings the chosen bud, and draws a dotted line where the cut would go.
+// Puts the two sides of a ring round the chosen bud, and dashes where the cut would go. They all
+// stop short of the stem, so that they hide no stripes.
 fn paint_choice(pen: Pen, joint: Joint, opacity: F64) {
   if joint.node.is_awake { return }
-  bud = joint.bud_center()
-  pen.global_alpha = opacity * ramp(joint.angle.cos(), -0.4, 0.2)
-  for (color, width) in [("#2e150c99", 5.0), (gold, 2.5)] {
-    pen.stroke_style = color
-    pen.line_width = width
-    pen.begin_path()
-    pen.ellipse(bud.x, bud.y, 12.0 + 15.0 * joint.angle.cos().abs(), 21, 0, 0, tau)
-    pen.stroke()
-  }
+  for side in [-1.0, 1.0] {
+    pen.global_alpha = opacity * ramp(joint.angle.cos(), -0.4, 0.2)
+    stroke_gold(pen, List.filled_by(9, step => {
+      angle = F64(step - 4) * 0.17
+      joint.center.moved(side * 43.0 * angle.cos(), 25.0 * angle.sin() - 10.0)
+    }))
 
-  pen.global_alpha = opacity
-  pen.set_line_dash([6, 7])
-  line = [-52.0, 52.0].map(x => joint.center.moved(x, -pose.stump_height - 2.0))
-  stroke_line(pen, line, "#2e150c99", 5.0)
-  stroke_line(pen, line, gold, 2.5)
+    pen.global_alpha = opacity
+    for from in [39.0, 55.0, 71.0] {
+      stroke_gold(pen, [from, from + 7.0].map(x => joint.center.moved(side * x, -pose.stump_height - 3.0)))
+    }
+  }
+}
+
+fn stroke_gold(pen: Pen, line: [Point]) {
+  stroke_line(pen, line, "#2e150cb0", 7.0)
+  stroke_line(pen, line, gold, 4.0)
 }

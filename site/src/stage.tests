@@ -90,9 +90,24 @@ test "the gold ring is round the chosen bud" {
   shown = plant_of([all_green, all_green, all_green])
   tab = open_with(Garden(shown))
   bud = pose.joints(shown, pose.Stance { turn: pose.turn_to_face(1) })[1].bud_center()
-  place = on_stage(tab, shown, bud.moved(0.0, 21.0))
-  expect tab.color_at(css(".stage"), place.x, place.y)
-    == TestColor { r: 243, g: 201, b: 105, a: 255 }
+  for x in [-43.0, 43.0] {
+    place = on_stage(tab, shown, bud.moved(x, -2.0))
+    expect tab.color_at(css(".stage"), place.x, place.y)
+      == TestColor { r: 243, g: 201, b: 105, a: 255 }
+  }
+}
+
+test "on a tall plant, no gold is painted over the chosen bud or the stem round it" {
+  set_time_limit(2m)
+  shown = plant_of(List.filled(8, all_green))
+  tab = open_with(Garden(shown))
+  joint = pose.joints(shown, pose.Stance { turn: pose.turn_to_face(6) })[6]
+  for x in -20..=20 by 4 {
+    for y in -44..=14 by 2 {
+      place = on_stage(tab, shown, joint.center.moved(F64(x), F64(y)))
+      expect tab.color_at(css(".stage"), place.x, place.y).r < 225
+    }
+  }
 }
 
 test "the plant turns to show a new leaf's bud" {
