@@ -31,11 +31,11 @@ fn paint_joint(pen: Pen, joint: Joint, above: Tube) {
     return
   }
 
-  is_shoot_in_front = joint.angle.cos() > -0.1
-  if not is_shoot_in_front { paint_tube(pen, above) }
+  // The shoot is solid behind the stump. If it's in front too, it blends into the stump's stripes.
+  paint_tube(pen, above)
   paint_stump(pen, joint)
+  if joint.angle.cos() > -0.1 { paint_tube(pen, Tube { ..above, feathering: 0.38 }) }
   paint_ridge(pen, joint)
-  if is_shoot_in_front { paint_tube(pen, above) }
 }
 
 // The edge of the skin between two angles, whose width at each height is scaled by `width_at`.
@@ -65,13 +65,27 @@ fn white_width(lower: Cell, upper: Cell, rise: F64) -> F64 {
   }
 }
 
+// Green is painted under the white too, except where that's feathered and it would show as a
+// fringe.
+fn green_width(tube: Tube, place: Int, rise: F64) -> F64 {
+  if tube.lower[place] == :white and rise < tube.feathering { 0.0 } else { 1.0 }
+}
+
+// How much of its full width each of a tube's columns has at some height.
+fn fullness(tube: Tube, rise: F64) -> F64 {
+  if rise < tube.feathering { geometry.ramp(rise, 0.0, tube.feathering) } else { 1.0 }
+}
+
 // Adds the columns that can be seen to the path. They go in one path so that no seams show.
 fn trace_columns(pen: Pen, tube: Tube, from: F64, to: F64, width_at: fn(Int, F64) -> F64) {
   for place in 0..ring_size {
     left = max(tube.angle_of(place) - cell_angle / 2.0, from)
     right = min(tube.angle_of(place) + cell_angle / 2.0, to)
     if left < right {
-      trace_line(pen, strip(tube, left, right, rise => width_at(place, rise)))
+      trace_line(
+        pen,
+        strip(tube, left, right, rise => width_at(place, rise) * fullness(tube, rise)),
+      )
     }
   }
 }
@@ -86,11 +100,17 @@ fn fill_between(pen: Pen, tube: Tube, from: F64, to: F64, color: Str) {
 fn paint_tube(pen: Pen, tube: Tube) {
   // A dark edge sets a white shoot off from what's behind it.
   for side in [-edge, edge] {
-    line = List.filled_by(steps + 1, step => tube.surface(side, F64(step) / F64(steps)))
+    line = List.filled_by(
+      steps + 1,
+      step => tube.surface(side, mix(tube.feathering, 1.0, F64(step) / F64(steps))),
+    )
     stroke_line(pen, line, "rgb(25 40 15 / 0.4)", 2.0)
   }
 
-  fill_between(pen, tube, -edge, edge, color_of(:green))
+  pen.fill_style = color_of(:green)
+  pen.begin_path()
+  trace_columns(pen, tube, -edge, edge, (place, rise) => green_width(tube, place, rise))
+  pen.fill()
   pen.fill_style = color_of(:white)
   pen.begin_path()
   trace_columns(

@@ -64,7 +64,9 @@ pub fn Joint.bud_center(self) -> Point {
 }
 
 // A length of stem, whose stripes change from one ring to the other. The middle of both rings faces
-// `angle`. It narrows halfway up by the share `waist`, and a pointed one tapers to nothing.
+// `angle`. It narrows halfway up by the share `waist`, and a pointed one tapers to nothing. A shoot
+// starts within the stem below it, and sweeps out from there. Over the share `feathering` of its
+// length, a tube's columns each widen from a point, so that it has no edge at its foot.
 pub data Tube {
   bottom: Point,
   top: Point,
@@ -74,12 +76,14 @@ pub data Tube {
   bottom_radius: F64 = stem_radius,
   waist: F64 = 0.0,
   is_pointed: Bool = false,
+  is_shoot: Bool = false,
+  feathering: F64 = 0.0,
 }
 
 // The point on a tube's skin at some angle, and some share of the way up. What's round the back is
 // held at the edge.
 pub fn Tube.surface(self, angle: F64, rise: F64) -> Point {
-  bend = 1.0 - (1.0 - rise).powi(2)
+  bend = if @is_shoot { ramp(rise, -0.15, 0.8) } else { 1.0 - (1.0 - rise).powi(2) }
   taper = if @is_pointed { 1.0 - rise.pow(1.5) } else { 1.0 }
   radius = mix(@bottom_radius, stem_radius, bend) * taper * (1.0 - @waist * (rise * pi).sin())
   curl = if @is_pointed { (@angle + stalk_curl).sin() * 20.0 * rise.powi(3) } else { 0.0 }
@@ -119,8 +123,8 @@ pub fn Joint.tube_to(self, top: Point, upper: Ring) -> Tube {
   }
 
   lower = cells.turned(cells.spread(@node.bud()), turn_between_leaves)
-  bottom = @center.moved(@angle.sin() * stem_radius * 0.6, @angle.cos() * 2.0)
-  Tube { bottom, top, lower, upper, angle, bottom_radius: stem_radius * 0.5 }
+  bottom = @center.moved(@angle.sin() * stem_radius * 0.32, 2.0)
+  Tube { bottom, top, lower, upper, angle, bottom_radius: stem_radius * 0.58, is_shoot: true }
 }
 
 // The growing tip, which lengthens as the plant saves up for a leaf.

@@ -18,6 +18,17 @@ test "a stripe runs straight on past a node" {
   }
 }
 
+test "however the plant is turned, a shoot starts within the stem, and no higher than its node" {
+  var plant = plant_of([half_moon])
+  _ = plant.cut_above(0)
+  stance = Stance { turn: F64(each(0..32)) * cell_angle }
+  joint = joints(plant, stance)[0]
+  for side in [-pi / 2.0, pi / 2.0] {
+    foot = spear(plant, joint, stance).surface(side, 0.0)
+    expect (foot.x - joint.center.x).abs() <= stem_radius and foot.y >= joint.center.y
+  }
+}
+
 test "a tap on a bud finds its node, even with a leaf in front, and one on the wall finds none" {
   plant = plant_of(List.filled(8, half_moon))
   stance = Stance { turn: F64(each(0..32)) * cell_angle }
