@@ -76,7 +76,10 @@ fn paint_choice(pen: Pen, joint: Joint, opacity: F64) {
 
     pen.global_alpha = opacity
     for from in [39.0, 55.0, 71.0] {
-      stroke_gold(pen, [from, from + 7.0].map(x => joint.center.moved(side * x, -pose.stump_height - 3.0)))
+      stroke_gold(
+        pen,
+        [from, from + 7.0].map(x => joint.center.moved(side * x, -pose.stump_height - 3.0)),
+      )
     }
   }
 }

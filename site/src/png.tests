@@ -1,7 +1,7 @@
 // Reads a downloaded photo's pixels, for the tests. It knows just the kind of PNG that a canvas
 // writes, with four bytes to a pixel. RFC 2083 has the format, and RFC 1951 its compression.
-import cursor/low_bits { Reader }
 import test_tabs { TestColor }
+import cursor/low_bits { Reader }
 
 pub type Picture { width: Int, bytes: List<u8> }
 
