@@ -67,11 +67,12 @@ fn paint_offcut(pen: Pen, edit sprites: Sprites, offcut: Offcut) {
 // stop short of the stem, so that they hide no stripes.
 fn paint_choice(pen: Pen, joint: Joint, opacity: F64) {
   if joint.node.is_awake { return }
+  middle = Point { x: joint.center.x, y: joint.bud_center().y }
   for side in [-1.0, 1.0] {
     pen.global_alpha = opacity * ramp(joint.angle.cos(), -0.4, 0.2)
     stroke_gold(pen, List.filled_by(9, step => {
       angle = F64(step - 4) * 0.17
-      joint.center.moved(side * 43.0 * angle.cos(), 25.0 * angle.sin() - 10.0)
+      middle.moved(side * 43.0 * angle.cos(), 25.0 * angle.sin())
     }))
 
     pen.global_alpha = opacity

@@ -91,7 +91,7 @@ test "the gold ring is round the chosen bud" {
   tab = open_with(Garden(shown))
   bud = pose.joints(shown, pose.Stance { turn: pose.turn_to_face(1) })[1].bud_center()
   for x in [-43.0, 43.0] {
-    place = on_stage(tab, shown, bud.moved(x, -2.0))
+    place = on_stage(tab, shown, bud.moved(x, 0.0))
     expect tab.color_at(css(".stage"), place.x, place.y)
       == TestColor { r: 243, g: 201, b: 105, a: 255 }
   }
