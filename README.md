@@ -58,7 +58,7 @@ These hold for every garden and all luck. A proof says nothing of a call that pa
 - The founders on each side of a leaf have equal shares of its flecks, each in its own color. Where the flecks fall is only tested.
 - The shapes that are worked out for a plant have each node's own leaf, once, and the stripes of its nodes, shoots and tip. Placing and painting them is only tested.
 - No button or key gives a plant away or starts over unless a question was answered with a yes. That it's the right question about the right plant is only tested.
-- **No pinch costs the tip a color without a yes** to "Pinch out Alba's tip?", asked of that very plant and by its own name. The code that asks saves nothing but that pinch, so a no saves nothing. That asking stops the growing, and the color that the question names, are only tested.
+- **No pinch costs the tip a color without a yes** to "Pinch out Alba's tip?", asked of that very plant and by its own name. The code that asks saves nothing but that pinch, so a no saves nothing. It's only tested that the question appears, that it names the right color, and that it stops the growing.
 - No button or key makes a one-press cut unless the page has found some of the bench on the screen. Finding that is only tested.
 
 The proofs about buttons, keys and questions rest on Stet's experimental model of a page.
