@@ -27,8 +27,36 @@ The brief left these open, so they were decided here.
 - A pinch asks first exactly when the tip has a color that the bud lacks. Asking stops any growing, and the plant keeps its sugar. A yes pinches only if the plant is still on the bench just as the player saw it, and otherwise the page says why. Every other cut takes one press.
 - A plant has at most 8 leaves, and the shelf holds 16 plants. When it's full, a cut that would give a cutting is refused until a plant is given away.
 - A stalk has a stripe for each half of its leaf, on the side of that half and in its main color. A tie goes to green.
-- Only the plant on the bench grows. A cutting starts with no sugar, and is potted when it opens a leaf. Its roots are for show, and grow in four weekly steps.
+- Only the plant on the bench grows. A cutting starts with no sugar, and is potted when it opens a leaf. Its roots grow in four weekly steps.
 - The nursery has another plant whenever the shelf has room, so the game can't be lost.
+
+### Orders
+
+Three orders are always open. They're numbered from 1, and take these wishes in turn, round and round.
+
+| Order | Wish | Rosettes |
+|-|-|-|
+| 1 | Any cutting | 1 |
+| 2 | A marbled leaf | 1 |
+| 3 | At least three two-colored leaves | 2 |
+| 4 | A splash leaf | 1 |
+| 5 | A tip that's at least half white | 2 |
+| 6 | A half-moon leaf | 3 |
+| 7 | A snowdrift leaf | 2 |
+| 8 | A ghost leaf | 3 |
+
+- An order lapses 90 days after it's posted, at no cost, and the page says so. When one is filled or lapses, the next is posted that same day.
+- A plant on the shelf shows the first of these labels that fits: "Not a cutting" if it came from the nursery or was bought, "Starving" if its leaves are at most a quarter green, "One-color tip", "One leaf", "Rooted in 12 days" if it's in a jar and was cut fewer than 28 days ago, and else "Ready". It suits an order if it's on the shelf, is ready, and meets the wish.
+- Before a cut that would give a cutting, the page shows the label that the cutting would get, even while the shelf is full. If it would lack only roots, the page also names the open orders whose wishes it meets, even one that will lapse before it has rooted.
+- Sending asks first, and asking stops any growing. A yes takes the plant for good, fills that one order and pays its rosettes, but only if the plant is just as the player saw it, and the order is still open and suited. Otherwise the page says why. Giving away pays nothing.
+- Five rosettes buy a prize plant, which has a half-moon and a splash, and arrives as a nursery plant does. With too few rosettes or a full shelf, the page says why, and nothing is spent. If both are so, it speaks of the rosettes.
+- Orders and rosettes are saved with the garden, and starting over resets them. A garden that was saved before there were orders gets orders 1 to 3 on its own day.
+
+These must always hold.
+
+- Each filled order took exactly one plant, which suited it, and which the player agreed to send for it.
+- The rosettes are exactly what filled orders paid, less five for each prize plant, and never below zero.
+- Sending, buying and lapsing change no other plant, nor the album or streaks.
 
 ## What's proved
 
