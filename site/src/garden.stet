@@ -17,7 +17,7 @@ Specimen is Json
 
 pub fn Specimen.name(self) -> Text { nursery.name_for(@id) }
 
-// How far its roots have come. They grow in four weekly steps, and are only for show.
+// How far its roots have come. They're painted in four weekly steps.
 pub fn Specimen.share_rooted(self, day: Int) -> F64 {
   spec age = day - @since_day
   claim if @is_potted or age >= 28 { result == 1.0 } else if age < 7 { result == 0.0 }

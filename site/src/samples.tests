@@ -1,10 +1,17 @@
 // Plants and luck for the tests to share.
 import ./cells { Challenge }
+import ./garden { Specimen }
 import ./plant { Luck, Node, Plant }
 
 pub const all_green = "################################"
 pub const all_white = "................................"
 pub const half_moon = "................################"
+pub const splash = "....################............"
+pub const marbled = "##..##..##..##..##..##..##..##.."
+
+// These stems' leaves have 4 and 5 green cells.
+pub const snowdrift = "....................############"
+pub const sectoral = "...................#############"
 
 // This stem's leaf has 11 green cells, and its bud is "#..#####".
 pub const streaked = "########...##..#################"
@@ -22,6 +29,13 @@ pub fn plant_of(stems: [Str]) -> Plant {
 
   Plant(nodes)
 }
+
+// A cutting that was taken from Alba on day 1.
+pub fn jarred(id: Size, stems: [Str]) -> Specimen {
+  Specimen { id, plant: plant_of(stems), origin: :cut_from(0), since_day: 1, is_potted: false }
+}
+
+pub fn potted(id: Size, stems: [Str]) -> Specimen { Specimen { ..jarred(id, stems), is_potted: true } }
 
 // With this luck, no cell loses its place.
 pub fn calm() -> Luck {

@@ -1,5 +1,5 @@
 .shelf {
-  --row: 9.5rem;
+  --row: 10.6rem;
   grid-area: shelf;
   display: grid;
   grid-template: auto minmax(0, 1fr) auto / minmax(0, 1fr);
@@ -37,14 +37,27 @@ ul {
 
 li { position: relative; margin: 0 }
 
-.fetch { display: block; width: 100%; height: 100%; padding: 0; border-radius: 0; outline-offset: -3px }
+.fetch { display: block; width: 100%; height: 100%; padding: 0 0 1.1rem; border-radius: 0; outline-offset: -3px }
 .fetch:hover { background: #ffdea52b }
 .name { display: block; color: var(--cream); font: italic 600 0.95rem / 1.5rem var(--font-heading); text-align: center }
 .moon { color: var(--gold); font-style: normal }
 
+.readiness {
+  position: absolute;
+  inset: auto 0 0.25rem;
+  margin: 0;
+  color: #fbf7e4c4;
+  font-size: 0.75rem;
+  line-height: 1rem;
+  text-align: center;
+  pointer-events: none;
+}
+
+.ready { color: var(--gold); font-weight: 700 }
+
 .give {
   position: absolute;
-  inset: auto 0 0 auto;
+  inset: 8rem 0 auto auto;
   width: 1.6rem;
   height: 1.5rem;
   min-height: 0;

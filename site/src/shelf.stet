@@ -3,6 +3,7 @@ import icons { Icon }
 import widgets/dialog
 import ./game
 import ./garden { Specimen, shelf_size }
+import ./readiness { readiness_of }
 import ./thumbnail { Thumbnail }
 
 action ask_to_give_away(specimen: Specimen) {
@@ -56,6 +57,7 @@ pub view Shelf() {
 
 view Place(specimen: Specimen) {
   live has_half_moon = specimen.plant.leaves().any(leaf => leaf.pattern() == :half_moon)
+  live readiness = readiness_of(specimen, game.garden.day)
 
   <li>
     <button
@@ -70,6 +72,7 @@ view Place(specimen: Specimen) {
         if @has_half_moon { <span class="moon">" ◐"</span> }
       </span>
     </button>
+    <p class="readiness" class.ready={@readiness == :ready}>{@readiness.label()}</p>
     <button
       class="give"
       aria-label="Give {specimen.name()} away"
