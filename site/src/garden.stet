@@ -1,9 +1,10 @@
-// All that a player has: a plant on the bench, a shelf of others, and an album.
+// All that a player has: a plant on the bench, a shelf of others, an album, and orders to fill.
 import json { Json }
 import ./album { Album, is_counted, loses_nothing, streak_follows }
 import ./cells
 import ./leaf { Leaf }
 import ./nursery
+import ./orders { OrderBook, is_fresh, lapses_on_time }
 import ./plant { Luck, Node, Plant, green_cells, is_growing, savings_after }
 
 pub const shelf_size = 16
@@ -38,6 +39,7 @@ pub type Garden {
   pub readonly bench: Specimen,
   pub readonly shelf: List<Specimen>,
   pub readonly album: Album,
+  pub readonly orders: OrderBook,
   pub readonly day: Int,
   next_id: Size,
 }
@@ -50,6 +52,10 @@ pub type Garden {
   claim every later in 0..@shelf.size {
     every earlier in 0..later { @shelf[earlier].id != @shelf[later].id }
   }
+
+  // No order stays open past its last day.
+  claim every order in @orders.open { 0 <= @day - order.posted_day < 90 }
+  claim every method except [pass_day] { @orders == old @orders }
 
   // Only a day's growth touches the album, the streaks or the calendar, and nothing takes back
   // what the player has earned. These cover any move that's added later.
@@ -78,7 +84,30 @@ pub type Garden {
     }
   }
 
-pub Garden is Json
+pub Garden is Json {
+  is_saved = true
+  version = 2
+
+  fn upgrade(take was: GardenV1) -> Garden {
+    claim result.bench == was.bench and result.shelf == was.shelf and result.album == was.album
+    claim result.day == was.day and is_fresh(result.orders, was.day)
+
+    GardenV1 { bench, shelf, album, day, next_id } = take was
+    Garden { bench, shelf, album, orders: OrderBook(day), day, next_id }
+  }
+}
+
+// A garden as it was saved before there were orders.
+type GardenV1 { bench: Specimen, shelf: List<Specimen>, album: Album, day: Int, next_id: Size }
+  claim @shelf.size <= shelf_size
+  claim @bench.id < @next_id
+  claim every other in @shelf { other.id < @next_id and other.id != @bench.id }
+  // allow(slow-guard): The shelf holds at most 16 plants.
+  claim every later in 0..@shelf.size {
+    every earlier in 0..later { @shelf[earlier].id != @shelf[later].id }
+  }
+
+pub GardenV1 is Json
 
 spec fn only_lost_a_color(was: Plant, now: Plant) -> Bool {
   now.nodes.size == was.nodes.size and any cell in was.tip { not now.tip.has(cell) }
@@ -89,9 +118,10 @@ spec fn Garden.specimens(self) -> [Specimen] { [@bench] + @shelf }
 pub fn Garden.new(take plant: Plant) -> Garden {
   claim result.bench.plant == plant and result.shelf.is_empty()
   claim result.album.entries.is_empty() and result.album.best_streak == 0
+  claim result.day == 1 and is_fresh(result.orders, 1)
 
   bench = Specimen { id: 0, plant, origin: :nursery, since_day: 1, is_potted: true }
-  Garden { bench, shelf: [], album: Album(), day: 1, next_id: 1 }
+  Garden { bench, shelf: [], album: Album(), orders: OrderBook(1), day: 1, next_id: 1 }
 }
 
 pub fn Garden.is_shelf_full(self) -> Bool { @shelf.size == shelf_size }
@@ -101,6 +131,7 @@ pub fn Garden.pass_day(edit self, luck: Luck) -> Leaf? {
   spec before = old @bench.plant
   spec count = before.nodes.size
   claim @shelf == old @shelf and @day == old @day + 1
+  claim lapses_on_time(old @orders, @orders, @day)
 
   // Existing leaves keep their patterns.
   claim @bench.plant.nodes[..count] == before.nodes
@@ -145,6 +176,7 @@ pub fn Garden.pass_day(edit self, luck: Luck) -> Leaf? {
   }
 
   @day += 1
+  @orders.lapse(@day)
   opened = try @bench.plant.live_a_day(luck)
   @bench.is_potted = true
   @album.record(opened, @day)

@@ -1,6 +1,7 @@
-// Plants and luck for the tests to share.
+// Plants, gardens and luck for the tests to share.
+import json
 import ./cells { Challenge }
-import ./garden { Specimen }
+import ./garden { Garden, Specimen }
 import ./plant { Luck, Node, Plant }
 
 pub const all_green = "################################"
@@ -40,4 +41,23 @@ pub fn potted(id: Size, stems: [Str]) -> Specimen { Specimen { ..jarred(id, stem
 // With this luck, no cell loses its place.
 pub fn calm() -> Luck {
   Luck { contest: List.filled(cells.ring_size, Challenge { offset: 1, resistance: 99 }), seed: 7 }
+}
+
+pub fn waited_until(day: Int, take garden: Garden) -> Garden {
+  while garden.day < day { _ = garden.pass_day(calm()) }
+  garden
+}
+
+// A garden as it was saved on day 200, before there were orders. Pip has been in its jar since
+// day 100.
+pub fn old_save() -> Text {
+  founders = json.encode(plant_of([half_moon]).leaves()[0].founders)
+  [
+    `{"bench":{"id":0,"plant":`, json.encode(plant_of([streaked, all_green])),
+    `,"origin":"nursery","since_day":1,"is_potted":true},"shelf":[{"id":1,"plant":`,
+    json.encode(plant_of([half_moon, half_moon])),
+    `,"origin":{"cut_from":0},"since_day":100,"is_potted":false}],`,
+    `"album":{"entries":[{"first":{"founders":`, founders,
+    `,"seed":5},"day":11,"count":4}],"streak":2,"best_streak":3},"day":200,"next_id":7}`,
+  ].join("")
 }

@@ -1,0 +1,90 @@
+// Collectors' orders: what they wish for, and how one follows another.
+import json { Json }
+
+const open_count = 3
+pub const days_open = 90
+
+// The orders take these in turn.
+pub table Wish | title: Str                          | rosettes: Int {
+  any_cutting  | "Any cutting"                       | 1
+  marbled      | "A marbled leaf"                    | 1
+  three_mixed  | "At least three two-colored leaves" | 2
+  splash       | "A splash leaf"                     | 1
+  white_tip    | "A tip that's at least half white"  | 2
+  half_moon    | "A half-moon leaf"                  | 3
+  snowdrift    | "A snowdrift leaf"                  | 2
+  ghost        | "A ghost leaf"                      | 3
+}
+
+pub data Order { key number: Int where it >= 1, posted_day: Int }
+Order is Json
+
+pub fn Order.wish(self) -> Wish {
+  claim result.rosettes == [3, 1, 1, 2, 1, 2, 3, 2][@number % 8]
+
+  Wish.all[(@number - 1) % Wish.all.size]
+}
+
+pub fn Order.days_left(self, day: Int) -> Int {
+  claim day + result == @posted_day + 90
+
+  days_open - (day - @posted_day)
+}
+
+// Three orders are always open, with the newest last.
+pub type OrderBook { pub readonly open: List<Order> }
+  claim @open.size == open_count
+  claim @open[0].number < @open[1].number < @open[2].number
+
+pub OrderBook is Json
+
+pub fn OrderBook.new(day: Int) -> OrderBook {
+  claim is_fresh(result, day)
+
+  OrderBook {
+    open: List.filled_by(open_count, index => Order { number: index + 1, posted_day: day }),
+  }
+}
+
+pub spec fn is_fresh(book: OrderBook, day: Int) -> Bool {
+  book.open.size == 3
+    and every index, order in book.open { order.number == index + 1 and order.posted_day == day }
+}
+
+// The orders that stay are followed by new ones, which have the next numbers and that day's date.
+pub spec fn is_topped_up(before: OrderBook, after: OrderBook, staying: [Order], day: Int) -> Bool {
+  every index, order in after.open {
+    if index < staying.size {
+      order == staying[index]
+    } else {
+      order.number == before.open[2].number + 1 + index - staying.size and order.posted_day == day
+    }
+  }
+}
+
+// An order lapses 90 days after it's posted.
+pub spec fn lapses_on_time(before: OrderBook, after: OrderBook, day: Int) -> Bool {
+  is_topped_up(before, after, before.open.filter(order => day < order.posted_day + 90), day)
+}
+
+// Takes the other orders down, and posts the next ones in their place.
+fn OrderBook.keep_only(edit self, take staying: List<Order>, day: Int) {
+  proved require staying.size <= 3 and every order in staying { @open.has(order) }
+  proved require every index in 1..staying.size {
+    staying[index - 1].number < staying[index].number
+  }
+
+  claim is_topped_up(old self, self, staying, day)
+
+  next = @open[open_count - 1].number + 1
+  @open = staying + List.filled_by(open_count - staying.size, index => Order {
+    number: next + index,
+    posted_day: day,
+  })
+}
+
+pub fn OrderBook.lapse(edit self, day: Int) {
+  claim lapses_on_time(old self, self, day)
+
+  @keep_only(@open.filter(order => order.days_left(day) > 0), day)
+}
