@@ -9,9 +9,9 @@ main {
   --height: clamp(30rem, 100dvh - 5.5rem, 58rem);
   display: grid;
   grid-template:
-    "shelf bench notes" var(--height)
-    "album album album" auto
-    / minmax(16rem, 20%) minmax(0, 1fr) 20rem;
+    "shelf orders bench notes" var(--height)
+    "album album album album" auto
+    / minmax(16rem, 18%) 13.5% minmax(0, 1fr) clamp(18.5rem, 23%, 20rem);
   gap: 0.75rem;
 }
 
@@ -24,10 +24,21 @@ main {
   scrollbar-width: thin;
 }
 
+@media (width < 80rem) {
+  main {
+    grid-template:
+      "shelf bench notes" var(--height)
+      "orders orders orders" auto
+      "album album album" auto
+      / 16rem minmax(0, 1fr) 20rem;
+  }
+}
+
 @media (width < 72rem) {
   main {
     grid-template:
       "bench notes" min(var(--height), 44rem)
+      "orders orders" auto
       "shelf shelf" auto
       "album album" auto
       / minmax(0, 1fr) 19rem;
@@ -44,6 +55,7 @@ main {
   main {
     grid-template:
       "bench" clamp(24rem, 100svh - 9rem, 140vw)
+      "orders" auto
       "notes" auto
       "shelf" auto
       "album" auto

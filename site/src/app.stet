@@ -3,6 +3,7 @@ import widgets/toasts
 import widgets/tooltips
 import ./album_page { AlbumPage, Scores }
 import ./bench { Bench }
+import ./board { Board }
 import ./bud_card { BudCard }
 import ./tip_card { TipCard }
 import ./commands
@@ -40,6 +41,7 @@ view Page() {
     </header>
     <main>
       <Bench/>
+      <Board/>
       <div class="notes">
         <TipCard/>
         <SugarCard/>

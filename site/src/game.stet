@@ -6,6 +6,8 @@ import ./advice { advice_for }
 import ./garden { Garden, Specimen }
 import ./leaf { Leaf }
 import ./nursery
+import ./orders { Order, lapse_notice }
+import ./plant { Luck }
 
 const unreadable = "Your saved garden couldn't be read, so this is a new one."
 const no_room = "The shelf is full. Give a plant away to make room."
@@ -52,22 +54,37 @@ pub action grow() {
   @news = "{@garden.bench.name()} is saving up for a leaf…"
   @follows_new_leaf = true
   streak_before = copy @garden.album.streak
+  var lapsed = List<Order>()
   while @plant.can_grow() {
     await sleep(min(180ms, 1300ms / days))
     luck = nursery.draw_luck(draw_seed())
-    if @saved.change(it => it.pass_day(luck)) is some(opened) {
-      announce(opened, streak_before)
+    (new_leaf, lapsed_today) = @saved.change(it => pass_day_and_compare(edit it, luck))
+
+    // The leaf may never come, so a lapse is told of at once as well.
+    if not lapsed_today.is_empty() { toasts.show(lapse_notice(lapsed_today)) }
+    lapsed += lapsed_today
+    if new_leaf is some(opened) {
+      announce(opened, streak_before, lapsed)
       if @follows_new_leaf { @choice = @plant.nodes.size - 1 }
       return
     }
   }
 }
 
-fn announce(opened: Leaf, streak_before: Int) {
+// Returns any leaf that opened, and the orders that lapsed.
+fn pass_day_and_compare(edit newest: Garden, luck: Luck) -> (Leaf?, List<Order>) {
+  were_open = copy newest.orders.open
+  opened = newest.pass_day(luck)
+  (opened, were_open.filter(order => not newest.orders.open.has(order)))
+}
+
+fn announce(opened: Leaf, streak_before: Int, lapsed: [Order]) {
   @news = "A new leaf: {opened.description()}."
   if streak_before > 1 and @garden.album.streak == 0 {
     @news += " That ends a streak of {streak_before}."
   }
+
+  if not lapsed.is_empty() { @news += " {lapse_notice(lapsed)}" }
 
   pattern = opened.pattern()
   if pattern == :half_moon {

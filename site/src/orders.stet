@@ -88,3 +88,15 @@ pub fn OrderBook.lapse(edit self, day: Int) {
 
   @keep_only(@open.filter(order => order.days_left(day) > 0), day)
 }
+
+pub fn lapse_notice(lapsed: [Order]) -> Text {
+  require not lapsed.is_empty()
+
+  last = lapsed[lapsed.size - 1].number
+  others = lapsed[..lapsed.size - 1].map(order => "{order.number}").join(", ")
+  if others.is_empty() {
+    "Order {last} has lapsed."
+  } else {
+    "Orders {others} and {last} have lapsed."
+  }
+}

@@ -44,3 +44,6 @@ test "a garden from before there were orders loses nothing, and gets 1 to 3 on i
   expect later.cut_above(0)?.id == 7
   expect json.try_decode<Garden>(json.encode(later)) == later
 }
+
+expect [1, 2, 3].map(count => lapse_notice(OrderBook(1).open[..count]))
+  == ["Order 1 has lapsed.", "Orders 1 and 2 have lapsed.", "Orders 1, 2 and 3 have lapsed."]

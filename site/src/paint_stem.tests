@@ -3,7 +3,7 @@ import test_tabs { BrowserTab, wait }
 import ./cells { from_sketch }
 import ./garden { Garden }
 import ./samples { all_green, all_white, half_moon, plant_of }
-import ./visits { open_with, tissue_at }
+import ./visits { enlarge_stage, open_with, tissue_at }
 
 with test_tabs
 
@@ -67,6 +67,7 @@ test "the face of a cut has the colors of the stem below it" {
   var garden = Garden(plant_of([half_moon, all_green]))
   _ = garden.cut_above(0)
   tab = open_still(garden)
+  enlarge_stage(tab)
 
   // From behind, the shoot is out of the way.
   turn_left(tab, 4)

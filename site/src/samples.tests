@@ -36,11 +36,22 @@ pub fn jarred(id: Size, stems: [Str]) -> Specimen {
   Specimen { id, plant: plant_of(stems), origin: :cut_from(0), since_day: 1, is_potted: false }
 }
 
-pub fn potted(id: Size, stems: [Str]) -> Specimen { Specimen { ..jarred(id, stems), is_potted: true } }
+pub fn potted(id: Size, stems: [Str]) -> Specimen {
+  Specimen { ..jarred(id, stems), is_potted: true }
+}
 
 // With this luck, no cell loses its place.
 pub fn calm() -> Luck {
   Luck { contest: List.filled(cells.ring_size, Challenge { offset: 1, resistance: 99 }), seed: 7 }
+}
+
+// A garden that still has the orders of day 1. Alba is on its bench with two half-moons and no
+// sugar, and saves 32 a day.
+pub fn garden_of(day: Int, shelf: List<Specimen>) -> Garden {
+  text = json.encode(Garden(plant_of([half_moon, half_moon])))
+    .replace(`"shelf":[]`, `"shelf":` + json.encode(shelf))
+    .replace(`"day":1,"next_id":1`, "\"day\":{day},\"next_id\":{shelf.size + 1}")
+  json.try_decode<Garden>(text) else panic("there's no such garden")
 }
 
 pub fn waited_until(day: Int, take garden: Garden) -> Garden {
@@ -53,11 +64,13 @@ pub fn waited_until(day: Int, take garden: Garden) -> Garden {
 pub fn old_save() -> Text {
   founders = json.encode(plant_of([half_moon]).leaves()[0].founders)
   [
-    `{"bench":{"id":0,"plant":`, json.encode(plant_of([streaked, all_green])),
+    `{"bench":{"id":0,"plant":`,
+    json.encode(plant_of([streaked, all_green])),
     `,"origin":"nursery","since_day":1,"is_potted":true},"shelf":[{"id":1,"plant":`,
     json.encode(plant_of([half_moon, half_moon])),
     `,"origin":{"cut_from":0},"since_day":100,"is_potted":false}],`,
-    `"album":{"entries":[{"first":{"founders":`, founders,
+    `"album":{"entries":[{"first":{"founders":`,
+    founders,
     `,"seed":5},"day":11,"count":4}],"streak":2,"best_streak":3},"day":200,"next_id":7}`,
   ].join("")
 }

@@ -1,7 +1,7 @@
 import test_tabs { BrowserTab, TestColor, css, wait }
 import ./garden { Garden }
 import ./samples { all_green, all_white, half_moon, plant_of }
-import ./visits { on_stage, open_with, saved_garden, stem_colors, tissue_at }
+import ./visits { enlarge_stage, on_stage, open_with, saved_garden, stem_colors, tissue_at }
 import ./geometry { Point }
 import ./plant { Plant }
 import ./pose
@@ -25,6 +25,7 @@ test "the buttons turn the stem, and show its other side" {
 
 test "the stem follows a drag, and stays put once it's let go" {
   tab = open_with(Garden(halved))
+  enlarge_stage(tab)
   tab.point_at(css(".stage"), 400.0, 200.0)
   tab.pointer_down()
   tab.point_at(css(".stage"), 260.0, 200.0)
@@ -127,6 +128,7 @@ test "wherever a leaf is painted, a tap there finds its node" {
   stems[index] = all_white
   shown = plant_of(stems)
   tab = open_with(Garden(shown))
+  enlarge_stage(tab)
   stance = pose.Stance { turn: pose.turn_to_face(6) }
   joints = pose.joints(shown, stance)
   middle = joints[index].frond(1.0, 0.0).middle()

@@ -18,9 +18,28 @@ pub fn open_with(garden: Garden) -> BrowserTab {
   tab
 }
 
+// For tests that need room for a long drag, or that read details about a pixel wide.
+pub fn enlarge_stage(tab: BrowserTab) {
+  tab.resize(1498, 800)
+  wait(200ms)
+  box = tab.bounding_box(css(".stage"))
+  expect (box.width.round(), box.height.round()) == (648.0, 622.0)
+}
+
 pub fn saved_garden(tab: BrowserTab) -> Garden {
   text = tab.stored(:local, "garden") else panic("nothing is saved")
   json.try_decode<Garden>(text) else panic("what's saved can't be read")
+}
+
+pub fn orders_shown(tab: BrowserTab) -> Text { tab.texts(css(".slip :is(h3, .days)")).join(", ") }
+
+pub fn is_all_in_view(tab: BrowserTab, selector: Str, width: Int, height: Int) -> Bool {
+  box = tab.bounding_box(css(selector))
+  tab.is_visible(css(selector))
+    and box.x > -1.0
+    and box.x + box.width < F64(width + 1)
+    and box.y > -1.0
+    and box.y + box.height < F64(height + 1)
 }
 
 // Which tissue a pixel shows, if it's either.

@@ -1,0 +1,61 @@
+import test_tabs { css, open_blank_tab, open_tab, wait }
+import ./samples { garden_of, old_save }
+import ./visits { is_all_in_view, open_with, orders_shown, saved_garden }
+
+with test_tabs
+
+test "a new garden has orders 1 to 3, each with 90 days left" {
+  expect open_tab("/").texts(css(".slip > :is(h3, .wish, .reward, .days)")) == [
+    "Order 1", "Any cutting", "1 rosette", "90 days left",
+    "Order 2", "A marbled leaf", "1 rosette", "90 days left",
+    "Order 3", "At least three two-colored leaves", "2 rosettes", "90 days left",
+  ]
+}
+
+test "a garden from before there were orders opens, and its orders' days run on after a reload" {
+  set_time_limit(2m)
+  tab = open_blank_tab()
+  tab.store(:local, "garden", old_save())
+  tab.visit("/")
+  tab.set_frame_rate(4)
+  expect tab.texts(css(".scores dd")) == ["200", "2", "3", "1/7"]
+  expect tab.texts(css(".shelf li")) == ["Pip ◐ Ready"]
+  expect orders_shown(tab) == "Order 1, 90 days left, Order 2, 90 days left, Order 3, 90 days left"
+  tab.press("g")
+  wait(2s)
+  tab.reload()
+  expect orders_shown(tab) == "Order 1, 86 days left, Order 2, 86 days left, Order 3, 86 days left"
+}
+
+test "the page tells of both the leaf and the orders that lapsed while it grew" {
+  set_time_limit(2m)
+  tab = open_with(garden_of(88, []))
+  tab.click("Grow a leaf")
+  wait(2s)
+  expect saved_garden(tab).day == 98
+  expect orders_shown(tab) == "Order 4, 83 days left, Order 5, 83 days left, Order 6, 83 days left"
+  opened = saved_garden(tab).bench.plant.leaves()[2]
+  expect tab.texts(css(".news"))
+    == ["A new leaf: {opened.description()}. Orders 1, 2 and 3 have lapsed."]
+  tab.click("Grow a leaf")
+  wait(2s)
+  expect tab.has_text(css(".news"), "A new leaf") and not tab.has_text(css(".news"), "lapsed")
+}
+
+test "a lapse is told of on its day, even if a cut then stops the leaf" {
+  tab = open_with(garden_of(90, []))
+  expect orders_shown(tab) == "Order 1, 1 day left, Order 2, 1 day left, Order 3, 1 day left"
+  tab.press("g")
+  wait(200ms)
+  tab.press("c")
+  expect saved_garden(tab).day == 91 and tab.is_visible("Orders 1, 2 and 3 have lapsed.")
+}
+
+test "on a laptop, the orders and the bench show together without scrolling" {
+  (width, height) = each((1366, 800), (1280, 720))
+  tab = open_with(garden_of(1, []))
+  tab.resize(width, height)
+  for selector in [".bench", ".board", ".slip:first-child", ".slip:last-child"] {
+    expect is_all_in_view(tab, selector, width, height)
+  }
+}
