@@ -4,8 +4,9 @@ import ./album { Album, is_counted, loses_nothing, streak_follows }
 import ./cells
 import ./leaf { Leaf }
 import ./nursery
-import ./orders { OrderBook, is_fresh, lapses_on_time }
+import ./orders { Order, OrderBook, is_filled, is_fresh, lapses_on_time }
 import ./plant { Luck, Node, Plant, green_cells, is_growing, savings_after }
+import ./readiness { is_ready, readiness_of }
 
 pub const shelf_size = 16
 
@@ -34,6 +35,7 @@ spec fn has_same_label(was: Specimen, now: Specimen) -> Bool {
 }
 
 pub type Refusal = no_sleeping_bud | shelf_is_full | would_lose_color
+pub type SendRefusal = plant_has_left | plant_has_changed | order_is_closed | does_not_suit
 
 pub type Garden {
   pub readonly bench: Specimen,
@@ -55,21 +57,29 @@ pub type Garden {
 
   // No order stays open past its last day.
   claim every order in @orders.open { 0 <= @day - order.posted_day < 90 }
-  claim every method except [pass_day] { @orders == old @orders }
+
+  // An order closes only by lapsing or being filled, and then never comes back to be paid again.
+  claim every method except [pass_day, send] { @orders == old @orders }
+  claim every method {
+    @orders.open[2].number >= old @orders.open[2].number
+      and every order in @orders.open {
+        (old @orders.open).has(order) or order.number > old @orders.open[2].number
+      }
+  }
 
   // Only a day's growth touches the album, the streaks or the calendar, and nothing takes back
   // what the player has earned. These cover any move that's added later.
   claim every method except [pass_day] { @album == old @album and @day == old @day }
   claim every method { loses_nothing(old @album, @album) }
 
-  // A plant changes only by growing or being cut, and leaves only by being given away.
+  // A plant changes only by growing or being cut, and leaves only by being sent or given away.
   claim every method except [pass_day, cut_above, pinch] {
     every was in old @specimens() {
       every now in @specimens() { now.id != was.id or now.plant == was.plant }
     }
   }
 
-  claim every method except [give_away] {
+  claim every method except [give_away, send] {
     every was in old @specimens() {
       any now in @specimens() { now.id == was.id }
     }
@@ -311,6 +321,32 @@ pub fn Garden.give_away(edit self, seen: Specimen) -> Bool {
   index = @shelf.find(seen) else return false
   _ = @shelf.remove(index)
   true
+}
+
+pub fn Garden.plants_that_suit(self, order: Order) -> List<Specimen> {
+  claim result == @shelf.filter(other => is_ready(other, @day) and order.is_met_by(other.plant))
+
+  @shelf.filter(other => readiness_of(other, @day) == :ready and order.is_met_by(other.plant))
+}
+
+// Fills an order with a plant from the shelf, if both are just as the player saw them.
+pub fn Garden.send(edit self, seen: Specimen, order: Order) {
+  spec suits = (old @shelf).has(seen) and is_ready(seen, old @day) and order.is_met_by(seen.plant)
+  claim succeeds == (suits and (old @orders.open).has(order))
+  claim if fails { identical(self, old self) } else { is_filled(old @orders, @orders, order, @day) }
+
+  // It takes exactly that plant, and touches no other.
+  claim @bench == old @bench
+  claim if succeeds {
+    @shelf == (old @shelf).filter(other => other != seen) and @shelf.size == old @shelf.size - 1
+  }
+
+  index = @shelf.find_where(other => other.id == seen.id) else fail SendRefusal.plant_has_left
+  if @shelf[index] != seen { fail SendRefusal.plant_has_changed }
+  if not @orders.open.has(order) { fail SendRefusal.order_is_closed }
+  if not @plants_that_suit(order).has(seen) { fail SendRefusal.does_not_suit }
+  _ = @shelf.remove(index)
+  @orders.fill(order, @day)
 }
 
 // Puts a new plant on the bench, and the one that was there on the shelf.

@@ -1,5 +1,8 @@
 // Collectors' orders: what they wish for, and how one follows another.
 import json { Json }
+import ./cells { count_white, is_mixed, ring_size }
+import ./leaf { Pattern }
+import ./plant { Plant }
 
 const open_count = 3
 pub const days_open = 90
@@ -16,6 +19,12 @@ pub table Wish | title: Str                          | rosettes: Int {
   ghost        | "A ghost leaf"                      | 3
 }
 
+fn has_leaf(plant: Plant, pattern: Pattern) -> Bool {
+  claim result == any node in plant.nodes { node.leaf().pattern() == pattern }
+
+  plant.nodes.any(node => node.leaf().pattern() == pattern)
+}
+
 pub data Order { key number: Int where it >= 1, posted_day: Int }
 Order is Json
 
@@ -25,6 +34,30 @@ pub fn Order.wish(self) -> Wish {
   Wish.all[(@number - 1) % Wish.all.size]
 }
 
+pub fn Order.is_met_by(self, plant: Plant) -> Bool {
+  claim result == match @number % 8 {
+    1 => true
+    2 => has_leaf(plant, :marbled)
+    3 => plant.nodes.count(node => is_mixed(node.stem[8..24])) >= 3
+    4 => has_leaf(plant, :splash)
+    5 => plant.tip.count_of(:green) <= 16
+    6 => has_leaf(plant, :half_moon)
+    7 => has_leaf(plant, :snowdrift)
+    else => has_leaf(plant, :ghost)
+  }
+
+  match @wish() {
+    :any_cutting => true
+    :marbled => has_leaf(plant, :marbled)
+    :three_mixed => plant.nodes.count(node => is_mixed(node.leaf().founders)) >= 3
+    :splash => has_leaf(plant, :splash)
+    :white_tip => count_white(plant.tip) >= ring_size / 2
+    :half_moon => has_leaf(plant, :half_moon)
+    :snowdrift => has_leaf(plant, :snowdrift)
+    :ghost => has_leaf(plant, :ghost)
+  }
+}
+
 pub fn Order.days_left(self, day: Int) -> Int {
   claim day + result == @posted_day + 90
 
@@ -32,9 +65,14 @@ pub fn Order.days_left(self, day: Int) -> Int {
 }
 
 // Three orders are always open, with the newest last.
-pub type OrderBook { pub readonly open: List<Order> }
+pub type OrderBook {
+  pub readonly open: List<Order>,
+  pub readonly filled: Int = 0,
+  pub readonly rosettes: Int = 0,
+}
   claim @open.size == open_count
   claim @open[0].number < @open[1].number < @open[2].number
+  claim @filled >= 0 and @rosettes >= 0
 
 pub OrderBook is Json
 
@@ -47,7 +85,9 @@ pub fn OrderBook.new(day: Int) -> OrderBook {
 }
 
 pub spec fn is_fresh(book: OrderBook, day: Int) -> Bool {
-  book.open.size == 3
+  book.filled == 0
+    and book.rosettes == 0
+    and book.open.size == 3
     and every index, order in book.open { order.number == index + 1 and order.posted_day == day }
 }
 
@@ -62,9 +102,18 @@ pub spec fn is_topped_up(before: OrderBook, after: OrderBook, staying: [Order], 
   }
 }
 
-// An order lapses 90 days after it's posted.
+// An order lapses 90 days after it's posted, at no cost.
 pub spec fn lapses_on_time(before: OrderBook, after: OrderBook, day: Int) -> Bool {
   is_topped_up(before, after, before.open.filter(order => day < order.posted_day + 90), day)
+    and after.filled == before.filled
+    and after.rosettes == before.rosettes
+}
+
+// That order alone gives way to the next, and is counted and paid for once.
+pub spec fn is_filled(before: OrderBook, after: OrderBook, order: Order, day: Int) -> Bool {
+  is_topped_up(before, after, before.open.filter(other => other != order), day)
+    and after.filled == before.filled + 1
+    and after.rosettes == before.rosettes + order.wish().rosettes
 }
 
 // Takes the other orders down, and posts the next ones in their place.
@@ -87,6 +136,15 @@ pub fn OrderBook.lapse(edit self, day: Int) {
   claim lapses_on_time(old self, self, day)
 
   @keep_only(@open.filter(order => order.days_left(day) > 0), day)
+}
+
+pub fn OrderBook.fill(edit self, order: Order, day: Int) {
+  proved require @open.has(order)
+  claim is_filled(old self, self, order, day)
+
+  @keep_only(@open.filter(other => other != order), day)
+  @filled += 1
+  @rosettes += order.wish().rosettes
 }
 
 pub fn lapse_notice(lapsed: [Order]) -> Text {

@@ -1,6 +1,9 @@
 import ./garden { Garden }
 import ./readiness { readiness_of }
-import ./samples { half_moon, old_save, plant_of, waited_until }
+import ./samples {
+  all_green, all_white, garden_of, half_moon, jarred, marbled, old_save, plant_of, potted,
+  snowdrift, splash, waited_until,
+}
 
 fn days_left(garden: Garden) -> List<(Int, Int)> {
   garden.orders.open.map(order => (Int(order.number), order.days_left(garden.day)))
@@ -47,3 +50,52 @@ test "a garden from before there were orders loses nothing, and gets 1 to 3 on i
 
 expect [1, 2, 3].map(count => lapse_notice(OrderBook(1).open[..count]))
   == ["Order 1 has lapsed.", "Orders 1 and 2 have lapsed.", "Orders 1, 2 and 3 have lapsed."]
+
+// Each open order's number, with the names of the plants that suit it.
+fn suited(garden: Garden) -> List<Text> {
+  garden.orders.open.map(order => {
+    names = garden.plants_that_suit(order).map(it => " {it.name()}").join("")
+    "{order.number}{names}"
+  })
+}
+
+test "a plant suits an order only from the shelf, and fills just the one that it's sent for" {
+  pip = potted(1, [marbled, half_moon, half_moon])
+  var garden = garden_of(1, [pip, potted(2, [marbled, all_green, half_moon])])
+  third = copy garden.orders.open[2]
+  expect suited(garden) == ["1 Pip Luna", "2 Pip Luna", "3 Pip"]
+  expect garden.send(copy garden.shelf[1], third) fails :does_not_suit
+  garden.bring_to_bench(2)
+  expect suited(garden) == ["1 Pip", "2 Pip", "3 Pip"]
+  garden.send(pip, third)
+  expect (garden.orders.rosettes, garden.orders.filled) == (2, 1)
+  expect suited(garden) == ["1", "2", "4"]
+}
+
+test "each later wish is met by just the plants that have what it asks for" {
+  // This stem has 15 white cells, which is one short of half.
+  nearly_half = "...............#################"
+  garden = garden_of(88, [
+    potted(1, [half_moon, half_moon]),
+    potted(2, [nearly_half, nearly_half]),
+    potted(3, [half_moon, splash]),
+    potted(4, [all_white, all_green, snowdrift]),
+  ])
+
+  expect suited(waited_until(98, garden)) == ["4 Milo", "5 Pip Milo Pearl", "6 Pip Milo"]
+  expect suited(waited_until(181, garden)) == ["7 Pearl", "8 Pearl", "9 Pip Luna Milo Pearl"]
+}
+
+test "an order that follows a filled one has its own 90 days, and a lapse costs nothing" {
+  var garden = garden_of(29, [jarred(1, [half_moon, half_moon])])
+  garden.send(copy garden.shelf[0], copy garden.orders.open[0])
+  expect days_left(waited_until(91, garden)) == [(4, 28), (5, 90), (6, 90)]
+  later = waited_until(119, garden)
+  expect days_left(later) == [(5, 62), (6, 62), (7, 90)]
+  expect (later.orders.rosettes, later.orders.filled) == (1, 1)
+}
+
+test "giving away a plant that suits an order pays nothing" {
+  var garden = garden_of(1, [potted(1, [half_moon, half_moon])])
+  expect garden.give_away(copy garden.shelf[0]) and garden.orders == OrderBook(1)
+}
