@@ -23,6 +23,12 @@ claim before Garden.pinch(_, seen) {
     and dialog.confirm("Pinch out {seen.name()}'s tip?") returned true
 }
 
+// So is sending, and the yes has to be about that very plant and that very order.
+claim before Garden.send(_, seen, order) {
+  game.agrees_to_send(seen, order) returned true
+    and dialog.confirm("Send {seen.name()} for order {order.number}?") returned true
+}
+
 // No button or key cuts a plant without first finding the bench on the screen.
 claim before Garden.cut_above(_, _) { bench.is_on_screen returned true }
 

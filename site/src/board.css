@@ -13,6 +13,8 @@
 header { display: flex; flex-wrap: wrap; align-items: baseline; gap: 0 0.6rem; padding: 0.8rem 0.75rem 0.5rem }
 h2 { flex: 1; font-size: 1.15rem }
 p { margin: 0 }
+.filled { font-size: 0.875rem }
+.purse { display: flex; align-items: center; gap: 0.2rem; align-self: center; color: var(--gold); font-weight: 600 }
 
 ul {
   display: grid;
@@ -38,7 +40,7 @@ ul {
     "number days" auto
     "wish wish" auto
     "reward reward" auto
-    "suited suited" 1fr
+    "suited suited" minmax(2.5rem, 1fr)
     / 1fr auto;
   gap: 0.2rem 0.25rem;
   margin: 0;
@@ -71,3 +73,38 @@ h3 { grid-area: number; margin: 0; font: inherit; font-weight: 700 }
 .reward { grid-area: reward; display: flex; align-items: center; gap: 0.15rem; color: #85570b; font-weight: 600 }
 .days { grid-area: days; color: var(--muted-foreground); font-variant-numeric: tabular-nums }
 .few { color: #a8321c; font-weight: 600 }
+
+.suited {
+  grid-area: suited;
+  display: flex;
+  flex-wrap: wrap;
+  align-content: start;
+  align-items: center;
+  gap: 0.25rem;
+  margin-top: 0.2rem;
+  padding-top: 0.4rem;
+  overflow-y: auto;
+  scrollbar-width: thin;
+  border-top: 1px dashed #4a332740;
+  color: var(--muted-foreground);
+}
+
+.suited button {
+  height: 1.75rem;
+  min-height: 0;
+  padding: 0 0.55rem;
+  border: 0;
+  border-radius: 1rem;
+  background: var(--leaf);
+  color: var(--cream);
+  font: italic 600 0.9rem var(--font-heading);
+}
+
+.suited button:hover { background: #173f28 }
+.suited button:focus-visible { outline: 2px solid var(--gold); outline-offset: -4px }
+
+/* Beside the bench the board can't grow, so a long list of names scrolls within its slip. */
+@media (width >= 80rem) {
+  ul { grid-auto-rows: minmax(8.5rem, 1fr) }
+  .purse { flex-basis: 100% }
+}

@@ -6,26 +6,48 @@ import ./orders { Order }
 // An order's days are shown in red once it has this few.
 const few_days = 14
 
+live book = game.garden.orders
+
 pub view Board() {
   <section id="orders" class="board" aria-label="Orders" tabindex="-1">
-    <header><h2>"Orders"</h2></header>
+    <header>
+      <h2>"Orders"</h2>
+      <p class="filled">"{@book.filled.with_commas()} filled"</p>
+      <p class="purse">
+        <Icon name={icons.award}/>{@book.rosettes.with_noun("rosette", "rosettes")}
+      </p>
+    </header>
     <ul>
-      for order in game.garden.orders.open { <Slip order={order}/> }
+      for order in @book.open { <Slip order={order}/> }
     </ul>
   </section>
 }
 
 view Slip(order: Order) {
   live days_left = order.days_left(game.garden.day)
+  live suited = game.garden.plants_that_suit(order)
 
   <li class="slip">
     <h3>"Order {order.number}"</h3>
     <p class="wish">{order.wish().title}</p>
     <p class="reward">
-      <Icon name={icons.award}/>{order.wish().rosettes.with_noun("rosette", "rosettes")}
+      <Icon name={icons.award}/>{order.reward()}
     </p>
     <p class="days" class.few={@days_left <= few_days}>
       "{@days_left.with_noun("day", "days")} left"
     </p>
+    <div class="suited">
+      <p>
+        if @suited.is_empty() { "No plant suits it yet." } else { "Send" }
+      </p>
+      for specimen in @suited {
+        <button
+          aria-label="Send {specimen.name()} for order {order.number}"
+          on.click={game.ask_to_send(specimen, order)}
+        >
+          {specimen.name()}
+        </button>
+      }
+    </div>
   </li>
 }

@@ -119,12 +119,16 @@ action ask_to_pinch(seen: Specimen) {
   // Nothing is saved but the pinch itself, so a no leaves the garden as it was.
   claim never uses Storage.set except [pinch]
 
+  stop_growing_to_ask()
+  if await agrees_to_pinch(seen) { pinch(seen) }
+}
+
+fn stop_growing_to_ask() {
   if grow.running {
-    @news = "{seen.name()} has stopped growing, and keeps the sugar that it saved."
+    @news = "{@garden.bench.name()} has stopped growing, and keeps the sugar that it saved."
   }
 
   grow.stop()
-  if await agrees_to_pinch(seen) { pinch(seen) }
 }
 
 // A bud that lacks one color is all of the other.
@@ -191,6 +195,41 @@ pub fn give_away(seen: Specimen) {
   } else {
     "{seen.name()} is no longer on the shelf."
   }
+}
+
+pub action ask_to_send(seen: Specimen, order: Order) {
+  skip if running
+
+  // Nothing is saved but the sending itself, so a no leaves the garden as it was.
+  claim never uses Storage.set except [send]
+
+  stop_growing_to_ask()
+  if await agrees_to_send(seen, order) { send(seen, order) }
+}
+
+fn agrees_to_send(seen: Specimen, order: Order) -> Bool {
+  await dialog.confirm(
+    "Send {seen.name()} for order {order.number}?",
+    detail: "The collector pays {order.reward()}, and you can't get the plant back.",
+    accept: "Send",
+    is_destructive: true,
+  )
+}
+
+// Another tab may have changed the plant or the orders while the player was being asked.
+fn send(seen: Specimen, order: Order) {
+  @saved.change(it => it.send(seen, order)) catch refusal {
+    @news = match refusal {
+      :plant_has_left => "{seen.name()} is no longer on the shelf, and wasn't sent."
+      :plant_has_changed => "{seen.name()} has changed in another tab, and wasn't sent."
+      :order_is_closed => "Order {order.number} is no longer open, so {seen.name()} wasn't sent."
+      :does_not_suit => "{seen.name()} no longer suits order {order.number}, and wasn't sent."
+    }
+
+    return
+  }
+
+  @news = "{seen.name()} has filled order {order.number}, and earned you {order.reward()}."
 }
 
 pub fn start_over() {

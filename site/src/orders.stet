@@ -34,6 +34,8 @@ pub fn Order.wish(self) -> Wish {
   Wish.all[(@number - 1) % Wish.all.size]
 }
 
+pub fn Order.reward(self) -> Text { @wish().rosettes.with_noun("rosette", "rosettes") }
+
 pub fn Order.is_met_by(self, plant: Plant) -> Bool {
   claim result == match @number % 8 {
     1 => true
