@@ -21,6 +21,19 @@ hgroup {
 h2 { font-size: 1.6rem; font-style: italic }
 hgroup p { margin: 0; color: inherit; font-size: 0.78rem; opacity: 0.8 }
 
+/* Its row stays when it's empty, so that the plant keeps its size from one bud to the next. */
+.preview {
+  min-height: 1.5rem;
+  margin: 0;
+  padding: 0 0.5rem 0.5rem;
+  color: var(--cream);
+  font-size: 0.8rem;
+  line-height: 1rem;
+  text-align: center;
+}
+
+.preview strong { color: var(--gold) }
+
 .tools {
   display: flex;
   justify-content: center;

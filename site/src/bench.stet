@@ -4,6 +4,8 @@ import page
 import ./game
 import ./garden { Specimen }
 import ./nursery
+import ./orders { list_numbers }
+import ./readiness { readiness_of }
 import ./stage { Stage }
 
 fn history_of(specimen: Specimen) -> Text {
@@ -47,6 +49,7 @@ pub view Bench() {
     >
       <Icon name={icons.camera}/>
     </button>
+    <CutPreview/>
     <div class="tools">
       <button class="round" aria-label="Turn left" on.click={stage.turn(-1)}>
         <Icon name={icons.rotate_cw}/>
@@ -60,6 +63,7 @@ pub view Bench() {
       </button>
       <button
         class="cut"
+        aria-describedby="cut-preview"
         aria-disabled={not game.plant.has_sleeping_bud(game.chosen)}
         on.click={cut_or_reveal()}
       >
@@ -71,4 +75,19 @@ pub view Bench() {
     </div>
     <p class="news" role="status">{game.news}</p>
   </section>
+}
+
+// What collectors would make of the cutting from the chosen bud.
+view CutPreview() {
+  <p id="cut-preview" class="preview">
+    if game.garden.cutting_above(game.chosen) is some(cutting) {
+      readiness = readiness_of(cutting, game.garden.day)
+      met = game.garden.orders.open.filter(order => order.is_met_by(cutting.plant))
+      "This cutting: "
+      <strong>{readiness.label()}</strong>
+      if readiness is :rooting(_) and not met.is_empty() {
+        " · fits {if met.size == 1 { "order" } else { "orders" }} {list_numbers(met)}"
+      }
+    }
+  </p>
 }

@@ -201,6 +201,19 @@ fn Garden.refusal_to_cut(self, index: Int) -> Refusal? {
   none
 }
 
+// The cutting that a cut above this bud would give, if there's room for it.
+pub fn Garden.cutting_above(self, index: Int) -> Specimen? {
+  claim (result is not none) == (@bench.plant.has_sleeping_bud(index) and index < @bench.plant.nodes.size - 1)
+
+  if not @bench.plant.has_sleeping_bud(index) { return none }
+  var trial = copy @bench.plant
+  @in_jar(try trial.cut_above(index))
+}
+
+fn Garden.in_jar(self, take plant: Plant) -> Specimen {
+  Specimen { id: @next_id, plant, origin: :cut_from(@bench.id), since_day: @day, is_potted: false }
+}
+
 // Cuts the bench's plant, and returns the cutting, which goes at the front of the shelf.
 pub fn Garden.cut_above(edit self, index: Int) -> Specimen? {
   // A cut is refused only if there's no bud to wake, if there's no room for the leaves above it,
@@ -261,10 +274,12 @@ pub fn Garden.cut_above(edit self, index: Int) -> Specimen? {
       and cutting.since_day == @day
   }
 
+  // It's the very cutting that was foretold.
+  claim if succeeds { result == old @cutting_above(index) }
+
   if @refusal_to_cut(index) is some(refusal) { fail refusal }
   plant = try @bench.plant.cut_above(index)
-  origin = Origin.cut_from(@bench.id)
-  cutting = Specimen { id: @next_id, plant, origin, since_day: @day, is_potted: false }
+  cutting = @in_jar(plant)
   @next_id += 1
   @shelf.insert(0, cutting)
   cutting

@@ -149,14 +149,16 @@ pub fn OrderBook.fill(edit self, order: Order, day: Int) {
   @rosettes += order.wish().rosettes
 }
 
-pub fn lapse_notice(lapsed: [Order]) -> Text {
-  require not lapsed.is_empty()
+// Gives "1", "1 and 2" or "1, 2 and 3".
+pub fn list_numbers(orders: [Order]) -> Text {
+  require not orders.is_empty()
 
-  last = lapsed[lapsed.size - 1].number
-  others = lapsed[..lapsed.size - 1].map(order => "{order.number}").join(", ")
-  if others.is_empty() {
-    "Order {last} has lapsed."
-  } else {
-    "Orders {others} and {last} have lapsed."
-  }
+  last = orders[orders.size - 1].number
+  others = orders[..orders.size - 1].map(order => "{order.number}").join(", ")
+  if others.is_empty() { "{last}" } else { "{others} and {last}" }
+}
+
+pub fn lapse_notice(lapsed: [Order]) -> Text {
+  numbers = list_numbers(lapsed)
+  if lapsed.size == 1 { "Order {numbers} has lapsed." } else { "Orders {numbers} have lapsed." }
 }

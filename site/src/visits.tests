@@ -20,7 +20,7 @@ pub fn open_with(garden: Garden) -> BrowserTab {
 
 // For tests that need room for a long drag, or that read details about a pixel wide.
 pub fn enlarge_stage(tab: BrowserTab) {
-  tab.resize(1498, 800)
+  tab.resize(1498, 824)
   wait(200ms)
   box = tab.bounding_box(css(".stage"))
   expect (box.width.round(), box.height.round()) == (648.0, 622.0)

@@ -1,0 +1,48 @@
+import test_tabs { BrowserTab, css }
+import ./garden { Garden }
+import ./samples {
+  all_green, green_bud, half_moon, marbled, plant_of, snowdrift, splash, waited_until,
+}
+import ./visits { open_with }
+
+with test_tabs
+
+fn preview_at(tab: BrowserTab, bud: Int) -> Text {
+  tab.click(css(".picker button", text: "{bud}"))
+  tab.texts(css(".preview")).join("")
+}
+
+test "the page shows the label that a cutting would get, and the cut still takes one press" {
+  tab = open_with(Garden(plant_of([half_moon, half_moon, half_moon])))
+  expect preview_at(tab, 2) == "This cutting: One leaf"
+  expect preview_at(tab, 1) == "This cutting: Rooted in 28 days · fits order 1"
+  tab.click("Cut above bud 1")
+  expect tab.texts(css(".readiness")) == ["Rooted in 28 days"]
+}
+
+test "orders are named only if the cutting would lack nothing but roots" {
+  set_time_limit(2m)
+  (stems, preview) = each<(List<Str>, Str)>(
+    ([all_green, marbled, half_moon, half_moon], "Rooted in 28 days · fits orders 1, 2 and 3"),
+    ([all_green, marbled, half_moon, all_green], "One-color tip"),
+    ([all_green, snowdrift, snowdrift, snowdrift], "Starving"),
+  )
+
+  expect preview_at(open_with(Garden(plant_of(stems))), 1) == "This cutting: {preview}"
+}
+
+test "only orders that are open now are named, and there may be none" {
+  var garden = waited_until(91, Garden(plant_of([all_green])))
+  garden.adopt(plant_of([half_moon, splash, marbled, green_bud]))
+  tab = open_with(garden)
+  expect preview_at(tab, 1) == "This cutting: Rooted in 28 days · fits order 4"
+  expect preview_at(tab, 2) == "This cutting: Rooted in 28 days"
+}
+
+test "a pinch and a woken bud give no cutting, and so have no label" {
+  var garden = Garden(plant_of([half_moon, half_moon]))
+  _ = garden.cut_above(0)
+  tab = open_with(waited_until(20, garden))
+  expect tab.count(css(".picker button")) == 2
+  expect preview_at(tab, 1) == "" and preview_at(tab, 2) == ""
+}
