@@ -11,6 +11,7 @@ import ./stage { Stage }
 fn history_of(specimen: Specimen) -> Text {
   match specimen.origin {
     :nursery => "From the nursery on day {specimen.since_day}"
+    :bought => "Bought on day {specimen.since_day}"
     :cut_from(parent_id) => "Cut from {nursery.name_for(parent_id)} on day {specimen.since_day}"
   }
 }

@@ -103,6 +103,24 @@ h3 { grid-area: number; margin: 0; font: inherit; font-weight: 700 }
 .suited button:hover { background: #173f28 }
 .suited button:focus-visible { outline: 2px solid var(--gold); outline-offset: -4px }
 
+.buy {
+  flex-wrap: wrap;
+  align-content: center;
+  gap: 0 0.4rem;
+  height: 2.75rem;
+  margin-top: 0.3rem;
+  border: 0;
+  border-radius: 0;
+  outline-offset: -4px;
+  background: #3a271d;
+  color: var(--cream);
+  line-height: 1.15;
+}
+
+.buy:hover { background: #5c4030 }
+.buy small { color: inherit; font-size: 0.72rem; opacity: 0.85 }
+.buy.affordable { color: var(--gold); font-weight: 600 }
+
 /* Beside the bench the board can't grow, so a long list of names scrolls within its slip. */
 @media (width >= 80rem) {
   ul { grid-auto-rows: minmax(8.5rem, 1fr) }

@@ -1,12 +1,19 @@
 // The board that collectors' orders are pinned to.
 import icons { Icon }
 import ./game
-import ./orders { Order }
+import ./orders { Order, prize_price }
 
 // An order's days are shown in red once it has this few.
 const few_days = 14
 
 live book = game.garden.orders
+
+// The second click of a double click would buy another.
+fn buy(event: PointerEvent) {
+  if event.click_count > 1 { return }
+  game.buy_prize()
+  Window.scroll_into_view("bench")
+}
 
 pub view Board() {
   <section id="orders" class="board" aria-label="Orders" tabindex="-1">
@@ -20,6 +27,9 @@ pub view Board() {
     <ul>
       for order in @book.open { <Slip order={order}/> }
     </ul>
+    <button class="buy" class.affordable={@book.rosettes >= prize_price} on.click={buy(event)}>
+      "Buy a prize plant " <small>"for {prize_price} rosettes"</small>
+    </button>
   </section>
 }
 

@@ -6,7 +6,7 @@ import ./advice { advice_for }
 import ./garden { Garden, Specimen }
 import ./leaf { Leaf }
 import ./nursery
-import ./orders { Order, lapse_notice }
+import ./orders { Order, lapse_notice, prize_price }
 import ./plant { Luck }
 
 const unreadable = "Your saved garden couldn't be read, so this is a new one."
@@ -184,6 +184,20 @@ pub fn adopt() {
   }
 
   look_afresh("{@garden.bench.name()} has arrived from the nursery.")
+}
+
+pub fn buy_prize() {
+  seed = draw_seed()
+  @saved.change(it => it.buy_prize(seed)) catch refusal {
+    @news = match refusal {
+      :too_few_rosettes => "A prize plant costs {prize_price} rosettes, and you have {@garden.orders.rosettes}."
+      :shelf_is_full => no_room
+    }
+
+    return
+  }
+
+  look_afresh("{@garden.bench.name()}, your prize plant, has arrived.")
 }
 
 // Another tab may have changed the plant, or moved it, while the player was being asked.

@@ -4,13 +4,13 @@ import ./album { Album, is_counted, loses_nothing, streak_follows }
 import ./cells
 import ./leaf { Leaf }
 import ./nursery
-import ./orders { Order, OrderBook, is_filled, is_fresh, lapses_on_time }
+import ./orders { Order, OrderBook, is_filled, is_fresh, lapses_on_time, prize_price }
 import ./plant { Luck, Node, Plant, green_cells, is_growing, savings_after }
 import ./readiness { is_ready, readiness_of }
 
 pub const shelf_size = 16
 
-pub type Origin = nursery | cut_from(parent_id: Size)
+pub type Origin = nursery | cut_from(parent_id: Size) | bought
 Origin is Json
 
 // A plant and its label. A cutting stands in a jar of water until it has opened a leaf of its own.
@@ -36,6 +36,7 @@ spec fn has_same_label(was: Specimen, now: Specimen) -> Bool {
 
 pub type Refusal = no_sleeping_bud | shelf_is_full | would_lose_color
 pub type SendRefusal = plant_has_left | plant_has_changed | order_is_closed | does_not_suit
+pub type BuyRefusal = too_few_rosettes | shelf_is_full
 
 pub type Garden {
   pub readonly bench: Specimen,
@@ -59,12 +60,11 @@ pub type Garden {
   claim every order in @orders.open { 0 <= @day - order.posted_day < 90 }
 
   // An order closes only by lapsing or being filled, and then never comes back to be paid again.
-  claim every method except [pass_day, send] { @orders == old @orders }
+  claim every method except [pass_day, send, buy_prize] { @orders == old @orders }
   claim every method {
-    @orders.open[2].number >= old @orders.open[2].number
-      and every order in @orders.open {
-        (old @orders.open).has(order) or order.number > old @orders.open[2].number
-      }
+    @orders.open[2].number >= old @orders.open[2].number and every order in @orders.open {
+      (old @orders.open).has(order) or order.number > old @orders.open[2].number
+    }
   }
 
   // Only a day's growth touches the album, the streaks or the calendar, and nothing takes back
@@ -203,7 +203,8 @@ fn Garden.refusal_to_cut(self, index: Int) -> Refusal? {
 
 // The cutting that a cut above this bud would give, if there's room for it.
 pub fn Garden.cutting_above(self, index: Int) -> Specimen? {
-  claim (result is not none) == (@bench.plant.has_sleeping_bud(index) and index < @bench.plant.nodes.size - 1)
+  claim (result is not none)
+    == (@bench.plant.has_sleeping_bud(index) and index < @bench.plant.nodes.size - 1)
 
   if not @bench.plant.has_sleeping_bud(index) { return none }
   var trial = copy @bench.plant
@@ -373,9 +374,32 @@ pub fn Garden.adopt(edit self, take plant: Plant) {
   }
 
   if @is_shelf_full() { fail Refusal.shelf_is_full }
-  adopted = Specimen { id: @next_id, plant, origin: :nursery, since_day: @day, is_potted: true }
+  @receive(plant, :nursery)
+}
+
+// A prize plant arrives as one from the nursery does, and costs five rosettes.
+pub fn Garden.buy_prize(edit self, seed: u32) {
+  claim succeeds == (old @orders.rosettes >= 5 and old @shelf.size < 16)
+  claim if fails { identical(self, old self) } else { @shelf == [old @bench] + old @shelf }
+  claim if succeeds {
+    @bench.plant == nursery.prize_plant(seed) and @bench.origin == :bought and @bench.is_potted
+  }
+
+  claim if succeeds { @orders.rosettes == old @orders.rosettes - 5 }
+  claim @orders.open == old @orders.open and @orders.filled == old @orders.filled
+
+  if @orders.rosettes < prize_price { fail BuyRefusal.too_few_rosettes }
+  if @is_shelf_full() { fail BuyRefusal.shelf_is_full }
+  @orders.pay_for_prize()
+  @receive(nursery.prize_plant(seed), :bought)
+}
+
+fn Garden.receive(edit self, take plant: Plant, origin: Origin) {
+  proved require @shelf.size < shelf_size
+
+  arrival = Specimen { id: @next_id, plant, origin, since_day: @day, is_potted: true }
   @next_id += 1
-  @shelf.insert(0, replace(edit @bench, adopted))
+  @shelf.insert(0, replace(edit @bench, arrival))
 }
 
 // The game can't be lost. From any garden, and whatever the nursery sends, these moves are accepted

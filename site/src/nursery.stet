@@ -39,6 +39,14 @@ pub fn young_plant(seed: u32) -> Plant {
   raise(seed, 2)
 }
 
+const half_moon_stem: Ring = from_sketch("................################")
+const splash_stem: Ring = from_sketch("....################............")
+
+// What rosettes buy. Its broad stripes make the rare leaves likelier.
+pub fn prize_plant(seed: u32) -> Plant {
+  Plant([Node { stem: half_moon_stem, seed }, Node { stem: splash_stem, seed: seed +% 1 }])
+}
+
 const names: List<Text> = [
   "Alba", "Pip", "Luna", "Milo", "Pearl", "Otis", "Bianca", "Moss", "Opal", "Finn", "Ivory",
   "Basil", "Neva", "Jade", "Gwen", "Olive", "Frost", "Hazel", "Dove", "Sage", "Clover", "Lumi",

@@ -6,6 +6,7 @@ import ./plant { Plant }
 
 const open_count = 3
 pub const days_open = 90
+pub const prize_price = 5
 
 // The orders take these in turn.
 pub table Wish | title: Str                          | rosettes: Int {
@@ -147,6 +148,12 @@ pub fn OrderBook.fill(edit self, order: Order, day: Int) {
   @keep_only(@open.filter(other => other != order), day)
   @filled += 1
   @rosettes += order.wish().rosettes
+}
+
+pub fn OrderBook.pay_for_prize(edit self) {
+  proved require @rosettes >= prize_price
+
+  @rosettes -= prize_price
 }
 
 // Gives "1", "1 and 2" or "1, 2 and 3".
