@@ -13,7 +13,7 @@ hgroup {
   grid-area: 1 / 1;
   place-self: end start;
   max-width: calc(50% - 9.75rem);
-  padding: 0 0 0.9rem 1.25rem;
+  padding: 0 0 0.3rem 1.25rem;
   color: var(--cream);
   pointer-events: none;
 }
@@ -77,12 +77,43 @@ button[aria-disabled="true"] { opacity: 0.45; cursor: default }
 
 .photo { grid-area: 1 / 1; place-self: end; margin: 0 1.25rem 0.9rem 0 }
 
+/* These stand in for the board and the tip's card, when those aren't beside the bench. */
+.to-orders {
+  grid-area: 1 / 1;
+  place-self: start end;
+  gap: 0.25rem;
+  margin: 0.6rem 0.6rem 0 0;
+  padding: 0 0.7rem;
+  border-radius: 2px;
+  background: var(--card-paper);
+  box-shadow: 0 2px 4px #2e150c66;
+  color: #173f28;
+  font: italic 600 1rem var(--font-heading);
+  rotate: 2deg;
+}
+
+.lens {
+  grid-area: 1 / 1;
+  place-self: start;
+  width: 6.25rem;
+  margin: 0.4rem;
+  padding: 0.2rem;
+  border-radius: 50%;
+  background: var(--card-paper);
+  box-shadow: 0 2px 4px #2e150c66;
+  pointer-events: none;
+}
+
+@media (width >= 80rem) { .to-orders { display: none } }
+@media (width >= 50rem) { .lens { display: none } }
+
 /* On a narrow bench, the label has no room beside the turntable and gets a row below it. */
 @container (width < 34rem) {
   hgroup { grid-area: 2 / 1; place-self: center; max-width: none; padding: 0 0.9rem 0.5rem; text-align: center }
   h2 { display: inline; margin-right: 0.5rem; font-size: 1.25rem }
   hgroup p { display: inline }
   .photo { margin-right: 0.75rem }
+  .lens { align-self: end; margin-bottom: 0 }
   .news { min-height: 3.25rem; font-size: 0.85rem }
 }
 

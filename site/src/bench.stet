@@ -7,6 +7,7 @@ import ./nursery
 import ./orders { list_numbers }
 import ./readiness { readiness_of }
 import ./stage { Stage }
+import ./tip_card { TipSlice }
 
 fn history_of(specimen: Specimen) -> Text {
   match specimen.origin {
@@ -50,6 +51,10 @@ pub view Bench() {
     >
       <Icon name={icons.camera}/>
     </button>
+    <div class="lens"><TipSlice/></div>
+    <button class="to-orders" on.click={Window.scroll_into_view("orders")}>
+      <Icon name={icons.award}/>"Orders"
+    </button>
     <CutPreview/>
     <div class="tools">
       <button class="round" aria-label="Turn left" on.click={stage.turn(-1)}>
@@ -74,7 +79,7 @@ pub view Bench() {
         <Icon name={icons.rotate_ccw}/>
       </button>
     </div>
-    <p class="news" role="status">{game.news}</p>
+    <p id="news" class="news" role="status">{game.news}</p>
   </section>
 }
 

@@ -232,6 +232,7 @@ fn agrees_to_send(seen: Specimen, order: Order) -> Bool {
 
 // Another tab may have changed the plant or the orders while the player was being asked.
 fn send(seen: Specimen, order: Order) {
+  Window.scroll_into_view("news")
   @saved.change(it => it.send(seen, order)) catch refusal {
     @news = match refusal {
       :plant_has_left => "{seen.name()} is no longer on the shelf, and wasn't sent."

@@ -14,14 +14,13 @@ pub view TipCard() {
       </p>
     </header>
     <div class="pair">
-      <Slice
-        ring={game.plant.tip}
-        marked={founder_count}
-        label="The cells of the tip"
-        caption="tip"
-      />
+      <TipSlice/>
       <p class="advice">{advice_for(game.plant)}</p>
     </div>
     <p class="muted">"The next leaf starts on the gold arc."</p>
   </section>
+}
+
+pub view TipSlice() {
+  <Slice ring={game.plant.tip} marked={founder_count} label="The cells of the tip" caption="tip"/>
 }
