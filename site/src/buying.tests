@@ -2,7 +2,7 @@ import json
 import test_tabs { css, wait }
 import ./garden { Garden }
 import ./samples { all_green, half_moon, plant_of, splash, waited_until }
-import ./visits { open_with, saved_garden }
+import ./visits { is_all_in_view, open_with, saved_garden }
 
 with test_tabs
 
@@ -62,4 +62,20 @@ test "a double click or a held key buys one plant, and stops what was growing" {
   wait(1s)
   expected.buy_prize(saved_garden(tab).bench.plant.nodes[0].seed)
   expect saved_garden(tab) == expected and tab.texts(css(".purse")) == ["5 rosettes"]
+}
+
+test "on a phone, a double click's second half doesn't land on the cut button of the new plant" {
+  set_time_limit(2m)
+  var expected = garden_with(10, 0)
+  tab = open_with(expected)
+  tab.resize(390, 750)
+
+  // The button is put where the cut button will be, once the bench has been scrolled into view.
+  cut_y = tab.bounding_box(css(".cut")).y - tab.bounding_box(css(".bench")).y
+  tab.scroll_by(css(".stage"), 0.0, tab.bounding_box(buy).y - cut_y)
+  wait(500ms)
+  tab.double_click(buy)
+  wait(1s)
+  expected.buy_prize(saved_garden(tab).bench.plant.nodes[0].seed)
+  expect saved_garden(tab) == expected and is_all_in_view(tab, ".bench", 390, 750)
 }
