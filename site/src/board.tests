@@ -59,3 +59,11 @@ test "on a laptop, the orders and the bench show together without scrolling" {
     expect is_all_in_view(tab, selector, width, height)
   }
 }
+
+test "the help explains orders" {
+  tab = open_tab("/")
+  tab.click("How to play")
+  for words in ["28 days in its jar", "lapses after 90 days", "5 buy a prize plant"] {
+    expect tab.has_text(css(".help"), words)
+  }
+}

@@ -4,6 +4,8 @@ import widgets/dialog
 import widgets/shortcuts
 import ./commands
 import ./game
+import ./orders { days_open, prize_price }
+import ./readiness { days_to_root }
 
 var is_open = false
 
@@ -58,6 +60,17 @@ view Steps() {
     <li>
       <strong>"Keep some green. "</strong>
       "Only green makes sugar. A plant needs more than a quarter of its leaves' cells to be green, or it stops."
+    </li>
+    <li>
+      <strong>"Fill orders. "</strong>
+      "Collectors take a cutting from your shelf if it has two leaves or more, is over a quarter green, and has both colors in its tip. "
+      "It also needs roots, from {days_to_root} days in its jar or from opening a leaf on the bench. "
+      "Once it meets an order's wish, tap its name on the order to send it for good. "
+      "An order lapses after {days_open} days, at no cost, and days pass only while you grow."
+    </li>
+    <li>
+      <strong>"Spend rosettes. "</strong>
+      "Orders pay in rosettes, and {prize_price} buy a prize plant, whose broad stripes make the rare leaves likelier."
     </li>
   </ol>
   <p>
