@@ -1,7 +1,7 @@
 import ./garden { Garden }
 import ./readiness { readiness_of }
 import ./samples {
-  all_green, all_white, garden_of, half_moon, jarred, marbled, old_save, plant_of, potted,
+  all_green, all_white, calm, garden_of, half_moon, jarred, marbled, old_save, plant_of, potted,
   snowdrift, splash, waited_until,
 }
 
@@ -98,4 +98,53 @@ test "an order that follows a filled one has its own 90 days, and a lapse costs 
 test "giving away a plant that suits an order pays nothing" {
   var garden = garden_of(1, [potted(1, [half_moon, half_moon])])
   expect garden.give_away(copy garden.shelf[0]) and garden.orders == OrderBook(1)
+}
+
+type Move = wait(u8) | send(plant: u8, order: u8) | buy
+
+// The model keeps each open order's number and the day that it lapses, and a ledger.
+test "any run of moves leaves the orders and the rosettes as a plain model does" (
+  moves: List<Move>,
+) {
+  stems = [marbled, half_moon, all_white, all_green, snowdrift, splash]
+  var garden = garden_of(1, List.filled_by(15, index => jarred(index + 1, stems)))
+  var open: List<(Int, Int)> = [(1, 91), (2, 91), (3, 91)], posted = 3
+  var payments = List<Int>(), prizes = 0
+  for move in moves {
+    match move {
+      :wait(days) => for _ in 0..days % 64 {
+        _ = garden.pass_day(calm())
+        while open[0].1 == garden.day {
+          _ = open.remove(0)
+          posted += 1
+          open.push((posted, garden.day + 90))
+        }
+      }
+      :send(plant, order) => {
+        seen = copy garden.shelf.get(plant % 4) else continue
+        if seen.origin != :cut_from(0) or garden.day < 29 {
+          expect garden.send(seen, copy garden.orders.open[order % 3]) fails :does_not_suit
+          continue
+        }
+
+        garden.send(seen, copy garden.orders.open[order % 3])
+        payments.push([1, 1, 2, 1, 2, 3, 2, 3][(open.remove(order % 3).0 - 1) % 8])
+        posted += 1
+        open.push((posted, garden.day + 90))
+      }
+      :buy => if payments.sum() - 5 * prizes < 5 {
+        expect garden.buy_prize(0) fails :too_few_rosettes
+      } else {
+        garden.buy_prize(0)
+        prizes += 1
+      }
+    }
+
+    expect days_left(garden) == open.map(((number, last)) => (number, last - garden.day))
+    expect garden.orders.rosettes == payments.sum() - 5 * prizes
+    expect garden.orders.filled == payments.size
+      and garden.shelf.size == 15 - payments.size + prizes
+  }
+
+  expect json.try_decode<Garden>(json.encode(garden)) == garden
 }
