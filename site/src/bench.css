@@ -81,9 +81,9 @@ button[aria-disabled="true"] { opacity: 0.45; cursor: default }
 .to-orders {
   grid-area: 1 / 1;
   place-self: start end;
-  gap: 0.25rem;
-  margin: 0.6rem 0.6rem 0 0;
-  padding: 0 0.7rem;
+  height: 2.25rem;
+  margin: 0.45rem 0.45rem 0 0;
+  padding: 0 0.55rem;
   border-radius: 2px;
   background: var(--card-paper);
   box-shadow: 0 2px 4px #2e150c66;
@@ -95,7 +95,7 @@ button[aria-disabled="true"] { opacity: 0.45; cursor: default }
 .lens {
   grid-area: 1 / 1;
   place-self: start;
-  width: 6.25rem;
+  width: min(6.25rem, 26cqw);
   margin: 0.4rem;
   padding: 0.2rem;
   border-radius: 50%;

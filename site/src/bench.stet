@@ -52,9 +52,7 @@ pub view Bench() {
       <Icon name={icons.camera}/>
     </button>
     <div class="lens"><TipSlice/></div>
-    <button class="to-orders" on.click={Window.scroll_into_view("orders")}>
-      <Icon name={icons.award}/>"Orders"
-    </button>
+    <button class="to-orders" on.click={Window.scroll_into_view("orders")}>"Orders"</button>
     <CutPreview/>
     <div class="tools">
       <button class="round" aria-label="Turn left" on.click={stage.turn(-1)}>

@@ -11,7 +11,7 @@
 }
 
 header { display: flex; flex-wrap: wrap; align-items: center; gap: 0 0.6rem; padding: 0.8rem 0.75rem 0.5rem }
-h2 { flex: 1; font-size: 1.15rem }
+h2 { flex: 1; margin: 0; font-size: 1.15rem }
 p { margin: 0 }
 .filled { font-size: 0.875rem }
 .purse { display: flex; align-items: center; gap: 0.2rem; color: var(--gold); font-weight: 600 }
@@ -123,6 +123,6 @@ h3 { grid-area: number; margin: 0; font: inherit; font-weight: 700 }
 
 /* Beside the bench the board can't grow, so a long list of names scrolls within its slip. */
 @media (width >= 80rem) {
-  ul { grid-auto-rows: minmax(8.5rem, auto) }
+  ul { grid-auto-rows: minmax(8rem, auto) }
   .purse { flex-basis: 100% }
 }

@@ -1,5 +1,5 @@
 import test_tabs { css, open_blank_tab, open_tab, wait }
-import ./samples { garden_of, old_save }
+import ./samples { garden_of, marbled, old_save, potted }
 import ./visits { is_all_in_view, open_with, orders_shown, saved_garden }
 
 with test_tabs
@@ -52,12 +52,23 @@ test "a lapse is told of on its day, even if a cut then stops the leaf" {
 }
 
 test "on a laptop, the orders and the bench show together without scrolling" {
+  set_time_limit(2m)
   (width, height) = each((1366, 800), (1280, 720))
-  tab = open_with(garden_of(1, []))
+
+  // The shelf is full of tall plants, and each suits all three orders.
+  tab = open_with(
+    garden_of(1, List.filled_by(16, index => potted(index + 1, List.filled(8, marbled))))
+  )
   tab.resize(width, height)
+  expect tab.count(css(".suited button")) == 48
   for selector in [".bench", ".board", ".slip:first-child", ".slip:last-child"] {
     expect is_all_in_view(tab, selector, width, height)
   }
+
+  last = tab.bounding_box(css(".slip:last-child"))
+  expect last.y + last.height < tab.bounding_box(css(".buy")).y
+  for button in ["Send Frost for order 3", "Send"] { tab.click(button) }
+  expect saved_garden(tab).orders.rosettes == 2
 }
 
 test "the help explains orders" {

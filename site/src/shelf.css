@@ -1,5 +1,5 @@
 .shelf {
-  --row: 10.6rem;
+  --row: 10.625rem;
   grid-area: shelf;
   display: grid;
   grid-template: auto minmax(0, 1fr) auto / minmax(0, 1fr);
@@ -37,7 +37,7 @@ ul {
 
 li { position: relative; margin: 0 }
 
-.fetch { display: block; width: 100%; height: 100%; padding: 0 0 1.1rem; border-radius: 0; outline-offset: -3px }
+.fetch { display: block; width: 100%; height: 100%; padding: 0 0 1.125rem; border-radius: 0; outline-offset: -3px }
 .fetch:hover { background: #ffdea52b }
 .name { display: block; color: var(--cream); font: italic 600 0.95rem / 1.5rem var(--font-heading); text-align: center }
 .moon { color: var(--gold); font-style: normal }
