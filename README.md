@@ -5,9 +5,10 @@ A small game about a variegated houseplant. Green and white cells share its stem
 - **Grow a leaf.** Days pass until the plant has saved enough sugar, and a leaf unfolds from the cells that founded it.
 - **Drag the plant** to turn it and read its stripes. Tap a bud or a leaf to see it under a lens.
 - **Cut above a bud** that straddles both colors. It becomes the new tip, and the top goes on your shelf. Tap a cutting there to grow it on.
+- **Fill collectors' orders** with rooted cuttings, and spend their rosettes on prize plants.
 - Keep up a streak of two-colored leaves, and fill the album with all seven patterns, including the half-moon.
 
-The arrow keys turn the plant and choose a bud, G grows and C cuts. While no part of the bench is on the screen, a key that would cut scrolls it into view instead. The garden is saved in the browser, though one that crashes can lose the last minute of play. The camera button downloads a picture of the plant.
+The arrow keys turn the plant and choose a bud, G grows and C cuts. While no part of the bench is on the screen, a key that would cut scrolls it into view instead. The garden is saved in the browser, though one that crashes can lose the last minute of play. The camera button downloads a picture of the plant. In a window under 1280 pixels wide, the orders are below the bench, and its Orders button scrolls to them. Under 800, the bench also shows the tip's cells.
 
 It's written in Stet, whose pages are experimental, and it has been tried only in Chromium. Running it needs Node 22.15 or later, and the page tests need Chromium.
 
@@ -74,12 +75,22 @@ These hold for every garden and all luck. A proof says nothing of a call that pa
 - A challenger is one or two places away. Of the 100 numbers that can be drawn for a challenge, a green one wins with 52 and a white one with 28. The new node is the tip after those challenges, and the tip goes on from it, 135 degrees round.
 - A cut is refused only if there's no sleeping bud there, if there's no room for the cutting, or if it's a pinch that has to be asked about, and a refused cut changes nothing. A cut wakes only its own bud. A cutting has the old tip and no sugar, and is potted when it opens a leaf.
 - **Only one move, `pinch`, can cost a tip a color with no new leaf or cutting to show for it.** It's made exactly when the plant that the player saw is on the bench, unchanged, with its top bud asleep.
-- Only the plant on the bench grows. No move loses a plant but giving it away, and that removes only that one, and only if it's still just as the player saw it.
+- Only the plant on the bench grows. No move loses a plant but sending it or giving it away, and each removes only that one, and only if it's still just as the player saw it.
 - A cutting in a jar has no roots for its first week, and a quarter more after each of four weeks. Painting them is only tested.
 - **The album and the streaks change only when a leaf opens.** It's counted once, under its own pattern, and kept if it's the first. The streak goes up by one if it has both colors, and else back to 0. No move lowers the best streak or takes anything from the album. Starting over isn't a move, and replaces the whole garden.
 - A leaf is called a half-moon exactly when one side is all white and the other all green, and all green or a ghost exactly when it has one color. It's marbled if its color changes four times or more. Any other is a splash with up to 4 white cells, a snowdrift with up to 4 green ones, and else sectoral.
 - **The game can't be lost.** Every plant that the nursery sends can grow, and has a sleeping bud of both colors. From any garden, a player who gives away at most two plants can get one and cut above that bud, which leaves a growing tip of both colors. What it grows then is up to luck.
 - A bud counts as a rescue exactly when a cut there would leave a growing plant with both colors in its tip. Finding one, and the advice's words, are only tested.
+
+**Orders** (readiness, orders and garden)
+
+- A plant gets the first label that fits, with the right count of days, and the plants that suit an order are exactly those on the shelf that are ready and meet its wish. Each order's wish and reward are those of the table. The words for labels and wishes are only tested.
+- Three orders are always open. Each leaves only by being filled, or by lapsing exactly 90 days after it was posted, and never comes back. The next numbers are posted that same day.
+- **Each filled order took exactly one plant, which suited it.** Sending succeeds exactly when that very plant is on the shelf and suits that very order, which is open. A refusal changes nothing.
+- **The rosettes are what filled orders paid, less five for each prize plant, and never below zero.** They start at none, sending adds the order's reward, buying takes five, and no other move changes them. Buying succeeds exactly when there are five and the shelf has room, and a refusal changes nothing. The prize plant's stripes are only tested.
+- **Sending, buying and lapsing change no other plant, nor the album or streaks.**
+- A cut gives the very cutting that was worked out for its preview. Showing its label and naming its orders are only tested.
+- Once a garden from before orders has been read, it keeps its plants, album, streaks and day, and gets orders 1 to 3 and no rosettes. Reading it is only tested.
 
 **The page** (blade, pose and app)
 
@@ -87,6 +98,7 @@ These hold for every garden and all luck. A proof says nothing of a call that pa
 - The shapes that are worked out for a plant have each node's own leaf, once, and the stripes of its nodes, shoots and tip. Placing and painting them is only tested.
 - No button or key gives a plant away or starts over unless a question was answered with a yes. That it's the right question about the right plant is only tested.
 - **No pinch costs the tip a color without a yes** to "Pinch out Alba's tip?", asked of that very plant and by its own name. The code that asks saves nothing but that pinch, so a no saves nothing. It's only tested that the question appears, that it names the right color, and that it stops the growing.
+- **No plant is sent without a yes** to "Send Pip for order 2?", asked of that very plant and order. The code that asks saves nothing but that sending. It's only tested that the question appears, and that it stops the growing.
 - No button or key makes a one-press cut unless the page has found some of the bench on the screen. Finding that is only tested.
 
 The proofs about buttons, keys and questions rest on Stet's experimental model of a page.
@@ -97,13 +109,14 @@ The proofs about buttons, keys and questions rest on Stet's experimental model o
 - That green takes over most tips in the long run, and that the first plant can grow and has both colors.
 - All that's painted. Page tests read a stem, a bud, a leaf and the slices back from their pixels, cell by cell, and sample the cut face, the stage's leaves, the stalks, the roots and the shelf. One checks that a leaf is painted the same after it has been cut off, grown on and reloaded. The downloaded photo is decoded, and each half of each leaf is read from it.
 - The advice, and the figures on the cards. The advice gives up on a plant exactly when no run of cuts would leave a piece that grows in both colors.
+- What the board and the shelf's labels show, that the page tells of each lapse and refusal, and that the orders and the tip can be seen on a laptop and a phone.
 - That each button saves its own move and nothing else, and that the keys and the pointer ask for the right things, such as the leaf that's painted under a tap. That includes double clicks, interrupted gestures, a second tab, full storage and small screens.
 
 The animations and the photo's caption have no tests of how they look.
 
 ## What's checked as it runs
 
-A saved garden is checked as it's read: each plant has 1 to 8 nodes, rings of 32 cells and less than a leaf's worth of sugar, the shelf has at most 16 plants, no two plants share an id, and the streak is from 0 to the best. The moves are proved to keep all of that true. A save that fails the check gives way to a new garden, and the page says so. Its text is kept in the browser under "garden.unread", though the page has no way to bring it back.
+A saved garden is checked as it's read: each plant has 1 to 8 nodes, rings of 32 cells and less than a leaf's worth of sugar, the shelf has at most 16 plants, no two plants share an id, the streak is from 0 to the best, three different orders are open and within their 90 days, and neither the rosettes nor the count of filled orders is below zero. The moves are proved to keep all of that true. A save that fails the check gives way to a new garden, and the page says so. Its text is kept in the browser under "garden.unread", though the page has no way to bring it back.
 
 ## The code
 
@@ -111,10 +124,10 @@ It's all in site/src.
 
 | Part | Files |
 |-|-|
-| The rules, with no vars or views | cells, leaf, plant, garden, album, nursery, advice |
+| The rules, with no vars or views | cells, leaf, plant, garden, album, nursery, advice, readiness, orders |
 | Shapes and motion, likewise | geometry, blade, pose, camera, turntable, scene |
 | Painting | pen, and the files that start with paint_ |
 | State | game, commands, photo |
-| Views | app, bench, stage, shelf, help, album_page, the three cards, portrait, slice, thumbnail |
+| Views | app, bench, stage, shelf, board, help, album_page, the three cards, portrait, slice, thumbnail |
 
-The page uses Stet's look, icons, dialogs, toasts, tooltips, shortcuts and gestures. It leaves out extra/sortable, since the shelf isn't put in order by hand, and extra/zoomable, since a drag turns the plant and the picture fits itself. It leaves out extra/undo because a cut is meant to be final.
+The page uses Stet's look, icons, dialogs, toasts, tooltips, shortcuts and gestures. It leaves out extra/sortable, since the shelf isn't put in order by hand, and extra/zoomable, since a drag turns the plant and the picture fits itself. It leaves out extra/undo because a cut is meant to be final. On a phone the orders follow the bench, and aren't in tabs or a dialog's sheet, which would hide the bench's news of what was sent or bought.
