@@ -190,7 +190,8 @@ pub fn buy_prize() {
   seed = draw_seed()
   @saved.change(it => it.buy_prize(seed)) catch refusal {
     @news = match refusal {
-      :too_few_rosettes => "A prize plant costs {prize_price} rosettes, and you have {@garden.orders.rosettes}."
+      :too_few_rosettes =>
+        "A prize plant costs {prize_price} rosettes, and you have {@garden.orders.rosettes}."
       :shelf_is_full => no_room
     }
 
