@@ -4,7 +4,7 @@ A small game about a variegated houseplant. Green and white cells share its stem
 
 - **Grow a leaf.** Days pass until the plant has saved enough sugar, and a leaf unfolds from the cells that founded it.
 - **Drag the plant** to turn it and read its stripes. Tap a bud or a leaf to see it under a lens.
-- **Cut above a bud** that straddles both colors. It becomes the new tip, and the top goes on your shelf. Tap a cutting there to grow it on.
+- **Cut above a bud** that straddles both colors. It becomes the new tip, and the top goes on your shelf. Tap a cutting there to grow it on. If it was the wrong bud, take back the cut.
 - **Fill collectors' orders** with rooted cuttings, and spend their rosettes on prize plants.
 - Keep up a streak of two-colored leaves, and fill the album with all seven patterns, including the half-moon.
 
@@ -24,12 +24,26 @@ The tip is a ring of 32 cells. Before each leaf, every cell is challenged by a n
 The brief left these open, so they were decided here.
 
 - Only leaves count toward sugar. Each day a green cell makes 4, and every cell eats 1. A leaf costs 300 and uses up all that was saved. A plant that's at most a quarter green stops growing, but nothing dies.
-- A bud wakes only once, and each of its cells divides into four to fill the new tip. A cut above the top bud only pinches out the tip, and gives no cutting.
+- A bud wakes only once, unless its cut is taken back, and each of its cells divides into four to fill the new tip. A cut above the top bud only pinches out the tip, and gives no cutting.
 - A pinch asks first exactly when the tip has a color that the bud lacks. Asking stops any growing, and the plant keeps its sugar. A yes pinches only if the plant is still on the bench just as the player saw it, and otherwise the page says why. Every other cut takes one press.
 - A plant has at most 8 leaves, and the shelf holds 16 plants. When it's full, a cut that would give a cutting is refused until a plant is given away.
 - A stalk has a stripe for each half of its leaf, on the side of that half and in its main color. A tie goes to green.
 - Only the plant on the bench grows. A cutting starts with no sugar, and is potted when it opens a leaf. Its roots grow in four weekly steps.
 - The nursery has another plant whenever the shelf has room, so the game can't be lost.
+
+### Taking back a cut
+
+- "Take back the cut" is for the last cut, if that gave a cutting. It shows whenever the plant that was cut is on the bench and hasn't opened a leaf since, even after a rest on the shelf.
+- A pinch is final. A later cut or pinch, on any plant and in any tab, makes the cut before it final too, but one that's refused or canceled doesn't. Reloading or starting over forgets the cut, and only the tab that made a cut offers it back.
+- It takes one press, and stops any growing. The plant gets back the stem, leaves, buds and tip that it had just before the cut, and the bud that woke is asleep again and chosen. The cutting leaves the shelf, and its name isn't used again.
+- The plant keeps the sugar that it has now, and the orders keep their days. Any sugar that the cutting had saved is lost.
+- The cutting has to be on the shelf with no new leaf. One that was sent or given away is gone for good, and one that has opened a leaf keeps it. The button still shows then, and a press is refused.
+- A press that's refused changes nothing, and doesn't stop the growing. The page says why.
+
+These must always hold.
+
+- A cut that's taken back at once leaves the plants exactly as they were before it.
+- Taking back never changes the day, the album or the streaks.
 
 ### Orders
 
