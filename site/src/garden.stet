@@ -34,9 +34,26 @@ spec fn has_same_label(was: Specimen, now: Specimen) -> Bool {
   now.id == was.id and now.origin == was.origin and now.since_day == was.since_day
 }
 
+// Whether it's the same plant, and has been neither grown nor cut. Its sugar may have changed.
+fn has_same_shape(was: Specimen, now: Specimen) -> Bool {
+  now.id == was.id and now.plant.nodes == was.plant.nodes and now.plant.tip == was.plant.tip
+}
+
+// The two pieces that a cut left. `number` is the garden's count of cuts, with this one.
+pub type Cut { number: Int, pub readonly stump: Specimen, pub readonly cutting: Specimen }
+  claim @stump.plant.nodes.size + @cutting.plant.nodes.size <= 8
+
 pub type Refusal = no_sleeping_bud | shelf_is_full | would_lose_color
 pub type SendRefusal = plant_has_left | plant_has_changed | order_is_closed | does_not_suit
 pub type BuyRefusal = too_few_rosettes | shelf_is_full
+
+pub type TakeBackRefusal =
+  | was_started_over
+  | was_cut_since
+  | plant_has_left
+  | plant_has_changed
+  | cutting_has_left
+  | cutting_has_grown
 
 pub type Garden {
   pub readonly bench: Specimen,
@@ -45,6 +62,9 @@ pub type Garden {
   pub readonly orders: OrderBook,
   pub readonly day: Int,
   next_id: Size,
+
+  // Pinches count too. It's saved so that a cut in one tab makes another tab's last cut final.
+  cut_count: Int = 0,
 }
   claim @shelf.size <= shelf_size
 
@@ -72,18 +92,29 @@ pub type Garden {
   claim every method except [pass_day] { @album == old @album and @day == old @day }
   claim every method { loses_nothing(old @album, @album) }
 
-  // A plant changes only by growing or being cut, and leaves only by being sent or given away.
-  claim every method except [pass_day, cut_above, pinch] {
+  // A plant changes only by growing, being cut or being made whole. It leaves only by being sent,
+  // given away or put back on the plant that it was cut from.
+  claim every method except [pass_day, cut_above, pinch, take_back] {
     every was in old @specimens() {
       every now in @specimens() { now.id != was.id or now.plant == was.plant }
     }
   }
 
-  claim every method except [give_away, send] {
+  claim every method except [give_away, send, take_back] {
     every was in old @specimens() {
       any now in @specimens() { now.id == was.id }
     }
   }
+
+  // The id of a plant that has left is never used again, and so neither is its name.
+  claim every method {
+    @next_id >= old @next_id and every now in @specimens() {
+      now.id >= old @next_id or any was in old @specimens() { was.id == now.id }
+    }
+  }
+
+  // Nothing but a cut or a pinch makes a cut final, and nothing brings an earlier one back.
+  claim every method except [cut_above, pinch] { @cut_count == old @cut_count }
 
   // Only `pinch` can cost a tip a color without a new leaf or a cutting to show for it.
   claim every method except [pinch] {
@@ -278,7 +309,11 @@ pub fn Garden.cut_above(edit self, index: Int) -> Specimen? {
   // It's the very cutting that was foretold.
   claim if succeeds { result == old @cutting_above(index) }
 
+  // It makes the cut before it final.
+  claim if succeeds { @cut_count == old @cut_count + 1 }
+
   if @refusal_to_cut(index) is some(refusal) { fail refusal }
+  @cut_count += 1
   plant = try @bench.plant.cut_above(index)
   cutting = @in_jar(plant)
   @next_id += 1
@@ -306,10 +341,78 @@ pub fn Garden.pinch(edit self, seen: Specimen) -> Bool {
   claim @bench.plant.sugar == old @bench.plant.sugar and @shelf == old @shelf
   claim has_same_label(old @bench, @bench) and @bench.is_potted == old @bench.is_potted
 
+  // It makes the cut before it final.
+  claim if result { @cut_count == old @cut_count + 1 }
+
   index = seen.plant.nodes.size - 1
   if @bench != seen or not @bench.plant.has_sleeping_bud(index) { return false }
+  @cut_count += 1
   _ = @bench.plant.cut_above(index)
   true
+}
+
+// Cuts the bench's plant. If that gives a cutting, it returns what's needed to take the cut back.
+pub fn cut_and_remember(edit garden: Garden, index: Int) -> Cut? {
+  claim if succeeds {
+    (result is none) == (index == old garden.bench.plant.nodes.size - 1)
+  }
+
+  claim if succeeds and result is some(cut) {
+    cut.number == garden.cut_count and cut.stump == garden.bench and cut.cutting == garden.shelf[0]
+  }
+
+  cutting = try garden.cut_above(index)
+  Cut { number: garden.cut_count, stump: garden.bench, cutting }
+}
+
+pub fn Garden.is_last(self, cut: Cut) -> Bool { @cut_count == cut.number }
+
+// A cut is offered back even if its cutting has gone or grown, so that the player can be told.
+pub fn Garden.offers_back(self, cut: Cut) -> Bool {
+  claim result
+    == (@cut_count == cut.number
+      and @bench.id == cut.stump.id
+      and @bench.plant.nodes == cut.stump.plant.nodes
+      and @bench.plant.tip == cut.stump.plant.tip)
+
+  @is_last(cut) and has_same_shape(cut.stump, @bench)
+}
+
+// Puts the cutting back on the bench's plant, if both are still as the last cut left them.
+pub fn Garden.take_back(edit self, cut: Cut) {
+  spec has_cutting = any other in old @shelf {
+    other.id == cut.cutting.id
+      and other.plant.nodes == cut.cutting.plant.nodes
+      and other.plant.tip == cut.cutting.plant.tip
+  }
+
+  claim succeeds == (old @offers_back(cut) and has_cutting)
+  claim if fails { identical(self, old self) }
+
+  // It takes exactly the cutting from the shelf, and can't be done twice.
+  claim if succeeds {
+    @shelf == (old @shelf).filter(other => other.id != cut.cutting.id) and not @offers_back(cut)
+  }
+
+  // No leaf is lost or copied. The plant gains just those of the one that leaves the shelf.
+  claim if succeeds {
+    every other in old @shelf {
+      @shelf.has(other) or @bench.plant.leaves() == old @bench.plant.leaves() + other.plant.leaves()
+    }
+  }
+
+  // The plant keeps the sugar that it has now, its label and its pot.
+  claim @bench.plant.sugar == old @bench.plant.sugar
+  claim has_same_label(old @bench, @bench) and @bench.is_potted == old @bench.is_potted
+
+  if @cut_count < cut.number { fail TakeBackRefusal.was_started_over }
+  if @cut_count > cut.number { fail TakeBackRefusal.was_cut_since }
+  if @bench.id != cut.stump.id { fail TakeBackRefusal.plant_has_left }
+  if not has_same_shape(cut.stump, @bench) { fail TakeBackRefusal.plant_has_changed }
+  index = @shelf.find_where(other => other.id == cut.cutting.id)
+    else fail TakeBackRefusal.cutting_has_left
+  if not has_same_shape(cut.cutting, @shelf[index]) { fail TakeBackRefusal.cutting_has_grown }
+  @bench.plant.rejoin(@shelf.remove(index).plant)
 }
 
 // A plant from the shelf changes places with the one on the bench.
@@ -415,4 +518,27 @@ fn find_way_out(edit garden: Garden, seed: u32) {
   if garden.shelf.size == 15 { _ = garden.give_away(copy garden.shelf[0]) }
   garden.adopt(nursery.young_plant(seed))
   _ = garden.cut_above(0)
+}
+
+// A cut that's taken back at once is never refused, and leaves the plants exactly as they were.
+// Like the next function, this is here only to be proved.
+fn take_back_at_once(edit garden: Garden, index: Int) {
+  require garden.cutting_above(index) is not none and garden.shelf.size < 16
+  claim succeeds
+  claim identical(garden.bench, old garden.bench) and identical(garden.shelf, old garden.shelf)
+
+  if cut_and_remember(edit garden, index) is some(cut) { garden.take_back(cut) }
+}
+
+// Whatever has become of the garden by the time that a cut is taken back, the plant gets the stem,
+// leaves, buds and tip that it had just before the cut.
+fn take_back_later(edit garden: Garden, index: Int, edit later: Garden) {
+  spec before = old garden.bench
+  claim if succeeds and index < before.plant.nodes.size - 1 {
+    later.bench.id == before.id
+      and later.bench.plant.nodes == before.plant.nodes
+      and later.bench.plant.tip == before.plant.tip
+  }
+
+  if cut_and_remember(edit garden, index) is some(cut) { later.take_back(cut) }
 }

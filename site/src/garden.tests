@@ -59,6 +59,53 @@ test "a garden that's full of starving white plants can grow a two-colored leaf 
   expect garden.pass_day(calm()) is not none and garden.album.streak == 1
 }
 
+fn cut_at(edit garden: Garden, index: Int) -> Cut {
+  cut_and_remember(edit garden, index) else panic("that gave no cutting")
+}
+
+test "a cut is taken back from a plant in a jar, with the shelf full and a bud awake above it" {
+  var garden = Garden(plant_of([all_green, streaked, half_moon, green_bud, half_moon]))
+  for _ in 0..shelf_size - 3 { garden.adopt(copy garden.bench.plant) }
+  _ = garden.cut_above(3)
+  garden.bring_to_bench(cut_at(edit garden, 0).cutting.id)
+  _ = garden.pass_day(calm())
+  before = copy garden
+  cut = cut_at(edit garden, 0)
+  expect garden.is_shelf_full() and not garden.bench.is_potted
+  garden.take_back(cut)
+  expect garden.bench == before.bench and garden.shelf == before.shelf
+  expect garden.take_back(cut) fails :plant_has_changed
+}
+
+test "a cutting can be put back while it has only saved sugar, but not once it has a new leaf" {
+  whole = plant_of([half_moon, all_green])
+  var garden = Garden(whole)
+  cut = cut_at(edit garden, 0)
+  garden.bring_to_bench(1)
+  days = each(6, 7)
+  for _ in 0..days { _ = garden.pass_day(calm()) }
+  expect garden.take_back(cut) fails :plant_has_left
+  garden.bring_to_bench(0)
+  expect garden.offers_back(cut)
+  if days == 7 {
+    expect garden.take_back(cut) fails :cutting_has_grown
+  } else {
+    garden.take_back(cut)
+    expect garden.bench.plant == whole and garden.shelf.is_empty() and garden.day == 7
+  }
+}
+
+test "a garden that was saved before cuts were counted is read, and can take one back" {
+  whole = Garden(plant_of([half_moon, half_moon]))
+  text = json.encode(whole).replace(`,"cut_count":0`, "")
+  expect not text.contains("cut_count")
+  var garden = json.decode<Garden>(text)
+  expect garden == whole
+  cut = cut_at(edit garden, 0)
+  garden.take_back(cut)
+  expect garden.bench == whole.bench
+}
+
 type Move = grow(u32) | cut(u8) | pinch | fetch(u8) | adopt(u32)
 
 fn all_leaves(garden: Garden) -> List<Leaf> {
@@ -82,4 +129,66 @@ test "no run of moves loses or repaints a leaf, and every garden can be saved" (
   }
 
   expect json.try_decode<Garden>(json.encode(garden)) == garden
+}
+
+type Step = wait(u8) | cut(u8) | pinch | fetch(u8) | adopt | give(u8) | take_back
+
+// The model keeps a copy of the whole plant, and notes what happens to its two pieces.
+data Memory {
+  whole: Specimen,
+  cutting_id: Size,
+  has_new_leaf: Bool = false,
+  is_cutting_spent: Bool = false,
+}
+
+test "any run of moves offers and takes back a cut just as a plain model does" (steps: List<Step>) {
+  tall = plant_of([all_green, streaked, half_moon, green_bud, half_moon])
+  var garden = Garden(tall), remembered: Memory? = none, last_cut: Cut? = none
+  for step in [Step.cut(2)] + steps {
+    before = copy garden
+    match step {
+      :wait(days) => for _ in 0..days % 4 {
+        if garden.pass_day(calm()) is not none and edit remembered is some(memory) {
+          if garden.bench.id == memory.whole.id { memory.has_new_leaf = true }
+          if garden.bench.id == memory.cutting_id { memory.is_cutting_spent = true }
+        }
+      }
+      :cut(index) => {
+        made = cut_and_remember(edit garden, index % 5) catch _ { continue }
+        remembered = made.map(cut => Memory { whole: before.bench, cutting_id: cut.cutting.id })
+        if made is not none { last_cut = made }
+      }
+      :pinch => if garden.pinch(before.bench) { remembered = none }
+      :fetch(id) => garden.bring_to_bench(id % 3)
+      :adopt => if not garden.is_shelf_full() { garden.adopt(tall) }
+      :give(place) => {
+        seen = before.shelf.get(place % 4) else continue
+        _ = garden.give_away(seen)
+        if edit remembered is some(memory) and seen.id == memory.cutting_id {
+          memory.is_cutting_spent = true
+        }
+      }
+      :take_back => {
+        _ = garden.take_back(last_cut else panic("the first step cuts")) catch _ {}
+        if remembered is some(memory)
+            and is_offered(memory, before)
+            and not memory.is_cutting_spent {
+          (plant, whole) = (garden.bench.plant, memory.whole.plant)
+          expect plant.nodes == whole.nodes and plant.tip == whole.tip
+          expect plant.sugar == before.bench.plant.sugar
+          expect garden.shelf == before.shelf.filter(other => other.id != memory.cutting_id)
+          remembered = none
+        } else {
+          expect garden == before
+        }
+      }
+    }
+
+    expect (last_cut is some(cut) and garden.offers_back(cut))
+      == (remembered is some(memory) and is_offered(memory, garden))
+  }
+}
+
+fn is_offered(memory: Memory, garden: Garden) -> Bool {
+  garden.bench.id == memory.whole.id and not memory.has_new_leaf
 }

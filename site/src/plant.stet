@@ -14,7 +14,7 @@ pub const turn_between_leaves = 12
 pub const first_leaf_cell = 8
 pub const first_bud_cell = 12
 
-// A joint of the stem, which has one leaf and one bud. A bud can wake only once.
+// A joint of the stem, which has one leaf and one bud. A bud that's awake can't wake again.
 pub data Node { stem: Ring, seed: u32, is_awake: Bool = false }
 Node is Json
 
@@ -190,4 +190,13 @@ pub fn Plant.cut_above(edit self, index: Int) -> Plant? {
   @nodes[index].is_awake = true
   @nodes.truncate(index + 1)
   cutting
+}
+
+// The reverse of a cut. The top bud goes back to sleep, and the cutting goes on above it.
+pub fn Plant.rejoin(edit self, cutting: Plant) {
+  require @nodes.size + cutting.nodes.size <= max_leaves
+
+  @nodes[@nodes.size - 1].is_awake = false
+  @nodes.extend(cutting.nodes)
+  @tip = cutting.tip
 }
