@@ -63,16 +63,40 @@ button:focus-visible { outline: 2px solid var(--cream); outline-offset: 2px }
 
 button[aria-disabled="true"] { opacity: 0.45; cursor: default }
 
+.report { display: flex; align-items: center; gap: 0.75rem; padding: 0 1rem }
+
 .news {
+  flex: 1;
   display: grid;
   place-items: center;
   min-height: 2.75rem;
   margin: 0;
-  padding: 0 1rem;
   color: var(--cream);
   font-size: 0.9rem;
   line-height: 1.25;
   text-align: center;
+}
+
+.take-back {
+  flex: none;
+  height: 2rem;
+  min-height: 0;
+  padding: 0 0.75rem;
+  background: #ffffff1c;
+  color: var(--cream);
+  font-size: 0.8rem;
+  font-weight: 400;
+}
+
+.take-back:hover { background: #ffffff33 }
+
+/* Beside that button the news can't make its row taller, which would move Grow and Cut. */
+.news:has(+ .take-back) {
+  contain: size;
+  place-items: safe center start;
+  overflow-y: auto;
+  font-size: 0.85rem;
+  text-align: start;
 }
 
 .photo { grid-area: 1 / 1; place-self: end; margin: 0 1.25rem 0.9rem 0 }
@@ -122,4 +146,6 @@ button[aria-disabled="true"] { opacity: 0.45; cursor: default }
   .tools .round { display: none }
   .grow { flex: 2; padding: 0; font-size: 0.95rem }
   .cut { flex: 3; font-size: 0.95rem }
+  .take-back { width: 5.25rem; height: 2.5rem; padding: 0 0.6rem; white-space: normal; line-height: 1.1 }
+  .take-back :global(svg) { display: none }
 }

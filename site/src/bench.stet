@@ -77,7 +77,14 @@ pub view Bench() {
         <Icon name={icons.rotate_ccw}/>
       </button>
     </div>
-    <p id="news" class="news" role="status">{game.news}</p>
+    <div class="report">
+      <p id="news" class="news" role="status">{game.news}</p>
+      if game.offers_take_back {
+        <button class="take-back" on.click={game.take_back()}>
+          <Icon name={icons.undo_2}/>"Take back the cut"
+        </button>
+      }
+    </div>
   </section>
 }
 

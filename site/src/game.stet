@@ -3,7 +3,7 @@ import storage
 import widgets/dialog
 import widgets/toasts
 import ./advice { advice_for }
-import ./garden { Garden, Specimen }
+import ./garden { Cut, Garden, Specimen, cut_and_remember }
 import ./leaf { Leaf }
 import ./nursery
 import ./orders { Order, lapse_notice, prize_price }
@@ -32,6 +32,10 @@ pub fn choose(index: Int) {
   @choice = index.clamp(0, @plant.nodes.size - 1)
   @follows_new_leaf = false
 }
+
+// It isn't saved, so a reload forgets it.
+var last_cut: Cut? = none
+pub live offers_take_back = @last_cut is some(made) and @garden.offers_back(made)
 
 live welcome = if @plant.can_grow() {
   "Grow a leaf, or drag the plant to read its stripes. Tap a bud to choose it."
@@ -96,7 +100,7 @@ fn announce(opened: Leaf, streak_before: Int, lapsed: [Order]) {
 
 pub fn cut() {
   index = @chosen
-  taken = @saved.change(it => it.cut_above(index)) catch refusal {
+  made = @saved.change(it => cut_and_remember(edit it, index)) catch refusal {
     match refusal {
       :no_sleeping_bud => {}
       :shelf_is_full => @news = no_room
@@ -110,7 +114,30 @@ pub fn cut() {
     return
   }
 
-  show_cut(index, taken)
+  @last_cut = made
+  show_cut(index, made?.cutting)
+}
+
+pub fn take_back() {
+  made = copy @last_cut else return
+  (name, cutting) = (made.stump.name(), made.cutting.name())
+  @saved.change(it => it.take_back(made)) catch refusal {
+    reason = match refusal {
+      :was_started_over => "The garden was started over in another tab"
+      :was_cut_since => "There's been a later cut or pinch in another tab"
+      :plant_has_left => "{name} is no longer on the bench"
+      :plant_has_changed => "{name} has changed in another tab"
+      :cutting_has_left => "{cutting} is no longer on the shelf"
+      :cutting_has_grown => "{cutting} has grown a leaf of its own"
+    }
+
+    @news = "{reason}, so the cut can't be taken back."
+    return
+  }
+
+  grow.stop()
+  @choice = made.stump.plant.nodes.size - 1
+  @news = "The cut is taken back, and {name} is whole again."
 }
 
 action ask_to_pinch(seen: Specimen) {
@@ -168,6 +195,9 @@ fn look_afresh(message: Str) {
   grow.stop()
   @choice = none
   @news = message
+
+  // A garden that was started over counts its cuts from 0, and would reach this one's number again.
+  if @last_cut is some(made) and not @garden.is_last(made) { @last_cut = none }
 }
 
 pub fn bring_to_bench(id: Int) {

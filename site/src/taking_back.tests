@@ -1,0 +1,178 @@
+import json
+import test_tabs { BrowserTab, css, wait }
+import ./cells { from_sketch }
+import ./garden { Garden }
+import ./samples { all_green, all_white, green_bud, half_moon, marbled, plant_of, splash }
+import ./visits { is_all_in_view, open_with, orders_shown, read_slice, saved_garden }
+
+with test_tabs
+
+const take_back = "Take back the cut"
+const whole_again = "The cut is taken back, and Alba is whole again."
+const uncut = Garden(plant_of([half_moon, half_moon, half_moon]))
+
+fn pick(tab: BrowserTab, bud: Int) { tab.click(css(".picker button", text: "{bud}")) }
+
+fn cut_above(tab: BrowserTab, bud: Int) {
+  pick(tab, bud)
+  tab.click("Cut above bud {bud}")
+}
+
+fn open_after_cut(garden: Garden) -> BrowserTab {
+  tab = open_with(garden)
+  cut_above(tab, 1)
+  expect tab.is_visible(take_back)
+  tab
+}
+
+test "a cut that's taken back leaves the plant as it was, and its cutting's name is used up" {
+  set_time_limit(2m)
+  before = json.decode<Garden>(json.encode(uncut).replace(`"sugar":0`, `"sugar":100`))
+  tab = open_with(before)
+  expect not tab.is_visible(take_back)
+  cut_above(tab, 1)
+  tab.click(take_back)
+  expect tab.count(css(".shelf li")) == 0 and not tab.is_visible(take_back)
+  expect saved_garden(tab).bench == before.bench and before.bench.plant.tip == from_sketch(splash)
+  expect tab.count(css(".picker .awake")) == 0
+  expect tab.texts(css(".news, .forecast, .bud h2"))
+    == [whole_again, "Next leaf in 5 days", "Bud 1"]
+  expect tab.texts(css(".sugar dd"))[2] == "100 of 300"
+  cut_above(tab, 2)
+  expect tab.texts(css(".shelf .name")) == ["Luna ◐"]
+}
+
+test "the plant gets back the tip that the cutting carried off, and a reload shows the same" {
+  set_time_limit(2m)
+  before = Garden(plant_of([all_green, half_moon, half_moon]))
+  tab = open_after_cut(before)
+  expect read_slice(tab, ".tip canvas") == from_sketch(all_green)
+  expect saved_garden(tab).shelf[0].plant.tip == from_sketch(splash)
+  tab.click(take_back)
+  for _ in 0..2 {
+    wait(200ms)
+    expect read_slice(tab, ".tip canvas") == from_sketch(splash)
+    expect tab.texts(css(".forecast")) == ["Next leaf in 4 days"]
+    expect saved_garden(tab).bench == before.bench
+    tab.reload()
+  }
+}
+
+test "of two cuts, only the later can be taken back" {
+  set_time_limit(2m)
+  tab = open_with(Garden(plant_of([half_moon, half_moon, marbled, half_moon])))
+  for bud in [3, 1] { cut_above(tab, bud) }
+  tab.click(take_back)
+  garden = saved_garden(tab)
+  expect garden.bench.plant.nodes.map(node => (node.stem, node.is_awake)) == [
+    (from_sketch(half_moon), false),
+    (from_sketch(half_moon), false),
+    (from_sketch(marbled), true),
+  ]
+  expect garden.bench.plant.tip == from_sketch("....########........########....")
+  expect garden.shelf.map(it => (it.name(), it.plant.nodes.map(node => node.stem)))
+    == [("Pip", [from_sketch(half_moon)])]
+  expect not tab.is_visible(take_back)
+}
+
+test "taking back stops the growing, and keeps the days and the sugar" {
+  set_time_limit(2m)
+  tab = open_after_cut(uncut)
+  tab.press("g")
+  wait(150ms)
+  tab.click(take_back)
+  wait(3s)
+  expect tab.texts(css(".scores dd"))[0] == "3"
+  expect orders_shown(tab) == "Order 1, 88 days left, Order 2, 88 days left, Order 3, 88 days left"
+  expect saved_garden(tab).bench.plant.nodes == uncut.bench.plant.nodes
+  expect tab.texts(css(".news, .forecast")) == [whole_again, "Next leaf in 6 days"]
+  expect tab.texts(css(".sugar dd"))[2] == "32 of 300"
+}
+
+test "the button goes when a leaf opens" {
+  set_time_limit(2m)
+  tab = open_after_cut(uncut)
+  tab.press("g")
+  wait(1250ms)
+  expect saved_garden(tab).day == 19 and tab.is_visible(take_back)
+  wait(1s)
+  expect saved_garden(tab).day == 20 and not tab.is_visible(take_back)
+}
+
+test "the button comes back with its plant, after a rest on the shelf" {
+  set_time_limit(2m)
+  tab = open_after_cut(uncut)
+  tab.click("Get a nursery plant")
+  luna = saved_garden(tab).bench
+  expect luna.name() == "Luna" and not tab.is_visible(take_back)
+  tab.click("Put Alba on the bench")
+  tab.click(take_back)
+  expect saved_garden(tab).bench == uncut.bench and saved_garden(tab).shelf == [luna]
+  expect tab.texts(css(".bud h2")) == ["Bud 1"]
+}
+
+test "a double click and a refused cut leave the button, and a reload forgets the cut" {
+  set_time_limit(2m)
+  var expected = uncut
+  _ = expected.cut_above(0)
+  tab = open_with(uncut)
+  pick(tab, 1)
+  tab.double_click("Cut above bud 1")
+  tab.press("c")
+  expect saved_garden(tab) == expected and tab.is_visible(take_back)
+  tab.reload()
+  expect saved_garden(tab) == expected and not tab.is_visible(take_back)
+}
+
+test "a pinch is final" {
+  tab = open_with(uncut)
+  pick(tab, 3)
+  tab.click("Pinch above bud 3")
+  expect saved_garden(tab).bench.plant.nodes[2].is_awake and not tab.is_visible(take_back)
+}
+
+test "a pinch on another plant makes the cut final, unless it's canceled" {
+  set_time_limit(2m)
+  (top, answer) =
+    each<(Str, Str?)>((half_moon, none), (green_bud, "Pinch out"), (green_bud, "Cancel"))
+  tab = open_after_cut(Garden(plant_of([half_moon, top])))
+  for button in ["Put Pip on the bench", "Pinch above bud 1"] { tab.click(button) }
+  if answer is some(button) { tab.click(button) }
+  tab.click("Put Alba on the bench")
+  expect tab.is_visible(take_back) == (answer == "Cancel")
+}
+
+test "a cut that's refused for a full shelf leaves the last one to be taken back" {
+  set_time_limit(2m)
+  var before = uncut
+  for _ in 0..15 { before.adopt(plant_of(List.filled(8, half_moon))) }
+  tab = open_with(before)
+  for bud in [7, 1] { cut_above(tab, bud) }
+  expect tab.texts(css(".news")) == ["The shelf is full. Give a plant away to make room."]
+  tab.click(take_back)
+  expect saved_garden(tab).bench == before.bench and saved_garden(tab).shelf == before.shelf
+  expect tab.texts(css(".bud h2")) == ["Bud 7"]
+}
+
+test "the button is in view with Grow and Cut and doesn't move them, even by the longest news" {
+  set_time_limit(2m)
+  (width, height) = each((1366, 800), (390, 750), (320, 640))
+  tab = open_with(Garden(plant_of([all_white, half_moon])))
+  tab.resize(width, height)
+  parts: List<Text> = [".stage", ".grow", ".cut"]
+  places = parts.map(part => tab.bounding_box(css(part)))
+  for key in ["c", "g"] {
+    tab.press(key)
+    expect parts.map(part => tab.bounding_box(css(part))) == places
+    expect (parts + [".take-back"]).all(part => is_all_in_view(tab, part, width, height))
+  }
+
+  expect tab.has_text(css(".news"), "No part of it can grow on in both colors.")
+  tab.double_click(take_back)
+  expect tab.texts(css(".news")) == [whole_again]
+  expect parts.map(part => tab.bounding_box(css(part))) == places
+
+  // The button had the focus, and the keys still work now that it has gone.
+  tab.press("c")
+  expect tab.is_visible(take_back)
+}
