@@ -1,8 +1,11 @@
 import json
-import test_tabs { BrowserTab, css, wait }
+import test_tabs { BrowserTab, css, open_tab, wait }
 import ./cells { from_sketch }
 import ./garden { Garden }
-import ./samples { all_green, all_white, green_bud, half_moon, marbled, plant_of, splash }
+import ./nursery
+import ./samples {
+  all_green, all_white, calm, green_bud, half_moon, marbled, plant_of, splash, waited_until,
+}
 import ./visits { is_all_in_view, open_with, orders_shown, read_slice, saved_garden }
 
 with test_tabs
@@ -175,4 +178,136 @@ test "the button is in view with Grow and Cut and doesn't move them, even by the
   // The button had the focus, and the keys still work now that it has gone.
   tab.press("c")
   expect tab.is_visible(take_back)
+}
+
+test "on a phone, the second half of a double click on the shelf doesn't take the cut back" {
+  set_time_limit(2m)
+  var garden = uncut
+  for _ in 0..2 { garden.adopt(copy garden.bench.plant) }
+  tab = open_after_cut(garden)
+  tab.resize(390, 750)
+  tab.click("Put Alba on the bench")
+  wait(1s)
+
+  // Luna is put where the button will be, once the bench has been scrolled into view.
+  (luna, row) = ("Put Luna on the bench", tab.bounding_box(css(".report")))
+  place = tab.bounding_box(luna)
+  (x, y) = (place.x + place.width / 2.0, row.y + row.height / 2.0)
+  tab.scroll_by(css(".stage"), 0.0, place.y + place.height / 2.0 - y)
+  wait(500ms)
+  tab.double_click(luna)
+  wait(1s)
+  button = tab.bounding_box(take_back)
+  expect button.x < x < button.x + button.width and button.y < y < button.y + button.height
+  expect saved_garden(tab).bench.plant.nodes.size == 1
+}
+
+test "a cutting that was given away, sent or grown isn't put back, and the growing goes on" {
+  set_time_limit(2m)
+  (buttons, reason) = each<(List<Str>, Str)>(
+    (["Give Pip away", "Give away"], "Pip is no longer on the shelf"),
+    (
+      ["Put Pip on the bench", "Grow a leaf", "Put Alba on the bench"],
+      "Pip has grown a leaf of its own",
+    ),
+    (
+      [
+        "Put Pip on the bench",
+        "Grow a leaf",
+        "Put Alba on the bench",
+        "Send Pip for order 1",
+        "Send",
+      ],
+      "Pip is no longer on the shelf",
+    ),
+  )
+
+  tab = open_after_cut(uncut)
+  for button in buttons {
+    tab.click(button)
+    wait(2s)
+  }
+
+  before = saved_garden(tab)
+  tab.press("g")
+  tab.click(take_back)
+  expect tab.texts(css(".news")) == ["{reason}, so the cut can't be taken back."]
+  expect saved_garden(tab) == before and tab.is_visible(take_back)
+  wait(2s)
+  expect saved_garden(tab).bench.plant.nodes.size == 2
+}
+
+// What another tab can do after Alba has been cut, and why a press is then refused.
+table Meanwhile | reason: Str {
+  grow_a_leaf   | "Alba has changed in another tab"
+  adopt         | "Alba is no longer on the bench"
+  start_over    | "The garden was started over in another tab"
+  start_and_cut | "Alba has changed in another tab"
+  cut_another   | "There's been a later cut or pinch in another tab"
+  pinch_another | "There's been a later cut or pinch in another tab"
+}
+
+fn after(meanwhile: Meanwhile, take garden: Garden) -> Garden {
+  match meanwhile {
+    :grow_a_leaf => garden = waited_until(20, garden)
+    :adopt => garden.adopt(copy garden.bench.plant)
+    :start_over | :start_and_cut => {
+      garden = Garden(nursery.first_plant())
+      if meanwhile == :start_and_cut { _ = garden.cut_above(0) }
+    }
+    :cut_another | :pinch_another => {
+      garden.adopt(plant_of([half_moon, half_moon]))
+      _ = garden.cut_above(if meanwhile == :cut_another { 0 } else { 1 })
+      garden.bring_to_bench(0)
+    }
+  }
+
+  garden
+}
+
+test "another tab's move takes the button away, or if it was missed, a press is refused" {
+  set_time_limit(3m)
+  (meanwhile, is_heard) = (each(Meanwhile.all), each(true, false))
+  tab = open_after_cut(uncut)
+  expected = after(meanwhile, saved_garden(tab))
+  tab.store(:local, "garden", json.encode(expected), is_heard: is_heard)
+  if not is_heard {
+    tab.click(take_back)
+    wait(100ms)
+    expect tab.texts(css(".news")) == ["{meanwhile.reason}, so the cut can't be taken back."]
+  }
+
+  expect saved_garden(tab) == expected and not tab.is_visible(take_back)
+}
+
+test "a cut outlasts another tab's days and its new plant, and keeps both" {
+  set_time_limit(2m)
+  tab = open_after_cut(uncut)
+  var other = saved_garden(tab)
+  _ = other.pass_day(calm())
+  other.adopt(plant_of([all_green]))
+  other.bring_to_bench(0)
+  tab.store(:local, "garden", json.encode(other), is_heard: each(true, false))
+  tab.click(take_back)
+  wait(100ms)
+  garden = saved_garden(tab)
+  expect garden.bench.plant.nodes == uncut.bench.plant.nodes and garden.bench.plant.sugar == 16
+  expect garden.day == 2 and garden.shelf.map(it => it.name()) == ["Luna"]
+  expect tab.texts(css(".news, .bud h2")) == [whole_again, "Bud 1"]
+}
+
+test "starting over in either tab forgets the cut, even once the very same one is made again" {
+  set_time_limit(2m)
+  tab = open_after_cut(Garden(nursery.first_plant()))
+  (first_cut, other) = (saved_garden(tab), open_tab("/"))
+  expect not other.is_visible(take_back)
+  is_here = each(true, false)
+  for button in ["How to play", "Start over", "Erase everything"] {
+    if is_here { tab.click(button) } else { other.click(button) }
+  }
+
+  expect not tab.is_visible(take_back)
+  cut_above(other, 1)
+  expect saved_garden(tab) == first_cut
+  expect other.is_visible(take_back) and not tab.is_visible(take_back)
 }
