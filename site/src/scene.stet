@@ -46,8 +46,13 @@ pub fn Scene.follow(edit self, specimen: Specimen, day: Int, chosen: Int) {
     return
   }
 
-  top = specimen.plant.nodes.size - 1
-  if top >= @specimen.plant.nodes.size {
+  (top, old_top) = (specimen.plant.nodes.size - 1, @specimen.plant.nodes.size - 1)
+  if @specimen.plant.nodes[old_top].is_awake and specimen.plant.has_sleeping_bud(old_top) {
+    // A cut was taken back, so these leaves aren't new, and may still be on their way to the shelf.
+    @offcut = none
+    @turntable.shake()
+    @face(chosen)
+  } else if top > old_top {
     @unfurled = 0.0
     @sparkle = if specimen.plant.nodes[top].leaf().pattern() == :half_moon { 1.0 } else { 0.0 }
   } else if @specimen.plant.has_sleeping_bud(top) and specimen.plant.nodes[top].is_awake {

@@ -1,5 +1,5 @@
 import json
-import test_tabs { BrowserTab, css, open_tab, wait }
+import test_tabs { BrowserTab, TestColor, css, open_tab, wait }
 import ./cells { from_sketch }
 import ./garden { Garden }
 import ./nursery
@@ -310,4 +310,26 @@ test "starting over in either tab forgets the cut, even once the very same one i
   cut_above(other, 1)
   expect saved_garden(tab) == first_cut
   expect other.is_visible(take_back) and not tab.is_visible(take_back)
+}
+
+fn sample_stage(tab: BrowserTab) -> List<TestColor> {
+  box = tab.bounding_box(css(".stage"))
+  List.filled_by(12 * 12, step => {
+    (across, down) = (F64(step % 12) + 0.5, F64(step / 12) + 0.5)
+    tab.color_at(css(".stage"), box.width * across / 12.0, box.height * down / 12.0)
+  })
+}
+
+test "once the plant is still, it's painted just as it was before the cut" {
+  set_time_limit(3m)
+  tab = open_with(uncut)
+  pick(tab, 1)
+  wait(5s)
+  before = sample_stage(tab)
+  tab.click("Cut above bud 1")
+  wait(500ms)
+  expect sample_stage(tab) != before
+  tab.click(take_back)
+  wait(5s)
+  expect sample_stage(tab) == before
 }
