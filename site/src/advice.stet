@@ -29,7 +29,7 @@ fn is_thriving(plant: Plant) -> Bool { plant.can_grow() and is_mixed(plant.tip) 
 
 // Whether a cut above this bud would leave a plant that can grow on in both colors.
 fn would_rescue(plant: Plant, index: Int) -> Bool {
-  // A cut is final, so the advice mustn't promise one that leaves a starving or one-colored plant.
+  // The advice mustn't promise a cut that leaves a starving or one-colored plant.
   claim result
     == (plant.has_sleeping_bud(index)
       and index < 7

@@ -55,7 +55,9 @@ view Steps() {
     <li>
       <strong>"Cut. "</strong>
       "When the white fades, cut above a bud that straddles both colors. "
-      "It becomes the new tip, and the top goes on your shelf."
+      "It becomes the new tip, and the top goes on your shelf. "
+      "Wrong bud? Press “Take back the cut” before the plant or its cutting opens a leaf, and before you cut or pinch again. "
+      "A pinch is final."
     </li>
     <li>
       <strong>"Keep some green. "</strong>

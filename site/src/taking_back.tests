@@ -333,3 +333,9 @@ test "once the plant is still, it's painted just as it was before the cut" {
   wait(5s)
   expect sample_stage(tab) == before
 }
+
+test "How to play names the button" {
+  tab = open_tab("/")
+  tab.click("How to play")
+  expect tab.has_text(css("dialog ol"), take_back)
+}
