@@ -56,8 +56,7 @@ view Steps() {
       <strong>"Cut. "</strong>
       "When the white fades, cut above a bud that straddles both colors. "
       "It becomes the new tip, and the top goes on your shelf. "
-      "Wrong bud? Press “Take back the cut” before the plant or its cutting opens a leaf, and before you cut or pinch again. "
-      "A pinch is final."
+      "“Take back the cut” undoes your last one, until either piece opens a leaf. A pinch is final."
     </li>
     <li>
       <strong>"Keep some green. "</strong>
