@@ -77,7 +77,7 @@ These must always hold.
 
 These hold for every garden and all luck. A proof says nothing of a call that panics, as one would if a saved day or count were edited to be near the largest number.
 
-**The brief's rules** are proved of a plant, and again of the garden's three moves that the page calls, `pass_day`, `cut_above` and `pinch`. No other move can change a plant.
+**The brief's rules** are proved of a plant, and again of the garden's three moves that the page calls, `pass_day`, `cut_above` and `pinch`. The only other move that can change a plant is `take_back`, which restores what a cut took off.
 
 - **A bud starts with exactly the cells at its place on the stem,** four of each and in the same order.
 - **A wholly green tip stays green,** and its leaves are green. Likewise for white: a color that the tip has lost never comes back by growing.
@@ -88,13 +88,22 @@ These hold for every garden and all luck. A proof says nothing of a call that pa
 
 - A challenger is one or two places away. Of the 100 numbers that can be drawn for a challenge, a green one wins with 52 and a white one with 28. The new node is the tip after those challenges, and the tip goes on from it, 135 degrees round.
 - A cut is refused only if there's no sleeping bud there, if there's no room for the cutting, or if it's a pinch that has to be asked about, and a refused cut changes nothing. A cut wakes only its own bud. A cutting has the old tip and no sugar, and is potted when it opens a leaf.
-- **Only one move, `pinch`, can cost a tip a color with no new leaf or cutting to show for it.** It's made exactly when the plant that the player saw is on the bench, unchanged, with its top bud asleep.
-- Only the plant on the bench grows. No move loses a plant but sending it or giving it away, and each removes only that one, and only if it's still just as the player saw it.
+- **Only one move, `pinch`, can cost a tip a color with no new leaf or cutting to show for it,** apart from taking back a cut, which brings back the old tip whatever its colors. A pinch is made exactly when the plant that the player saw is on the bench, unchanged, with its top bud asleep.
+- Only the plant on the bench grows. Apart from a cutting that's put back on its plant, no move loses a plant but sending it or giving it away, and each removes only that one, and only if it's still just as the player saw it. The id of a plant that has left is never used again. That each id has its own name isn't proved.
 - A cutting in a jar has no roots for its first week, and a quarter more after each of four weeks. Painting them is only tested.
 - **The album and the streaks change only when a leaf opens.** It's counted once, under its own pattern, and kept if it's the first. The streak goes up by one if it has both colors, and else back to 0. No move lowers the best streak or takes anything from the album. Starting over isn't a move, and replaces the whole garden.
 - A leaf is called a half-moon exactly when one side is all white and the other all green, and all green or a ghost exactly when it has one color. It's marbled if its color changes four times or more. Any other is a splash with up to 4 white cells, a snowdrift with up to 4 green ones, and else sectoral.
 - **The game can't be lost.** Every plant that the nursery sends can grow, and has a sleeping bud of both colors. From any garden, a player who gives away at most two plants can get one and cut above that bud, which leaves a growing tip of both colors. What it grows then is up to luck.
 - A bud counts as a rescue exactly when a cut there would leave a growing plant with both colors in its tip. Finding one, and the advice's words, are only tested.
+
+**Taking back a cut** (garden)
+
+- **A cut that's taken back at once leaves the plants exactly as they were,** and that's never refused.
+- **Taking back never changes the day, the album or the streaks,** nor the orders or the rosettes.
+- However much later it's taken back, the plant gets the stem, leaves, buds and tip that it had just before the cut, and keeps its present sugar, label and pot. Only the cutting leaves the shelf, and the plant gains just that cutting's leaves, so no leaf is lost or copied.
+- A cut is offered back exactly when the garden's count of cuts and pinches hasn't changed, and the plant is on the bench with the stem, buds and tip that the cut left. Each cut or pinch that's made adds one to that count, and no other move changes it. A pinch gives nothing to take back.
+- Taking back succeeds exactly when the cut is offered and its cutting is on the shelf with the stem, buds and tip that it was cut with. A refusal changes nothing.
+- It's only tested that the page remembers the last cut, forgets it on reloading or starting over, shows the button, stops the growing, chooses the bud and gives the right reason for a refusal.
 
 **Orders** (readiness, orders and garden)
 
@@ -124,6 +133,7 @@ The proofs about buttons, keys and questions rest on Stet's experimental model o
 - All that's painted. Page tests read a stem, a bud, a leaf and the slices back from their pixels, cell by cell, and sample the cut face, the stage's leaves, the stalks, the roots and the shelf. One checks that a leaf is painted the same after it has been cut off, grown on and reloaded. The downloaded photo is decoded, and each half of each leaf is read from it.
 - The advice, and the figures on the cards. The advice gives up on a plant exactly when no run of cuts would leave a piece that grows in both colors.
 - What the board and the shelf's labels show, that the page tells of each lapse and refusal, and that the orders and the tip can be seen on a laptop and a phone.
+- That the button that takes back a cut can be seen with Grow and Cut on a laptop and a phone, and doesn't move them.
 - That each button saves its own move and nothing else, and that the keys and the pointer ask for the right things, such as the leaf that's painted under a tap. That includes double clicks, interrupted gestures, a second tab, full storage and small screens.
 
 The animations and the photo's caption have no tests of how they look.
@@ -144,4 +154,4 @@ It's all in site/src.
 | State | game, commands, photo |
 | Views | app, bench, stage, shelf, board, help, album_page, the three cards, portrait, slice, thumbnail |
 
-The page uses Stet's look, icons, dialogs, toasts, tooltips, shortcuts and gestures. It leaves out extra/sortable, since the shelf isn't put in order by hand, and extra/zoomable, since a drag turns the plant and the picture fits itself. It leaves out extra/undo because a cut is meant to be final. On a phone the orders follow the bench, and aren't in tabs or a dialog's sheet, which would hide the bench's news of what was sent or bought.
+The page uses Stet's look, icons, dialogs, toasts, tooltips, shortcuts and gestures. It leaves out extra/sortable, since the shelf isn't put in order by hand, and extra/zoomable, since a drag turns the plant and the picture fits itself. It leaves out extra/undo, which brings back a whole earlier value, because taking back a cut has to keep the days, the sugar and the other plants as they now are. On a phone the orders follow the bench, and aren't in tabs or a dialog's sheet, which would hide the bench's news of what was sent or bought.
