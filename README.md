@@ -75,9 +75,15 @@ These must always hold.
 
 ## What's proved
 
-These hold for every garden and all luck. A proof says nothing of a call that panics, as one would if a saved day or count were edited to be near the largest number.
+These hold for every garden and all luck. A *move* is one change to the garden, such as a day's growth, a cut or a sending. Starting over isn't a move, and replaces the whole garden.
 
-**The brief's rules** are proved of a plant, and again of the garden's three moves that the page calls, `pass_day`, `cut_above` and `pinch`. The only other move that can change a plant is `take_back`, which restores what a cut took off.
+The proofs share three gaps.
+
+- They cover what a move does to the garden. Saving the result, and keeping tabs in step, are only tested. If two tabs save at almost the same moment, one tab's move can be lost.
+- That each button makes the right move, and that the page shows the result, are only tested, apart from what's under "The page" below.
+- They say nothing of a move that stops with an error, as one would if a saved day or count were edited to be near the largest number.
+
+**The brief's rules** are proved of growing, cutting and pinching. The only other move that can change a plant is taking back a cut, which restores what the cut took off, even a white tip.
 
 - **A bud starts with exactly the cells at its place on the stem,** four of each and in the same order.
 - **A wholly green tip stays green,** and its leaves are green. Likewise for white: a color that the tip has lost never comes back by growing.
@@ -86,24 +92,25 @@ These hold for every garden and all luck. A proof says nothing of a call that pa
 
 **The rest of the game** (cells, leaf, plant, garden, album, nursery and advice)
 
-- A challenger is one or two places away. Of the 100 numbers that can be drawn for a challenge, a green one wins with 52 and a white one with 28. The new node is the tip after those challenges, and the tip goes on from it, 135 degrees round.
+- A challenger is one or two places away. Of the 100 numbers that can be drawn for a challenge, a green one wins with 52 and a white one with 28. The new node has the tip's cells after those challenges, and the next leaf is 135 degrees further round.
 - A cut is refused only if there's no sleeping bud there, if there's no room for the cutting, or if it's a pinch that has to be asked about, and a refused cut changes nothing. A cut wakes only its own bud. A cutting has the old tip and no sugar, and is potted when it opens a leaf.
-- **Only one move, `pinch`, can cost a tip a color with no new leaf or cutting to show for it,** apart from taking back a cut, which brings back the old tip whatever its colors. A pinch is made exactly when the plant that the player saw is on the bench, unchanged, with its top bud asleep.
-- Only the plant on the bench grows. Apart from a cutting that's put back on its plant, no move loses a plant but sending it or giving it away, and each removes only that one, and only if it's still just as the player saw it. The id of a plant that has left is never used again. That each id has its own name isn't proved.
+- **Only a pinch that has to be asked about can cost a tip a color with no new leaf or cutting to show for it,** apart from taking back a cut, which brings back the old tip whatever its colors. After a yes, that pinch is made exactly when the plant that the player saw is on the bench, unchanged, with its top bud asleep.
+- Only the plant on the bench grows. A plant leaves the garden only by being sent, given away, or put back on the plant that it was cut from. Sending or giving away removes just that plant, and only if it's still as the player saw it.
+- Each plant has a number that's never used again in that garden. That each number has its own name isn't proved.
 - A cutting in a jar has no roots for its first week, and a quarter more after each of four weeks. Painting them is only tested.
-- **The album and the streaks change only when a leaf opens.** It's counted once, under its own pattern, and kept if it's the first. The streak goes up by one if it has both colors, and else back to 0. No move lowers the best streak or takes anything from the album. Starting over isn't a move, and replaces the whole garden.
+- **The album and the streaks change only when a leaf opens.** It's counted once, under its own pattern, and kept if it's the first. The streak goes up by one if it has both colors, and else back to 0. No move lowers the best streak or takes anything from the album.
 - A leaf is called a half-moon exactly when one side is all white and the other all green, and all green or a ghost exactly when it has one color. It's marbled if its color changes four times or more. Any other is a splash with up to 4 white cells, a snowdrift with up to 4 green ones, and else sectoral.
 - **The game can't be lost.** Every plant that the nursery sends can grow, and has a sleeping bud of both colors. From any garden, a player who gives away at most two plants can get one and cut above that bud, which leaves a growing tip of both colors. What it grows then is up to luck.
-- A bud counts as a rescue exactly when a cut there would leave a growing plant with both colors in its tip. Finding one, and the advice's words, are only tested.
+- The advice counts a bud as worth cutting back to exactly when a cut there would leave a growing plant with both colors in its tip. Finding such a bud, and the advice's words, are only tested.
 
 **Taking back a cut** (garden)
 
 - **A cut that's taken back at once leaves the plants exactly as they were,** and that's never refused.
 - **Taking back never changes the day, the album or the streaks,** nor the orders or the rosettes.
-- However much later it's taken back, the plant gets the stem, leaves, buds and tip that it had just before the cut, and keeps its present sugar, label and pot. Only the cutting leaves the shelf, and the plant gains just that cutting's leaves, so no leaf is lost or copied.
-- A cut is offered back exactly when the garden's count of cuts and pinches hasn't changed, and the plant is on the bench with the stem, buds and tip that the cut left. Each cut or pinch that's made adds one to that count, and no other move changes it. A pinch gives nothing to take back.
+- Whenever a cut is taken back, the plant gets the stem, leaves, buds and tip that it had just before the cut, and keeps its present sugar, label and pot. Only the cutting leaves the shelf, and the plant gains just that cutting's leaves, so no leaf is lost or copied.
+- Until the garden is started over, a cut is offered back exactly when there has been no cut or pinch since, and the plant is on the bench with the stem, buds and tip that the cut left. A pinch gives nothing to take back.
 - Taking back succeeds exactly when the cut is offered and its cutting is on the shelf with the stem, buds and tip that it was cut with. A refusal changes nothing.
-- It's only tested that the page remembers the last cut, forgets it on reloading or starting over, shows the button, stops the growing, chooses the bud and gives the right reason for a refusal.
+- It's only tested that the page remembers the last cut, forgets it on reloading or starting over, shows the button, stops the growing, chooses the bud and gives the right reason for a refusal. A tab that misses another's starting over can mistake a matching cut in the new garden for its own, as REVIEWS.md shows.
 
 **Orders** (readiness, orders and garden)
 
@@ -112,16 +119,16 @@ These hold for every garden and all luck. A proof says nothing of a call that pa
 - **Each filled order took exactly one plant, which suited it.** Sending succeeds exactly when that very plant is on the shelf and suits that very order, which is open. A refusal changes nothing.
 - **The rosettes are what filled orders paid, less five for each prize plant, and never below zero.** They start at none, sending adds the order's reward, buying takes five, and no other move changes them. Buying succeeds exactly when there are five and the shelf has room, and a refusal changes nothing. The prize plant's stripes are only tested.
 - **Sending, buying and lapsing change no other plant, nor the album or streaks.**
-- A cut gives the very cutting that was worked out for its preview. Showing its label and naming its orders are only tested.
+- A cut gives the very cutting that the page judged beforehand. Showing its label and naming its orders are only tested.
 - Once a garden from before orders has been read, it keeps its plants, album, streaks and day, and gets orders 1 to 3 and no rosettes. Reading it is only tested.
 
 **The page** (blade, pose and app)
 
-- The founders on each side of a leaf have equal shares of its flecks, each in its own color. Where the flecks fall is only tested.
-- The shapes that are worked out for a plant have each node's own leaf, once, and the stripes of its nodes, shoots and tip. Placing and painting them is only tested.
+- The cells that founded each side of a leaf have equal shares of its flecks, each in its own color. Where the flecks fall is only tested.
+- The plan for a plant's picture has each of its leaves once, and the right stripes for its nodes, shoots and tip. Placing and painting them is only tested.
 - No button or key gives a plant away or starts over unless a question was answered with a yes. That it's the right question about the right plant is only tested.
-- **No pinch costs the tip a color without a yes** to "Pinch out Alba's tip?", asked of that very plant and by its own name. The code that asks saves nothing but that pinch, so a no saves nothing. It's only tested that the question appears, that it names the right color, and that it stops the growing.
-- **No plant is sent without a yes** to "Send Pip for order 2?", asked of that very plant and order. The code that asks saves nothing but that sending. It's only tested that the question appears, and that it stops the growing.
+- **No pinch costs the tip a color without a yes** to "Pinch out Alba's tip?", asked of that very plant and by its own name. A no saves nothing, and a yes saves only that pinch. It's only tested that the question appears, that it names the right color, and that it stops the growing.
+- **No plant is sent without a yes** to "Send Pip for order 2?", asked of that very plant and order. A no saves nothing, and a yes saves only that sending. It's only tested that the question appears, and that it stops the growing.
 - No button or key makes a one-press cut unless the page has found some of the bench on the screen. Finding that is only tested.
 
 The proofs about buttons, keys and questions rest on Stet's experimental model of a page.
