@@ -43,3 +43,45 @@ README.md names each of these, and I tried them.
 - **A damaged save can't be brought back from the page.** With its last 9 characters cut off, the whole garden gave way to a new one. The page said so and kept the text, but only the browser's developer tools can reach it.
 - **The button stays when it can only refuse.** Cut, and give the cutting away: it still shows, and a press says why it can't. The question about giving the cutting away doesn't say that this ends the chance to take the cut back.
 - **A sliver of the bench counts as being on the screen.** At 390 by 750, with 3 pixels of it showing and the top bud chosen, C pinched a plant that couldn't be seen. That pinch lost no color, so it didn't ask, and it can't be taken back.
+
+## 2027-01-09, a second review, at 3043679
+
+I found two more bugs, and each needs only one tab. The code is as it was for the review above, whose two bugs I didn't try again.
+
+### What I tried
+
+I played the built page in Chromium, and looked where that review didn't.
+
+- Two games of about 580 moves and 1,440 days each, which filled 91 orders and bought 24 prize plants. After each move, a separate model checked the shelf's labels, the plants that suit each order, the rosettes, the forecast, the cutting's preview and the album's total. It also checked the cells of each new node and woken bud. They always agreed.
+- Saves made by three older builds, two of them from before orders. Each kept its plants, album and day. An old build that was still open in another tab didn't overwrite the newer save.
+- Storage that the browser blocks, a save that was damaged twice, a killed browser, and a reset of the browser's graphics.
+- 26 window sizes from 280 to 3,840 pixels wide, with a mouse and with touch. Every button could be reached. Also dark mode and forced colors.
+- Ctrl+C and Caps Lock, a drag that ends off the plant or under a question, two fingers, and the Album link followed by Back.
+- Taking a photo, giving away, starting over and cutting while a leaf was on its way.
+
+I didn't try another browser, a real phone or a screen reader.
+
+### Bugs
+
+**1. A press on "Cut above bud 2" makes a final pinch above bud 5, if a leaf opens during the click.** It happened in all 17 clicks that spanned the leaf's opening. They lasted 0.1 to 0.2 seconds.
+
+1. On a first visit, choose bud 2, and press G.
+2. About 0.7 seconds later, press the mouse on "Cut above bud 2", and let go just after the leaf opens.
+
+- Right: the cut that the button named when it was pressed, with Pip on the shelf and "Take back the cut" showing. Making no cut would do too. The page lets a player cut while a leaf is on its way, and the ticket is about not being stuck with a cut at the wrong bud.
+- Seen: "The old tip is pinched out, and bud 5 wakes in its place." There's no question, no cutting and no button to take it back, so the old tip is gone for good. A click that starts just after the leaf opens does the same, before anyone could have read the button's new words.
+
+**2. After the browser resets its graphics, the pictures go blank, and the plant comes back with no leaves.** A browser does that when its graphics process or driver restarts, and the page stays open. It happened both times that I tried.
+
+1. Start Chromium with its canvases on the GPU. Without one, use `--use-gl=angle --use-angle=swiftshader --enable-unsafe-swiftshader --ignore-gpu-blocklist --enable-gpu-rasterization`.
+2. On a first visit, press C, and let the plant come to rest.
+3. Send the DevTools command `Browser.crashGpuProcess`. The browser gives the canvases back by itself.
+4. Turn the plant, and grow a leaf.
+
+- Right: the same pictures as before. SPEC.md says that existing leaves keep their patterns.
+- Seen: ten seconds later, the stage, both lenses, the bud's leaf and Pip's picture on the shelf are still blank. Turning brings Alba back as a stem with three bare stalks. The new leaf is painted, but the three old ones stay missing. The page says nothing. The save is unharmed, and a reload mends it, though a reload also forgets the last cut.
+
+### For the owner to decide
+
+- **A crash loses the latest moves without a word,** as README.md warns. I killed the browser about a second after a leaf opened on day 8, and the garden came back on day 5 without that leaf. When I waited 65 seconds before the kill, nothing was lost.
+- **On a phone that's held sideways, the plant and its buttons don't fit together.** At 844 by 390, Grow and Cut start below the screen, and scrolling down to the foot of the bench hides the plant's tip.
