@@ -129,6 +129,7 @@ The proofs share three gaps.
 - No button or key gives a plant away or starts over unless a question was answered with a yes. That it's the right question about the right plant is only tested.
 - **No pinch costs the tip a color without a yes** to "Pinch out Alba's tip?", asked of that very plant and by its own name. A no saves nothing, and a yes saves only that pinch. It's only tested that the question appears, that it names the right color, and that it stops the growing.
 - **No plant is sent without a yes** to "Send Pip for order 2?", asked of that very plant and order. A no saves nothing, and a yes saves only that sending. It's only tested that the question appears, and that it stops the growing.
+- **The page's cut does only what's said of a cut above.** It leaves the whole garden just as that one move does, and is refused just when that is. Neither it nor the pinch that it asks about swaps, gives away, sends, adopts, buys, takes back or starts over. That it starts no growing is only tested.
 - No button or key makes a one-press cut unless the page has found some of the bench on the screen. Finding that is only tested.
 
 The proofs about buttons, keys and questions rest on Stet's experimental model of a page.

@@ -8,7 +8,7 @@ import ./bud_card { BudCard }
 import ./tip_card { TipCard }
 import ./commands
 import ./game
-import ./garden { Garden }
+import ./garden { Garden, cut_and_remember }
 import ./help { Help }
 import ./shelf { Shelf }
 import ./sugar_card { SugarCard }
@@ -31,6 +31,9 @@ claim before Garden.send(_, seen, order) {
 
 // No button or key cuts a plant without first finding the bench on the screen.
 claim before Garden.cut_above(_, _) { bench.is_on_screen returned true }
+
+// Every one-press cut is made by the function that's proved to do no more than cut.
+claim never uses Garden.cut_above except [cut_and_remember]
 
 // Nothing else makes a new garden, but for the one that stands in while none is saved.
 claim never uses Garden.new except [game.start_over, game.saved]

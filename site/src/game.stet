@@ -99,6 +99,17 @@ fn announce(opened: Leaf, streak_before: Int, lapsed: [Order]) {
 }
 
 pub fn cut() {
+  // Cutting makes no other move, nor does the pinch that it may ask about. `grow` is let off
+  // because a cut stops it, which counts as a use.
+  claim never uses Garden.take_back
+  claim never uses Garden.bring_to_bench
+  claim never uses Garden.give_away
+  claim never uses Garden.send
+  claim never uses Garden.adopt
+  claim never uses Garden.buy_prize
+  claim never uses start_over
+  claim never uses Garden.pass_day except [grow]
+
   index = @chosen
   made = @saved.change(it => cut_and_remember(edit it, index)) catch refusal {
     match refusal {

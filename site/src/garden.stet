@@ -351,8 +351,19 @@ pub fn Garden.pinch(edit self, seen: Specimen) -> Bool {
   true
 }
 
+// The garden just as `cut_above` leaves it. Only the claim below calls this.
+fn after_cut(take garden: Garden, index: Int) -> Garden {
+  _ = garden.cut_above(index) catch _ { none }
+  garden
+}
+
 // Cuts the bench's plant. If that gives a cutting, it returns what's needed to take the cut back.
 pub fn cut_and_remember(edit garden: Garden, index: Int) -> Cut? {
+  // It makes that cut and changes nothing else, and it's refused just when the cut is.
+  claim identical(garden, after_cut(old garden, index))
+  claim succeeds == (old garden.refusal_to_cut(index) is none)
+  claim if fails refusal { old garden.refusal_to_cut(index) == refusal }
+
   claim if succeeds {
     (result is none) == (index == old garden.bench.plant.nodes.size - 1)
   }
