@@ -3,7 +3,7 @@ import json
 import test_tabs { BrowserTab, css, wait }
 import ./cells { from_sketch }
 import ./garden { Garden }
-import ./samples { all_white, half_moon, plant_of, potted }
+import ./samples { all_white, calm, half_moon, plant_of, potted, waited_until }
 import ./visits { open_with, orders_shown, saved_garden }
 
 with test_tabs
@@ -52,4 +52,78 @@ test "G passes no day for a plant that another tab put on the bench, and no orde
   expect orders_shown(tab) == "Order 1, 1 day left, Order 2, 1 day left, Order 3, 1 day left"
   expect tab.texts(css(".bench h2, .news"))
     == ["Pip", "Another tab has put Pip on the bench, so nothing grew."]
+}
+
+// Each way in which another tab can change the plant on the bench.
+type Meanwhile = save_sugar | grow_a_leaf | cut | pinch | fetch_a_twin | adopt
+
+fn after(meanwhile: Meanwhile, take garden: Garden) -> Garden {
+  match meanwhile {
+    :save_sugar => _ = garden.pass_day(calm())
+    :grow_a_leaf => garden = waited_until(8, garden)
+    :cut => _ = garden.cut_above(1)
+    :pinch => _ = garden.cut_above(2)
+    :fetch_a_twin => garden.bring_to_bench(1)
+    :adopt => garden.adopt(plant_of([all_white]))
+  }
+
+  garden
+}
+
+type Attempt = cut | first_day | later_day
+
+test "whatever another tab did to the bench, cutting or growing only shows that and says so" {
+  set_time_limit(5m)
+  (meanwhile, attempt) = (each(Meanwhile.all), each(Attempt.all))
+  tab = open_with(alba_and_pip(1, three_halves, three_halves))
+  if attempt == :later_day {
+    tab.press("g")
+    wait(400ms)
+    expect saved_garden(tab).day == 3
+  }
+
+  changed = after(meanwhile, saved_garden(tab))
+  save_unheard(tab, changed)
+  if attempt == :cut { tab.click("Cut above bud 2") } else { tab.press("g") }
+  wait(500ms)
+  expect saved_garden(tab) == changed
+  (name, leaves) = (changed.bench.name(), changed.bench.plant.nodes.size)
+  expect tab.name_of(css(".stage")) == "{name}, a plant with {leaves.with_noun("leaf", "leaves")}"
+  reason = if name == "Alba" {
+    "Alba has changed in another tab"
+  } else {
+    "Another tab has put {name} on the bench"
+  }
+
+  outcome = if attempt == :cut { "nothing was cut" } else { "nothing grew" }
+  expect tab.texts(css(".news")) == ["{reason}, so {outcome}."]
+}
+
+test "so does a press that the plant on show would have refused" {
+  set_time_limit(2m)
+  (key, outcome) = each(("c", "nothing was cut"), ("g", "nothing grew"))
+  var garden = alba_and_pip(1, [all_white], three_halves)
+  _ = garden.cut_above(0)
+  tab = open_with(garden)
+  expect tab.is_disabled("Grow a leaf") and tab.is_disabled("Bud 1 has woken")
+  garden.bring_to_bench(1)
+  save_unheard(tab, garden)
+  tab.press(key)
+  wait(500ms)
+  expect saved_garden(tab) == garden
+  expect tab.texts(css(".bench h2, .news"))
+    == ["Pip", "Another tab has put Pip on the bench, so {outcome}."]
+}
+
+test "a missed move that left the bench alone refuses neither a cut nor a day" {
+  set_time_limit(2m)
+  key = each("c", "g")
+  var garden = alba_and_pip(1, three_halves, three_halves)
+  tab = open_with(garden)
+  expect garden.give_away(copy garden.shelf[0])
+  save_unheard(tab, garden)
+  tab.press(key)
+  wait(200ms)
+  if key == "c" { _ = garden.cut_above(1) } else { _ = garden.pass_day(calm()) }
+  expect saved_garden(tab) == garden
 }
