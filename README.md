@@ -26,10 +26,15 @@ The brief left these open, so they were decided here.
 - Only leaves count toward sugar. Each day a green cell makes 4, and every cell eats 1. A leaf costs 300 and uses up all that was saved. A plant that's at most a quarter green stops growing, but nothing dies.
 - A bud wakes only once, unless its cut is taken back, and each of its cells divides into four to fill the new tip. A cut above the top bud only pinches out the tip, and gives no cutting.
 - A pinch asks first exactly when the tip has a color that the bud lacks. Asking stops any growing, and the plant keeps its sugar. A yes pinches only if the plant is still on the bench just as the player saw it, and otherwise the page says why. Every other cut takes one press.
+- Cutting, and each day of a growing, change nothing if the plant on the bench isn't just as this tab shows it, down to its sugar. That happens in a tab that has missed another's move. It then shows the present garden, and says why nothing happened.
 - A plant has at most 8 leaves, and the shelf holds 16 plants. When it's full, a cut that would give a cutting is refused until a plant is given away.
 - A stalk has a stripe for each half of its leaf, on the side of that half and in its main color. A tie goes to green.
 - Only the plant on the bench grows. A cutting starts with no sugar, and is potted when it opens a leaf. Its roots grow in four weekly steps.
 - The nursery has another plant whenever the shelf has room, so the game can't be lost.
+
+These must always hold.
+
+- Days pass only while the plant that the page shows is growing.
 
 ### Taking back a cut
 
@@ -129,7 +134,8 @@ The proofs share three gaps.
 - No button or key gives a plant away or starts over unless a question was answered with a yes. That it's the right question about the right plant is only tested.
 - **No pinch costs the tip a color without a yes** to "Pinch out Alba's tip?", asked of that very plant and by its own name. A no saves nothing, and a yes saves only that pinch. It's only tested that the question appears, that it names the right color, and that it stops the growing.
 - **No plant is sent without a yes** to "Send Pip for order 2?", asked of that very plant and order. A no saves nothing, and a yes saves only that sending. It's only tested that the question appears, and that it stops the growing.
-- **The page's cut does only what's said of a cut above.** It leaves the whole garden just as that one move does, and is refused just when that is. Neither it nor the pinch that it asks about swaps, gives away, sends, adopts, buys, takes back or starts over. That it starts no growing is only tested.
+- **The page's cut does only what's said of a cut above.** If the plant on the bench is as the page saw it, the whole garden is left just as that one move leaves it, with the same refusals. Otherwise nothing changes. Neither it nor the pinch that it asks about swaps, gives away, sends, adopts, buys, takes back or starts over. That it starts no growing is only tested.
+- **No day passes unless the plant on the bench is growing, and is as the page saw it.** For days and cuts alike, it's only tested that what the page saw is what it was showing, and that it explains a refusal.
 - No button or key makes a one-press cut unless the page has found some of the bench on the screen. Finding that is only tested.
 
 The proofs about buttons, keys and questions rest on Stet's experimental model of a page.

@@ -35,7 +35,8 @@ claim before Garden.cut_above(_, _) { bench.is_on_screen returned true }
 // Every one-press cut is made by the function that's proved to do no more than cut.
 claim never uses Garden.cut_above except [cut_and_remember]
 
-// No day passes, and so no order lapses, for a plant that isn't growing.
+// No day passes, and so no order lapses, for a plant that isn't growing or isn't the one seen.
+claim never uses Garden.pass_day except [game.pass_day_and_compare]
 claim before Garden.pass_day(tended, _) { tended.bench.plant.can_grow() }
 
 // Nothing else makes a new garden, but for the one that stands in while none is saved.

@@ -3,7 +3,7 @@ import storage
 import widgets/dialog
 import widgets/toasts
 import ./advice { advice_for }
-import ./garden { Cut, Garden, Specimen, cut_and_remember }
+import ./garden { Cut, Garden, Refusal, Specimen, cut_and_remember }
 import ./leaf { Leaf }
 import ./nursery
 import ./orders { Order, lapse_notice, prize_price }
@@ -51,7 +51,9 @@ pub action grow() {
   skip if running
 
   days = @plant.days_to_next_leaf() else {
-    @news = advice_for(@plant)
+    shown = copy @garden.bench
+    @saved.read_again()
+    @news = if @garden.bench == shown { advice_for(@plant) } else { missed_move(shown, "grew") }
     return
   }
 
@@ -60,9 +62,13 @@ pub action grow() {
   streak_before = copy @garden.album.streak
   var lapsed = List<Order>()
   while @plant.can_grow() {
+    seen = copy @garden.bench
     await sleep(min(180ms, 1300ms / days))
     luck = nursery.draw_luck(draw_seed())
-    (new_leaf, lapsed_today) = @saved.change(it => pass_day_and_compare(edit it, luck))
+    (new_leaf, lapsed_today) = @saved.change(it => pass_day_and_compare(edit it, seen, luck)) catch _ {
+      @news = missed_move(seen, "grew")
+      return
+    }
 
     // The leaf may never come, so a lapse is told of at once as well.
     if not lapsed_today.is_empty() { toasts.show(lapse_notice(lapsed_today)) }
@@ -76,10 +82,23 @@ pub action grow() {
 }
 
 // Returns any leaf that opened, and the orders that lapsed.
-fn pass_day_and_compare(edit newest: Garden, luck: Luck) -> (Leaf?, List<Order>) {
+fn pass_day_and_compare(edit newest: Garden, seen: Specimen, luck: Luck) -> (Leaf?, List<Order>) {
+  claim succeeds == (old newest.bench == seen)
+  claim if fails { identical(newest, old newest) }
+
+  if newest.bench != seen { fail Refusal.not_as_seen }
   were_open = copy newest.orders.open
   opened = newest.pass_day(luck)
   (opened, were_open.filter(order => not newest.orders.open.has(order)))
+}
+
+// Why nothing happened, in a tab that hadn't heard what another did to the bench.
+fn missed_move(seen: Specimen, verb: Str) -> Text {
+  if @garden.bench.id == seen.id {
+    "{seen.name()} has changed in another tab, so nothing {verb}."
+  } else {
+    "Another tab has put {@garden.bench.name()} on the bench, so nothing {verb}."
+  }
 }
 
 fn announce(opened: Leaf, streak_before: Int, lapsed: [Order]) {
@@ -110,15 +129,16 @@ pub fn cut() {
   claim never uses start_over
   claim never uses Garden.pass_day except [grow]
 
-  index = @chosen
-  made = @saved.change(it => cut_and_remember(edit it, index)) catch refusal {
+  (seen, index) = (copy @garden.bench, @chosen)
+  made = @saved.change(it => cut_and_remember(edit it, seen, index)) catch refusal {
     match refusal {
+      :not_as_seen => @news = missed_move(seen, "was cut")
       :no_sleeping_bud => {}
       :shelf_is_full => @news = no_room
       :would_lose_color => {
         // If the refusal brought word of another tab's move, that has cleared the choice.
         @choice = index
-        ask_to_pinch(@garden.bench)
+        ask_to_pinch(seen)
       }
     }
 

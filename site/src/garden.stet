@@ -43,7 +43,7 @@ fn has_same_shape(was: Specimen, now: Specimen) -> Bool {
 pub type Cut { number: Int, pub readonly stump: Specimen, pub readonly cutting: Specimen }
   claim @stump.plant.nodes.size + @cutting.plant.nodes.size <= 8
 
-pub type Refusal = no_sleeping_bud | shelf_is_full | would_lose_color
+pub type Refusal = not_as_seen | no_sleeping_bud | shelf_is_full | would_lose_color
 pub type SendRefusal = plant_has_left | plant_has_changed | order_is_closed | does_not_suit
 pub type BuyRefusal = too_few_rosettes | shelf_is_full
 
@@ -357,12 +357,17 @@ fn after_cut(take garden: Garden, index: Int) -> Garden {
   garden
 }
 
-// Cuts the bench's plant. If that gives a cutting, it returns what's needed to take the cut back.
-pub fn cut_and_remember(edit garden: Garden, index: Int) -> Cut? {
+// Cuts the bench's plant, if it's just as the player saw it. If that gives a cutting, it returns
+// what's needed to take the cut back.
+pub fn cut_and_remember(edit garden: Garden, seen: Specimen, index: Int) -> Cut? {
+  spec is_as_seen = old garden.bench == seen
+  claim (fails :not_as_seen) == not is_as_seen
+  claim if fails { identical(garden, old garden) }
+
   // It makes that cut and changes nothing else, and it's refused just when the cut is.
-  claim identical(garden, after_cut(old garden, index))
-  claim succeeds == (old garden.refusal_to_cut(index) is none)
-  claim if fails refusal { old garden.refusal_to_cut(index) == refusal }
+  claim if is_as_seen { identical(garden, after_cut(old garden, index)) }
+  claim succeeds == (is_as_seen and old garden.refusal_to_cut(index) is none)
+  claim if is_as_seen and fails refusal { old garden.refusal_to_cut(index) == refusal }
 
   claim if succeeds {
     (result is none) == (index == old garden.bench.plant.nodes.size - 1)
@@ -372,6 +377,7 @@ pub fn cut_and_remember(edit garden: Garden, index: Int) -> Cut? {
     cut.number == garden.cut_count and cut.stump == garden.bench and cut.cutting == garden.shelf[0]
   }
 
+  if garden.bench != seen { fail Refusal.not_as_seen }
   cutting = try garden.cut_above(index)
   Cut { number: garden.cut_count, stump: garden.bench, cutting }
 }
@@ -538,7 +544,7 @@ fn take_back_at_once(edit garden: Garden, index: Int) {
   claim succeeds
   claim identical(garden.bench, old garden.bench) and identical(garden.shelf, old garden.shelf)
 
-  if cut_and_remember(edit garden, index) is some(cut) { garden.take_back(cut) }
+  if cut_and_remember(edit garden, copy garden.bench, index) is some(cut) { garden.take_back(cut) }
 }
 
 // Whatever has become of the garden by the time that a cut is taken back, the plant gets the stem,
@@ -551,5 +557,5 @@ fn take_back_later(edit garden: Garden, index: Int, edit later: Garden) {
       and later.bench.plant.tip == before.plant.tip
   }
 
-  if cut_and_remember(edit garden, index) is some(cut) { later.take_back(cut) }
+  if cut_and_remember(edit garden, copy garden.bench, index) is some(cut) { later.take_back(cut) }
 }

@@ -60,7 +60,7 @@ test "a garden that's full of starving white plants can grow a two-colored leaf 
 }
 
 fn cut_at(edit garden: Garden, index: Int) -> Cut {
-  cut_and_remember(edit garden, index) else panic("that gave no cutting")
+  cut_and_remember(edit garden, copy garden.bench, index) else panic("that gave no cutting")
 }
 
 test "a cut is taken back from a plant in a jar, with the shelf full and a bud awake above it" {
@@ -154,7 +154,7 @@ test "any run of moves offers and takes back a cut just as a plain model does" (
         }
       }
       :cut(index) => {
-        made = cut_and_remember(edit garden, index % 5) catch _ { continue }
+        made = cut_and_remember(edit garden, copy garden.bench, index % 5) catch _ { continue }
         remembered = made.map(cut => Memory { whole: before.bench, cutting_id: cut.cutting.id })
         if made is not none { last_cut = made }
       }

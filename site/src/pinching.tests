@@ -132,11 +132,14 @@ test "a yes pinches only the plant that was seen, even in a tab that missed the 
   expect tab.texts(css(".news")) == [meanwhile.news]
 }
 
-test "a cut that another tab has turned into a costly pinch asks, of the plant that's there now" {
+test "a cut that another tab has turned into a costly pinch asks only once that plant is shown" {
   var changed = Garden(plant_of([half_moon, half_moon, half_moon]))
   tab = open_at_bud_2(changed)
   changed.adopt(plant_of([half_moon, white_bud]))
   tab.store(:local, "garden", json.encode(changed), is_heard: false)
+  tab.press("c")
+  expect question(tab).is_empty() and saved_garden(tab) == changed
+  tab.click("Bud 2")
   tab.press("c")
   expect question(tab)
     == ["Pinch out Pip's tip?", "The new tip would be all white, and there's no cutting."]
