@@ -102,6 +102,9 @@ test "starting over asks first, and then brings back the first plant" {
   tab.click("Cut above bud 2")
   tab.click("How to play")
   tab.click("Start over")
+  expect tab.is_visible(
+    "Your plants, your album, your best streak and your rosettes will all be gone."
+  )
   tab.press("escape")
   expect saved_garden(tab).shelf.size == 1
   tab.click("Start over")

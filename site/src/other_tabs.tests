@@ -1,6 +1,6 @@
 // A tab that's frozen, or kept for the Back button, doesn't hear of another tab's moves.
 import json
-import test_tabs { BrowserTab, css, wait }
+import test_tabs { BrowserTab, css, open_blank_tab, open_tab, wait }
 import ./cells { from_sketch }
 import ./garden { Garden }
 import ./samples { all_white, calm, half_moon, plant_of, potted, waited_until }
@@ -126,4 +126,43 @@ test "a missed move that left the bench alone refuses neither a cut nor a day" {
   wait(200ms)
   if key == "c" { _ = garden.cut_above(1) } else { _ = garden.pass_day(calm()) }
   expect saved_garden(tab) == garden
+}
+
+fn start_over(tab: BrowserTab) {
+  for button in ["How to play", "Start over", "Erase everything"] { tab.click(button) }
+}
+
+// It plays in a browser of its own, so that the test can say when other tabs see its save.
+fn open_apart(garden: Garden) -> BrowserTab {
+  other = open_blank_tab(browser: "apart")
+  other.store(:local, "garden", json.encode(garden))
+  other.visit("/")
+  other.set_frame_rate(4)
+  other
+}
+
+test "a tab that missed a starting over doesn't take back the same cut in the new garden" {
+  set_time_limit(3m)
+  grows_first = each(false, true)
+  tab = open_tab("/")
+  tab.set_frame_rate(4)
+  tab.click("Cut above bud 3")
+  other = open_apart(saved_garden(tab))
+  start_over(other)
+  if grows_first {
+    other.press("g")
+    wait(2s)
+    other.click("Bud 3")
+  }
+
+  other.click("Cut above bud 3")
+  garden = saved_garden(other)
+  expect garden.bench.plant.nodes.size == 3 and garden.shelf.map(it => it.name()) == ["Pip"]
+  save_unheard(tab, garden)
+  tab.click("Take back the cut")
+  expect saved_garden(tab) == garden and not tab.is_visible("Take back the cut")
+  expect tab.texts(css(".news"))
+    == ["The garden was started over in another tab, so the cut can't be taken back."]
+  other.click("Take back the cut")
+  expect saved_garden(other).shelf.is_empty()
 }
