@@ -3,7 +3,7 @@ import storage
 import widgets/dialog
 import widgets/toasts
 import ./advice { advice_for }
-import ./garden { Cut, Garden, Refusal, Specimen, cut_and_remember }
+import ./garden { Cut, Garden, Refusal, Specimen, cut_and_remember, started_over }
 import ./leaf { Leaf }
 import ./nursery
 import ./orders { Order, lapse_notice, prize_price }
@@ -310,7 +310,7 @@ fn send(seen: Specimen, order: Order) {
 }
 
 pub fn start_over() {
-  @saved.set(Garden(nursery.first_plant()))
+  @saved.change(it => it = started_over(it))
   look_afresh(@welcome)
 }
 

@@ -165,6 +165,9 @@ pub fn Garden.new(take plant: Plant) -> Garden {
   Garden { bench, shelf: [], album: Album(), orders: OrderBook(1), day: 1, next_id: 1 }
 }
 
+// The garden that takes this one's place when the player starts over.
+pub fn started_over(_garden: Garden) -> Garden { Garden(nursery.first_plant()) }
+
 pub fn Garden.is_shelf_full(self) -> Bool { @shelf.size == shelf_size }
 
 // Only the plant on the bench grows, so no streak is lost while the player is looking elsewhere.

@@ -108,6 +108,20 @@ test "a garden that was saved before cuts were counted is read, and can take one
 
 type Move = grow(u32) | cut(u8) | pinch | fetch(u8) | adopt(u32)
 
+fn make_move(edit garden: Garden, move: Move) -> Cut? {
+  match move {
+    :grow(seed) => for _ in 0..5 { _ = garden.pass_day(nursery.draw_luck(seed)) }
+    :cut(index) => return cut_and_remember(edit garden, copy garden.bench, index % 8) catch _ {
+      none
+    }
+    :pinch => _ = garden.pinch(copy garden.bench)
+    :fetch(id) => garden.bring_to_bench(id % 4)
+    :adopt(seed) => if not garden.is_shelf_full() { garden.adopt(nursery.young_plant(seed)) }
+  }
+
+  none
+}
+
 fn all_leaves(garden: Garden) -> List<Leaf> {
   garden.shelf.flat_map(other => other.plant.leaves()) + garden.bench.plant.leaves()
 }
@@ -116,14 +130,7 @@ test "no run of moves loses or repaints a leaf, and every garden can be saved" (
   var garden = Garden(nursery.first_plant())
   for move in moves {
     before = all_leaves(garden)
-    match move {
-      :grow(seed) => for _ in 0..5 { _ = garden.pass_day(nursery.draw_luck(seed)) }
-      :cut(index) => _ = garden.cut_above(index % 8) catch _ { none }
-      :pinch => _ = garden.pinch(copy garden.bench)
-      :fetch(id) => garden.bring_to_bench(id % 4)
-      :adopt(seed) => if not garden.is_shelf_full() { garden.adopt(nursery.young_plant(seed)) }
-    }
-
+    _ = make_move(edit garden, move)
     after = all_leaves(garden)
     expect before.all(leaf => after.has(leaf))
   }
@@ -191,4 +198,22 @@ test "any run of moves offers and takes back a cut just as a plain model does" (
 
 fn is_offered(memory: Memory, garden: Garden) -> Bool {
   garden.bench.id == memory.whole.id and not memory.has_new_leaf
+}
+
+// Every garden gets the very same moves, so they're as alike as gardens can be.
+test "no cut is offered or taken back after a starting over" (moves: List<Move>) {
+  var garden = Garden(nursery.first_plant()), earlier = List<Cut>()
+  for _ in 0..3 {
+    var made = List<Cut>()
+    for move in [Move.cut(2)] + moves {
+      if make_move(edit garden, move) is some(cut) { made.push(cut) }
+      for cut in earlier {
+        expect not garden.offers_back(cut)
+        expect garden.take_back(cut) fails :was_started_over
+      }
+    }
+
+    earlier += made
+    garden = started_over(garden)
+  }
 }

@@ -166,3 +166,22 @@ test "a tab that missed a starting over doesn't take back the same cut in the ne
   other.click("Take back the cut")
   expect saved_garden(other).shelf.is_empty()
 }
+
+test "nor is a cut taken back in the garden that begins once the browser's storage is cleared" {
+  set_time_limit(3m)
+  tab = open_tab("/")
+  tab.set_frame_rate(4)
+  tab.click("Cut above bud 3")
+  other = open_apart(saved_garden(tab))
+
+  // Either tab can begin the new garden. The other makes a cut in the old one, and misses the rest.
+  (early, late) = if each(true, false) { (tab, other) } else { (other, tab) }
+  early.click("Bud 2")
+  early.click("Cut above bud 2")
+  late.store(:local, "garden", none)
+  for button in ["Cut above bud 3", "Bud 2", "Cut above bud 2"] { late.click(button) }
+  garden = saved_garden(late)
+  save_unheard(early, garden)
+  early.click("Take back the cut")
+  expect saved_garden(early) == garden
+}
