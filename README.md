@@ -48,6 +48,7 @@ These must always hold.
 These must always hold.
 
 - A cut that's taken back at once leaves the plants exactly as they were before it.
+- No cut is taken back in any garden but the one that it was made in, however alike they are.
 - Taking back never changes the day, the album or the streaks.
 
 ### Orders
@@ -113,9 +114,10 @@ The proofs share three gaps.
 - **A cut that's taken back at once leaves the plants exactly as they were,** and that's never refused.
 - **Taking back never changes the day, the album or the streaks,** nor the orders or the rosettes.
 - Whenever a cut is taken back, the plant gets the stem, leaves, buds and tip that it had just before the cut, and keeps its present sugar, label and pot. Only the cutting leaves the shelf, and the plant gains just that cutting's leaves, so no leaf is lost or copied.
-- Until the garden is started over, a cut is offered back exactly when there has been no cut or pinch since, and the plant is on the bench with the stem, buds and tip that the cut left. A pinch gives nothing to take back.
+- **A cut is taken back only in a garden with the id of the one that it was made in.** No move changes the id, and starting over raises it. A garden that begins with nothing saved draws its id by lot from four billion, which is only tested.
+- In its own garden, a cut is offered back exactly when there has been no cut or pinch since, and the plant is on the bench with the stem, buds and tip that the cut left. A pinch gives nothing to take back.
 - Taking back succeeds exactly when the cut is offered and its cutting is on the shelf with the stem, buds and tip that it was cut with. A refusal changes nothing.
-- It's only tested that the page remembers the last cut, forgets it on reloading or starting over, shows the button, stops the growing, chooses the bud and gives the right reason for a refusal. A tab that misses another's starting over can mistake a matching cut in the new garden for its own, as REVIEWS.md shows.
+- It's only tested that the page remembers the last cut, forgets it on reloading, shows the button, stops the growing, chooses the bud and gives the right reason for a refusal.
 
 **Orders** (readiness, orders and garden)
 

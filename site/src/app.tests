@@ -109,7 +109,7 @@ test "starting over asks first, and then brings back the first plant" {
   expect saved_garden(tab).shelf.size == 1
   tab.click("Start over")
   tab.click("Erase everything")
-  expect saved_garden(tab) == Garden(nursery.first_plant())
+  expect saved_garden(tab) == Garden(nursery.first_plant(), id: 1)
   expect tab.is_enabled("Cut above bud 3")
 }
 

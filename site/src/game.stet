@@ -12,9 +12,19 @@ import ./plant { Luck }
 const unreadable = "Your saved garden couldn't be read, so this is a new one."
 const no_room = "The shelf is full. Give a plant away to make room."
 
+// The id of the garden that stands in while none is saved. It's drawn by lot, since a save that was
+// cleared leaves no id to count on from.
+var spare_id = Int(draw_seed())
+
+task replace_used_id {
+  run while @saved.found is not none
+
+  @spare_id = Int(draw_seed())
+}
+
 live saved = storage.slot(
   "garden",
-  Garden(nursery.first_plant()),
+  Garden(nursery.first_plant(), id: @spare_id),
   on.outside_change: look_afresh("Your plants were tended in another tab."),
 )
 
@@ -65,7 +75,9 @@ pub action grow() {
     seen = copy @garden.bench
     await sleep(min(180ms, 1300ms / days))
     luck = nursery.draw_luck(draw_seed())
-    (new_leaf, lapsed_today) = @saved.change(it => pass_day_and_compare(edit it, seen, luck)) catch _ {
+    (new_leaf, lapsed_today) = @saved.change(
+      it => pass_day_and_compare(edit it, seen, luck)
+    ) catch _ {
       @news = missed_move(seen, "grew")
       return
     }
@@ -226,9 +238,6 @@ fn look_afresh(message: Str) {
   grow.stop()
   @choice = none
   @news = message
-
-  // A garden that was started over counts its cuts from 0, and would reach this one's number again.
-  if @last_cut is some(made) and not @garden.is_last(made) { @last_cut = none }
 }
 
 pub fn bring_to_bench(id: Int) {

@@ -40,7 +40,12 @@ fn has_same_shape(was: Specimen, now: Specimen) -> Bool {
 }
 
 // The two pieces that a cut left. `number` is the garden's count of cuts, with this one.
-pub type Cut { number: Int, pub readonly stump: Specimen, pub readonly cutting: Specimen }
+pub type Cut {
+  garden_id: Int,
+  number: Int,
+  pub readonly stump: Specimen,
+  pub readonly cutting: Specimen,
+}
   claim @stump.plant.nodes.size + @cutting.plant.nodes.size <= 8
 
 pub type Refusal = not_as_seen | no_sleeping_bud | shelf_is_full | would_lose_color
@@ -65,6 +70,9 @@ pub type Garden {
 
   // Pinches count too. It's saved so that a cut in one tab makes another tab's last cut final.
   cut_count: Int = 0,
+
+  // It tells apart gardens that are otherwise alike. One that was saved without an id has 0.
+  pub readonly id: Int = 0,
 }
   claim @shelf.size <= shelf_size
 
@@ -113,6 +121,9 @@ pub type Garden {
     }
   }
 
+  // No move makes it another garden.
+  claim every method { @id == old @id }
+
   // Nothing but a cut or a pinch makes a cut final, and nothing brings an earlier one back.
   claim every method except [cut_above, pinch] { @cut_count == old @cut_count }
 
@@ -156,17 +167,21 @@ spec fn only_lost_a_color(was: Plant, now: Plant) -> Bool {
 
 spec fn Garden.specimens(self) -> [Specimen] { [@bench] + @shelf }
 
-pub fn Garden.new(take plant: Plant) -> Garden {
-  claim result.bench.plant == plant and result.shelf.is_empty()
+pub fn Garden.new(take plant: Plant, id: Int = 0) -> Garden {
+  claim result.bench.plant == plant and result.shelf.is_empty() and result.id == id
   claim result.album.entries.is_empty() and result.album.best_streak == 0
   claim result.day == 1 and is_fresh(result.orders, 1)
 
   bench = Specimen { id: 0, plant, origin: :nursery, since_day: 1, is_potted: true }
-  Garden { bench, shelf: [], album: Album(), orders: OrderBook(1), day: 1, next_id: 1 }
+  Garden { bench, shelf: [], album: Album(), orders: OrderBook(1), day: 1, next_id: 1, id }
 }
 
 // The garden that takes this one's place when the player starts over.
-pub fn started_over(_garden: Garden) -> Garden { Garden(nursery.first_plant()) }
+pub fn started_over(garden: Garden) -> Garden {
+  claim result.id > garden.id
+
+  Garden(nursery.first_plant(), id: garden.id + 1)
+}
 
 pub fn Garden.is_shelf_full(self) -> Bool { @shelf.size == shelf_size }
 
@@ -377,25 +392,27 @@ pub fn cut_and_remember(edit garden: Garden, seen: Specimen, index: Int) -> Cut?
   }
 
   claim if succeeds and result is some(cut) {
-    cut.number == garden.cut_count and cut.stump == garden.bench and cut.cutting == garden.shelf[0]
+    cut.garden_id == garden.id
+      and cut.number == garden.cut_count
+      and cut.stump == garden.bench
+      and cut.cutting == garden.shelf[0]
   }
 
   if garden.bench != seen { fail Refusal.not_as_seen }
   cutting = try garden.cut_above(index)
-  Cut { number: garden.cut_count, stump: garden.bench, cutting }
+  Cut { garden_id: garden.id, number: garden.cut_count, stump: garden.bench, cutting }
 }
-
-pub fn Garden.is_last(self, cut: Cut) -> Bool { @cut_count == cut.number }
 
 // A cut is offered back even if its cutting has gone or grown, so that the player can be told.
 pub fn Garden.offers_back(self, cut: Cut) -> Bool {
   claim result
-    == (@cut_count == cut.number
+    == (@id == cut.garden_id
+      and @cut_count == cut.number
       and @bench.id == cut.stump.id
       and @bench.plant.nodes == cut.stump.plant.nodes
       and @bench.plant.tip == cut.stump.plant.tip)
 
-  @is_last(cut) and has_same_shape(cut.stump, @bench)
+  @id == cut.garden_id and @cut_count == cut.number and has_same_shape(cut.stump, @bench)
 }
 
 // Puts the cutting back on the bench's plant, if both are still as the last cut left them.
@@ -408,6 +425,9 @@ pub fn Garden.take_back(edit self, cut: Cut) {
 
   claim succeeds == (old @offers_back(cut) and has_cutting)
   claim if fails { identical(self, old self) }
+
+  // No cut is taken back in any garden but its own, and that's the reason that's given.
+  claim if old @id != cut.garden_id { fails :was_started_over }
 
   // It takes exactly the cutting from the shelf, and can't be done twice.
   claim if succeeds {
@@ -425,7 +445,7 @@ pub fn Garden.take_back(edit self, cut: Cut) {
   claim @bench.plant.sugar == old @bench.plant.sugar
   claim has_same_label(old @bench, @bench) and @bench.is_potted == old @bench.is_potted
 
-  if @cut_count < cut.number { fail TakeBackRefusal.was_started_over }
+  if @id != cut.garden_id or @cut_count < cut.number { fail TakeBackRefusal.was_started_over }
   if @cut_count > cut.number { fail TakeBackRefusal.was_cut_since }
   if @bench.id != cut.stump.id { fail TakeBackRefusal.plant_has_left }
   if not has_same_shape(cut.stump, @bench) { fail TakeBackRefusal.plant_has_changed }

@@ -95,10 +95,10 @@ test "a cutting can be put back while it has only saved sugar, but not once it h
   }
 }
 
-test "a garden that was saved before cuts were counted is read, and can take one back" {
+test "a garden that was saved before it had an id or counted its cuts is read, and can take one back" {
   whole = Garden(plant_of([half_moon, half_moon]))
-  text = json.encode(whole).replace(`,"cut_count":0`, "")
-  expect not text.contains("cut_count")
+  text = json.encode(whole).replace(`,"cut_count":0,"id":0}`, "}")
+  expect text.ends_with(`"next_id":1}`)
   var garden = json.decode<Garden>(text)
   expect garden == whole
   cut = cut_at(edit garden, 0)

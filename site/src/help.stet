@@ -12,7 +12,7 @@ var is_open = false
 action ask_to_start_over() {
   skip if running
 
-  detail = "Your plants, your album and your best streak will all be gone."
+  detail = "Your plants, your album, your best streak and your rosettes will all be gone."
   if await dialog.confirm(
     "Start over?",
     detail: detail,

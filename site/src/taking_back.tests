@@ -1,7 +1,7 @@
 import json
 import test_tabs { BrowserTab, TestColor, css, open_tab, wait }
 import ./cells { from_sketch }
-import ./garden { Garden }
+import ./garden { Garden, started_over }
 import ./nursery
 import ./samples {
   all_green, all_white, calm, green_bud, half_moon, marbled, plant_of, splash, waited_until,
@@ -242,7 +242,7 @@ table Meanwhile | reason: Str {
   grow_a_leaf   | "Alba has changed in another tab"
   adopt         | "Alba is no longer on the bench"
   start_over    | "The garden was started over in another tab"
-  start_and_cut | "Alba has changed in another tab"
+  start_and_cut | "The garden was started over in another tab"
   cut_another   | "There's been a later cut or pinch in another tab"
   pinch_another | "There's been a later cut or pinch in another tab"
 }
@@ -252,7 +252,7 @@ fn after(meanwhile: Meanwhile, take garden: Garden) -> Garden {
     :grow_a_leaf => garden = waited_until(20, garden)
     :adopt => garden.adopt(copy garden.bench.plant)
     :start_over | :start_and_cut => {
-      garden = Garden(nursery.first_plant())
+      garden = started_over(garden)
       if meanwhile == :start_and_cut { _ = garden.cut_above(0) }
     }
     :cut_another | :pinch_another => {
@@ -299,7 +299,7 @@ test "a cut outlasts another tab's days and its new plant, and keeps both" {
 test "starting over in either tab forgets the cut, even once the very same one is made again" {
   set_time_limit(2m)
   tab = open_after_cut(Garden(nursery.first_plant()))
-  (first_cut, other) = (saved_garden(tab), open_tab("/"))
+  other = open_tab("/")
   expect not other.is_visible(take_back)
   is_here = each(true, false)
   for button in ["How to play", "Start over", "Erase everything"] {
@@ -308,7 +308,9 @@ test "starting over in either tab forgets the cut, even once the very same one i
 
   expect not tab.is_visible(take_back)
   cut_above(other, 1)
-  expect saved_garden(tab) == first_cut
+  var same_cut = Garden(nursery.first_plant(), id: 1)
+  _ = same_cut.cut_above(0)
+  expect saved_garden(tab) == same_cut
   expect other.is_visible(take_back) and not tab.is_visible(take_back)
 }
 
