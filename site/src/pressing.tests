@@ -1,12 +1,14 @@
 // The Cut button's words can change under a press, which has to keep to those that it began with.
+import json
 import test_tabs { BrowserTab, becomes_true, css, open_tab, wait }
-import ./garden { Garden }
-import ./samples { half_moon, plant_of }
+import ./garden { Garden, started_over }
+import ./samples { half_moon, plant_of, waited_until }
 import ./visits { open_with, saved_garden }
 
 with test_tabs
 
 const too_soon = "A leaf has just opened, so nothing was cut."
+const changed_under = "The plant or the bud changed during that press, so nothing was cut."
 const uncut = Garden(plant_of([half_moon, half_moon, half_moon]))
 
 // It returns at the very moment of the opening.
@@ -86,4 +88,133 @@ test "an opening that leaves the button's words alone lets a click go through" {
   wait(100ms)
   tab.pointer_up()
   expect saved_garden(tab).shelf.map(it => (it.name(), it.plant.nodes.size)) == [("Pip", 3)]
+}
+
+// The ways to press the button that take time.
+type Hand = mouse | finger | space_bar
+
+fn hold(tab: BrowserTab, hand: Hand) {
+  match hand {
+    :mouse => {
+      tab.hover(css(".cut"))
+      tab.pointer_down()
+    }
+    :finger => tab.finger_down(css(".cut"), 60.0, 20.0)
+    :space_bar => {
+      tab.focus(css(".cut"))
+      tab.key_down("space")
+    }
+  }
+}
+
+fn let_go(tab: BrowserTab, hand: Hand) {
+  match hand {
+    :mouse => tab.pointer_up()
+    :finger => tab.finger_up()
+    :space_bar => {
+      tab.key_repeat("space")
+      tab.key_up("space")
+    }
+  }
+}
+
+// What can happen while "Cut above bud 2" is held, and what letting go then says. All but the
+// first four are another tab's doing.
+table Meanwhile | news: Str {
+  nothing       | "Bud 2 wakes as the new tip. The cutting, Pip, is on your shelf."
+  own_day       | "Bud 2 wakes as the new tip. The cutting, Pip, is on your shelf."
+  own_leaf      | too_soon
+  arrow_key     | changed_under
+  other_leaf    | too_soon
+  other_cut     | changed_under
+  adopt_a_twin  | changed_under
+  start_over    | changed_under
+}
+
+fn let_happen(tab: BrowserTab, meanwhile: Meanwhile) {
+  var garden = uncut
+  match meanwhile {
+    :nothing => return
+    :own_day | :own_leaf => {
+      tab.press("g")
+      wait(if meanwhile == :own_day { 200ms } else { 3s })
+      return
+    }
+    :arrow_key => return tab.press("up")
+    :other_leaf => garden = waited_until(8, garden)
+    :other_cut => _ = garden.cut_above(0)
+    :adopt_a_twin => garden.adopt(copy garden.bench.plant)
+    :start_over => {
+      garden = started_over(garden)
+      _ = garden.cut_above(2)
+    }
+  }
+
+  tab.store(:local, "garden", json.encode(garden))
+  wait(1s)
+}
+
+test "a press cuts the plant and the bud that it began with, or else nothing" {
+  set_time_limit(8m)
+  (meanwhile, hand) = (each(Meanwhile.all), each(Hand.all))
+  tab = open_with(uncut)
+  tab.set_frame_rate(2)
+  hold(tab, hand)
+  let_happen(tab, meanwhile)
+  var expected = saved_garden(tab)
+  let_go(tab, hand)
+  if meanwhile is :nothing | :own_day { _ = expected.cut_above(1) }
+  expect saved_garden(tab) == expected and tab.count(css("dialog")) == 0
+  expect tab.texts(css(".news")) == [meanwhile.news]
+}
+
+// Seven days of 180 milliseconds.
+const time_to_open = 1260ms
+
+test "the wait is half a second, and comes before any question" {
+  set_time_limit(3m)
+  (key, delay) = (each("c", "enter"), each(0ms, 499ms, 500ms))
+
+  // The next bud comes from well inside the green, so a pinch there would lose the white.
+  tab = open_with(Garden(plant_of([half_moon, half_moon, "####............################"])))
+  tab.set_frame_rate(2)
+  tab.focus(css(".cut"))
+  tab.press("g")
+  wait(time_to_open + delay)
+  tab.press(key)
+  if delay < 500ms {
+    expect_nothing_cut(tab, 4, too_soon)
+  } else {
+    expect tab.texts(css("dialog h2")) == ["Pinch out Alba's tip?"]
+  }
+}
+
+test "a leaf that only turns a pinch into a cut, or that opens in another tab, starts the wait too" {
+  set_time_limit(2m)
+  tab = open_with(uncut)
+  tab.set_frame_rate(2)
+  if each(true, false) {
+    for key in ["g", "up"] { tab.press(key) }
+    expect tab.is_visible("Pinch above bud 3")
+    wait(time_to_open)
+  } else {
+    tab.store(:local, "garden", json.encode(waited_until(8, uncut)))
+  }
+
+  wait(300ms)
+  tab.click("Cut above bud 3")
+  expect_nothing_cut(tab, 4, too_soon)
+}
+
+test "a press that was abandoned has no say in the next" {
+  set_time_limit(2m)
+  hand = each(Hand.all)
+  tab = open_growing()
+  hold(tab, :mouse)
+  tab.point_at(css(".stage"), 100.0, 100.0)
+  tab.pointer_up()
+  wait(2s)
+  hold(tab, hand)
+  let_go(tab, hand)
+  expect tab.texts(css(".news")) == ["The old tip is pinched out, and bud 4 wakes in its place."]
 }
