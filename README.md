@@ -26,6 +26,8 @@ The brief left these open, so they were decided here.
 - Only leaves count toward sugar. Each day a green cell makes 4, and every cell eats 1. A leaf costs 300 and uses up all that was saved. A plant that's at most a quarter green stops growing, but nothing dies.
 - A bud wakes only once, unless its cut is taken back, and each of its cells divides into four to fill the new tip. A cut above the top bud only pinches out the tip, and gives no cutting.
 - A pinch asks first exactly when the tip has a color that the bud lacks. Asking stops any growing, and the plant keeps its sugar. A yes pinches only if the plant is still on the bench just as the player saw it, and otherwise the page says why. Every other cut takes one press.
+- When a leaf's opening changes the Cut button's words, a press of it or of C that began earlier, or begins in the next half second, cuts nothing and asks nothing. The page says "A leaf has just opened, so nothing was cut." That goes for a leaf that opens in another tab too. Choosing a bud ends the half second.
+- A press also cuts nothing if anything else has changed the button's words, or put another plant on the bench, by the time that it's let go. The page says so.
 - Cutting, and each day of a growing, change nothing if the plant on the bench isn't just as this tab shows it, down to its sugar. That happens in a tab that has missed another's move. It then shows the present garden, and says why nothing happened.
 - A plant has at most 8 leaves, and the shelf holds 16 plants. When it's full, a cut that would give a cutting is refused until a plant is given away.
 - A stalk has a stripe for each half of its leaf, on the side of that half and in its main color. A tie goes to green.
@@ -34,6 +36,7 @@ The brief left these open, so they were decided here.
 
 These must always hold.
 
+- A press cuts only the plant that the page showed, above the bud that the button named when the press began.
 - Days pass only while the plant that the page shows is growing.
 
 ### Taking back a cut
@@ -150,6 +153,7 @@ The proofs about buttons, keys and questions rest on Stet's experimental model o
 - The advice, and the figures on the cards. The advice gives up on a plant exactly when no run of cuts would leave a piece that grows in both colors.
 - What the board and the shelf's labels show, that the page tells of each lapse and refusal, and that the orders and the tip can be seen on a laptop and a phone.
 - That the button that takes back a cut can be seen with Grow and Cut on a laptop and a phone, and doesn't move them.
+- That a press keeps to the plant and the bud that it began with, by mouse, finger or key, and the half second after a leaf opens.
 - That each button saves its own move and nothing else, and that the keys and the pointer ask for the right things, such as the leaf that's painted under a tap. That includes double clicks, interrupted gestures, a second tab, full storage and small screens.
 
 The animations and the photo's caption have no tests of how they look.
@@ -164,7 +168,7 @@ It's all in site/src.
 
 | Part | Files |
 |-|-|
-| The rules, with no vars or views | cells, leaf, plant, garden, album, nursery, advice, readiness, orders |
+| The rules, with no vars or views | cells, leaf, plant, garden, album, nursery, advice, readiness, orders, press |
 | Shapes and motion, likewise | geometry, blade, pose, camera, turntable, scene |
 | Painting | pen, and the files that start with paint_ |
 | State | game, commands, photo |

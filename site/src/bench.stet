@@ -5,6 +5,7 @@ import ./game
 import ./garden { Specimen }
 import ./nursery
 import ./orders { list_numbers }
+import ./press { Press }
 import ./readiness { readiness_of }
 import ./stage { Stage }
 import ./tip_card { TipSlice }
@@ -17,14 +18,6 @@ fn history_of(specimen: Specimen) -> Text {
   }
 }
 
-live cut_label = if not game.plant.has_sleeping_bud(game.chosen) {
-  "Bud {game.chosen + 1} has woken"
-} else if game.chosen == game.plant.nodes.size - 1 {
-  "Pinch above bud {game.chosen + 1}"
-} else {
-  "Cut above bud {game.chosen + 1}"
-}
-
 fn is_on_screen() -> Bool {
   (width, height) = Window.size()
   bench = page.rect("#bench") else panic("the page always has a bench")
@@ -32,8 +25,37 @@ fn is_on_screen() -> Bool {
 }
 
 // A key can ask for a cut while the bench is scrolled out of sight.
-pub fn cut_or_reveal() {
-  if is_on_screen() { game.cut() } else { Window.scroll_into_view("bench") }
+pub fn cut_or_reveal(press: Press) {
+  if is_on_screen() { game.cut(press) } else { Window.scroll_into_view("bench") }
+}
+
+// A click comes only when the pointer or the space bar is let go, so its start is noted beforehand.
+view CutButton() {
+  var pointer_press: Press? = none
+  var key_press: Press? = none
+
+  fn note_key(event: KeyEvent) {
+    if event.key is " " | "Enter" and not event.repeat {
+      @key_press = game.begin_press(event.time_stamp)
+    }
+  }
+
+  // A screen reader can click with neither.
+  fn finish_press(event: PointerEvent) {
+    begun = if event.click_count == 0 { @key_press.take() } else { @pointer_press.take() }
+    cut_or_reveal(begun else game.begin_press(event.time_stamp))
+  }
+
+  <button
+    class="cut"
+    aria-describedby="cut-preview"
+    aria-disabled={not game.plant.has_sleeping_bud(game.chosen)}
+    on.pointerdown={@pointer_press = game.begin_press(event.time_stamp)}
+    on.keydown={note_key(event)}
+    on.click={finish_press(event)}
+  >
+    <Icon name={icons.scissors}/>{game.aim.words}
+  </button>
 }
 
 pub view Bench() {
@@ -65,14 +87,7 @@ pub view Bench() {
       >
         <Icon name={icons.sprout}/>"Grow a leaf"
       </button>
-      <button
-        class="cut"
-        aria-describedby="cut-preview"
-        aria-disabled={not game.plant.has_sleeping_bud(game.chosen)}
-        on.click={cut_or_reveal()}
-      >
-        <Icon name={icons.scissors}/>{@cut_label}
-      </button>
+      <CutButton/>
       <button class="round" aria-label="Turn right" on.click={stage.turn(1)}>
         <Icon name={icons.rotate_ccw}/>
       </button>

@@ -27,6 +27,6 @@ pub fn press(event: KeyEvent) {
     :bud_below => stage.show_bud(game.chosen - 1)
     :grow => game.grow()
     // A held key mustn't go on to cut the plant that it has just brought into view.
-    :cut => if not event.repeat { bench.cut_or_reveal() }
+    :cut => if not event.repeat { bench.cut_or_reveal(game.begin_press(event.time_stamp)) }
   }
 }

@@ -1,16 +1,19 @@
 // The player's garden, which is saved in the browser, and what they can do to it.
+import browser
 import storage
 import widgets/dialog
 import widgets/toasts
 import ./advice { advice_for }
-import ./garden { Cut, Garden, Refusal, Specimen, cut_and_remember, started_over }
+import ./garden { Cut, Garden, Refusal, Specimen, cut_and_remember, has_grown, started_over }
 import ./leaf { Leaf }
 import ./nursery
 import ./orders { Order, lapse_notice, prize_price }
 import ./plant { Luck }
+import ./press { Press, aim_at }
 
 const unreadable = "Your saved garden couldn't be read, so this is a new one."
 const no_room = "The shelf is full. Give a plant away to make room."
+const milliseconds_to_notice = 500.0
 
 // The id of the garden that stands in while none is saved. It's drawn by lot, since a save that was
 // cleared leaves no id to count on from.
@@ -41,7 +44,28 @@ var follows_new_leaf = false
 pub fn choose(index: Int) {
   @choice = index.clamp(0, @plant.nodes.size - 1)
   @follows_new_leaf = false
+  @wait_ends_at = @leaf_opened_at
 }
+
+pub live aim = aim_at(@garden, @chosen)
+
+// When a leaf last changed the Cut button's words, and the earliest that a press may have begun.
+var leaf_opened_at = 0.0
+var wait_ends_at = 0.0
+
+// It watches the plant and not `grow`, since the leaf may open in another tab.
+task wait_after_new_words {
+  loop {
+    (was, words) = (copy @garden.bench, copy @aim.words)
+    await until @garden.bench != was or @aim.words != words
+    if has_grown(was, @garden.bench) and @aim.words != words {
+      @leaf_opened_at = window.performance.now()
+      @wait_ends_at = @leaf_opened_at + milliseconds_to_notice
+    }
+  }
+}
+
+pub fn begin_press(time_stamp: F64) -> Press { Press { aim: @aim, began_at: time_stamp } }
 
 // It isn't saved, so a reload forgets it.
 var last_cut: Cut? = none
@@ -129,7 +153,7 @@ fn announce(opened: Leaf, streak_before: Int, lapsed: [Order]) {
   }
 }
 
-pub fn cut() {
+pub fn cut(press: Press) {
   // Cutting makes no other move, nor does the pinch that it may ask about. `grow` is let off
   // because a cut stops it, which counts as a use.
   claim never uses Garden.take_back
@@ -141,7 +165,17 @@ pub fn cut() {
   claim never uses start_over
   claim never uses Garden.pass_day except [grow]
 
-  (seen, index) = (copy @garden.bench, @chosen)
+  if press.began_at < @wait_ends_at {
+    @news = "A leaf has just opened, so nothing was cut."
+    return
+  }
+
+  if press.aim != @aim {
+    @news = "The plant or the bud changed during that press, so nothing was cut."
+    return
+  }
+
+  (seen, index) = (copy @garden.bench, press.aim.bud)
   made = @saved.change(it => cut_and_remember(edit it, seen, index)) catch refusal {
     match refusal {
       :not_as_seen => @news = missed_move(seen, "was cut")

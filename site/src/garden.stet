@@ -39,6 +39,13 @@ fn has_same_shape(was: Specimen, now: Specimen) -> Bool {
   now.id == was.id and now.plant.nodes == was.plant.nodes and now.plant.tip == was.plant.tip
 }
 
+// Whether it's the same plant with leaves added on top. Taking back a cut isn't that, since it also
+// puts a bud back to sleep.
+pub fn has_grown(was: Specimen, now: Specimen) -> Bool {
+  count = was.plant.nodes.size
+  now.id == was.id and now.plant.nodes.size > count and now.plant.nodes[..count] == was.plant.nodes
+}
+
 // The two pieces that a cut left. `number` is the garden's count of cuts, with this one.
 pub type Cut {
   garden_id: Int,
