@@ -1,7 +1,7 @@
 import test_tabs { BrowserTab, css, wait }
 import ./garden { Garden }
 import ./samples { half_moon, plant_of }
-import ./visits { open_with, saved_garden }
+import ./visits { is_all_in_view, open_with, saved_garden }
 
 with test_tabs
 
@@ -58,4 +58,33 @@ test "a key that's held doesn't go on to cut once it has brought the bench into 
   tab.key_repeat(key)
   tab.key_up(key)
   expect saved_garden(tab) == uncut and is_bench_all_in_view(tab)
+}
+
+fn open_at_top_bud(width: Int, height: Int) -> BrowserTab {
+  tab = open_with(uncut)
+  tab.resize(width, height)
+  tab.press("up")
+  tab
+}
+
+const pinched = "The old tip is pinched out, and bud 3 wakes in its place."
+
+test "on a phone, C doesn't pinch with only a sliver of the bench in view" {
+  set_time_limit(2m)
+  tab = open_at_top_bud(390, 750)
+  box = tab.bounding_box(css(".bench"))
+  scroll_down(tab, box.y + box.height - 3.0)
+  tab.press("c")
+  wait(500ms)
+  expect saved_garden(tab) == uncut and is_all_in_view(tab, ".bench", 390, 750)
+  tab.press("c")
+  expect tab.texts(css(".news")) == [pinched]
+}
+
+test "on a phone that's held sideways, the picture is enough for C to pinch" {
+  set_time_limit(2m)
+  tab = open_at_top_bud(844, 390)
+  expect tab.bounding_box(css(".cut")).y > 390.0
+  tab.press("c")
+  expect tab.texts(css(".news")) == [pinched]
 }
