@@ -8,7 +8,7 @@ A small game about a variegated houseplant. Green and white cells share its stem
 - **Fill collectors' orders** with rooted cuttings, and spend their rosettes on prize plants.
 - Keep up a streak of two-colored leaves, and fill the album with all seven patterns, including the half-moon.
 
-The arrow keys turn the plant and choose a bud, G grows and C cuts. While no part of the bench is on the screen, a key that would cut scrolls it into view instead. The garden is saved in the browser, though one that crashes can lose the last minute of play. The camera button downloads a picture of the plant. In a window under 1280 pixels wide, the orders are below the bench, and its Orders button scrolls to them. Under 800, the bench also shows the tip's cells.
+The arrow keys turn the plant and choose a bud, G grows and C cuts. A key cuts only while the whole Cut button, or at least half of the height of the plant's picture, is on the screen. Otherwise it scrolls the bench into view. That goes for Enter and the space bar on the button too. The garden is saved in the browser, though one that crashes can lose the last minute of play. The camera button downloads a picture of the plant. In a window under 1280 pixels wide, the orders are below the bench, and its Orders button scrolls to them. Under 800, the bench also shows the tip's cells.
 
 It's written in Stet, whose pages are experimental, and it has been tried only in Chromium. Running it needs Node 22.15 or later, and the page tests need Chromium.
 
@@ -141,7 +141,7 @@ The proofs share three gaps.
 - **No plant is sent without a yes** to "Send Pip for order 2?", asked of that very plant and order. A no saves nothing, and a yes saves only that sending. It's only tested that the question appears, and that it stops the growing.
 - **The page's cut does only what's said of a cut above.** If the plant on the bench is as the page saw it, the whole garden is left just as that one move leaves it, with the same refusals. Otherwise nothing changes. Neither it nor the pinch that it asks about swaps, gives away, sends, adopts, buys, takes back or starts over. That it starts no growing is only tested.
 - **No day passes unless the plant on the bench is growing, and is as the page saw it.** For days and cuts alike, it's only tested that what the page saw is what it was showing, and that it explains a refusal.
-- No button or key makes a one-press cut unless the page has found some of the bench on the screen. Finding that is only tested.
+- No one-press cut is made unless the page has found that it's a click or a tap, or that the Cut button or enough of the plant is in sight. Finding those is only tested.
 
 The proofs about buttons, keys and questions rest on Stet's experimental model of a page.
 

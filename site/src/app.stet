@@ -29,8 +29,10 @@ claim before Garden.send(_, seen, order) {
     and dialog.confirm("Send {seen.name()} for order {order.number}?") returned true
 }
 
-// No button or key cuts a plant without first finding the bench on the screen.
-claim before Garden.cut_above(_, _) { bench.is_on_screen returned true }
+// Only a click or a tap on Cut cuts without first finding the button or the plant in sight.
+claim before Garden.cut_above(_, _) {
+  bench.is_in_sight returned true or bench.is_by_pointer returned true
+}
 
 // Every one-press cut is made by the function that's proved to do no more than cut.
 claim never uses Garden.cut_above except [cut_and_remember]

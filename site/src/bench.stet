@@ -18,16 +18,29 @@ fn history_of(specimen: Specimen) -> Text {
   }
 }
 
-fn is_on_screen() -> Bool {
-  (width, height) = Window.size()
-  bench = page.rect("#bench") else panic("the page always has a bench")
-  bench.overlaps(page.Rect { x: 0.0, y: 0.0, width: F64(width), height: F64(height) })
+// The height of a part of the bench, and how much of that is above or below the window.
+fn height_and_hidden(selector: Str) -> (F64, F64) {
+  (_, window_height) = Window.size()
+  box = page.rect(selector) else panic("the bench always has its parts")
+  (box.height, max(-box.y, 0.0) + max(box.y + box.height - F64(window_height), 0.0))
+}
+
+fn is_in_sight() -> Bool {
+  (_, button_hidden) = height_and_hidden("#bench .cut")
+  (picture_height, picture_hidden) = height_and_hidden("#bench .stage")
+  button_hidden == 0.0 or picture_hidden <= picture_height / 2.0
 }
 
 // A key can ask for a cut while the bench is scrolled out of sight.
 pub fn cut_or_reveal(press: Press) {
-  if is_on_screen() { game.cut(press) } else { Window.scroll_into_view("bench") }
+  if is_in_sight() { return game.cut(press) }
+  Window.scroll_into_view("bench")
+
+  // In a window that's too short for the bench, this brings the button in, just above the news.
+  Window.scroll_into_view("news")
 }
+
+fn is_by_pointer(click: PointerEvent) -> Bool { click.click_count > 0 }
 
 // A click comes only when the pointer or the space bar is let go, so its start is noted beforehand.
 view CutButton() {
@@ -42,8 +55,12 @@ view CutButton() {
 
   // A screen reader can click with neither.
   fn finish_press(event: PointerEvent) {
-    begun = if event.click_count == 0 { @key_press.take() } else { @pointer_press.take() }
-    cut_or_reveal(begun else game.begin_press(event.time_stamp))
+    instant = game.begin_press(event.time_stamp)
+    if is_by_pointer(event) {
+      game.cut(@pointer_press.take() else instant)
+    } else {
+      cut_or_reveal(@key_press.take() else instant)
+    }
   }
 
   <button
