@@ -73,3 +73,24 @@ await withPage(1366, 800, async page => {
   await click(page, ".take-back")
   assert((await pictures(page)).split(" ")[0] === uncut, "Alba isn't painted as before the cut.")
 })
+
+// Every kind of picture comes back after each reset, even one that's begun while the browser can't
+// draw. Only a phone has the lens on its bench.
+await withPage(390, 750, async page => {
+  await click(page, ".grow")
+  await until("the album had a leaf", () => page.run(`document.querySelector(".album .portrait") !== null`))
+  await click(page, ".adopt")
+  await click(page, ".cut")
+  await click(page, `[aria-label="Put Alba on the bench"]`)
+  const withAlba = await pictures(page)
+  await click(page, `[aria-label="Put Pip on the bench"]`)
+  const withPip = await pictures(page)
+
+  await resetGraphics(page)
+  await click(page, `[aria-label="Put Alba on the bench"]`)
+  await expectPictures(page, withAlba)
+  await resetGraphics(page)
+  await expectPictures(page, withAlba)
+  await click(page, `[aria-label="Put Pip on the bench"]`)
+  await expectPictures(page, withPip)
+})
