@@ -8,12 +8,13 @@ A small game about a variegated houseplant. Green and white cells share its stem
 - **Fill collectors' orders** with rooted cuttings, and spend their rosettes on prize plants.
 - Keep up a streak of two-colored leaves, and fill the album with all seven patterns, including the half-moon.
 
-The arrow keys turn the plant and choose a bud, G grows and C cuts. A key cuts only while the whole Cut button, or at least half of the height of the plant's picture, is on the screen. Otherwise it scrolls the bench into view. That goes for Enter and the space bar on the button too. The garden is saved in the browser, though one that crashes can lose the last minute of play. The camera button downloads a picture of the plant. In a window under 1280 pixels wide, the orders are below the bench, and its Orders button scrolls to them. Under 800, the bench also shows the tip's cells.
+The arrow keys turn the plant and choose a bud, G grows and C cuts. A key cuts only while the whole Cut button, or at least half of the height of the plant's picture, is on the screen. Otherwise it scrolls the bench into view. That goes for Enter and the space bar on the button too. The garden is saved in the browser, though one that crashes can lose the last minute of play. If the browser resets its graphics, the pictures come back by themselves once it can draw again. The camera button downloads a picture of the plant. In a window under 1280 pixels wide, the orders are below the bench, and its Orders button scrolls to them. Under 800, the bench also shows the tip's cells.
 
 It's written in Stet, whose pages are experimental, and it has been tried only in Chromium. Running it needs Node 22.15 or later, and the page tests need Chromium.
 
     stet run --watch    # serves the page
     stet test           # checks the code and runs its tests
+    stet test --scripts # also resets a real browser's graphics
     stet prove          # proves the claims
     stet release        # writes the site to site/dist
 
@@ -150,6 +151,7 @@ The proofs about buttons, keys and questions rest on Stet's experimental model o
 - That the draw is fair, so that 52 numbers in 100 mean 52 times in 100, and that each leaf and nursery plant gets fresh luck.
 - That green takes over most tips in the long run, and that the first plant can grow and has both colors.
 - All that's painted. Page tests read a stem, a bud, a leaf and the slices back from their pixels, cell by cell, and sample the cut face, the stage's leaves, the stalks, the roots and the shelf. One checks that a leaf is painted the same after it has been cut off, grown on and reloaded. The downloaded photo is decoded, and each half of each leaf is read from it.
+- That every picture comes back after a graphics reset. test/graphics_reset.mjs crashes Chromium's graphics process, and compares each canvas and the photo with what they were.
 - The advice, and the figures on the cards. The advice gives up on a plant exactly when no run of cuts would leave a piece that grows in both colors.
 - What the board and the shelf's labels show, that the page tells of each lapse and refusal, and that the orders and the tip can be seen on a laptop and a phone.
 - That the button that takes back a cut can be seen with Grow and Cut on a laptop and a phone, and doesn't move them.
@@ -164,14 +166,14 @@ A saved garden is checked as it's read: each plant has 1 to 8 nodes, rings of 32
 
 ## The code
 
-It's all in site/src.
+It's all in site/src, apart from the script in test/.
 
 | Part | Files |
 |-|-|
 | The rules, with no vars or views | cells, leaf, plant, garden, album, nursery, advice, readiness, orders, press |
 | Shapes and motion, likewise | geometry, blade, pose, camera, turntable, scene |
 | Painting | pen, and the files that start with paint_ |
-| State | game, commands, photo |
+| State | game, commands, graphics, photo |
 | Views | app, bench, stage, shelf, board, help, album_page, the three cards, portrait, slice, thumbnail |
 
 The page uses Stet's look, icons, dialogs, toasts, tooltips, shortcuts and gestures. It leaves out extra/sortable, since the shelf isn't put in order by hand, and extra/zoomable, since a drag turns the plant and the picture fits itself. It leaves out extra/undo, which brings back a whole earlier value, because taking back a cut has to keep the days, the sugar and the other plants as they now are. On a phone the orders follow the bench, and aren't in tabs or a dialog's sheet, which would hide the bench's news of what was sent or bought.

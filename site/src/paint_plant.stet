@@ -4,6 +4,7 @@ import ./cells { Cell }
 import ./garden { Specimen }
 import ./paint_room
 import ./geometry { Point, mix, on_curve, ramp }
+import ./graphics
 import ./leaf { Leaf, founders_per_side }
 import ./paint_leaf { blade_span, blade_top }
 import ./paint_stem { paint_stem }
@@ -11,7 +12,8 @@ import ./pen { Pen, color_of, scratch_pen, stroke_line }
 import ./plant { Plant }
 import ./pose { Frond, Stance }
 
-data Sprite { blade: HTMLCanvasElement, shadow: HTMLCanvasElement }
+// `resets` is how many there had been when it was painted, since the next one wipes it.
+data Sprite { blade: HTMLCanvasElement, shadow: HTMLCanvasElement, resets: Int }
 
 // Pictures of leaves, which are kept because a leaf takes too long to paint in every frame.
 pub type Sprites { pixels: F64, made: Map<Leaf, Sprite> }
@@ -20,12 +22,12 @@ pub fn Sprites.new(pixels: F64) -> Sprites { Sprites { pixels, made: Map() } }
 
 pub fn Sprites.keep_only(edit self, leaves: [Leaf]) { @made.retain((leaf, _) => leaves.has(leaf)) }
 
-pub fn Sprites.has(self, leaf: Leaf) -> Bool { @made.has(leaf) }
+pub fn Sprites.has(self, leaf: Leaf) -> Bool { @made.get(leaf)?.resets == graphics.resets }
 
 fn Sprites.of(edit self, leaf: Leaf) -> Sprite {
-  if @made.get(leaf) is some(sprite) { return sprite }
+  if @has(leaf) { return @made[leaf] }
   blade = paint_leaf.picture_of(leaf, @pixels)
-  sprite = Sprite { blade, shadow: shadow_of(blade) }
+  sprite = Sprite { blade, shadow: shadow_of(blade), resets: graphics.resets }
   @made[leaf] = sprite
   sprite
 }

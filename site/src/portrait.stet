@@ -1,6 +1,7 @@
 // One leaf, by itself.
 import browser
 import json
+import ./graphics
 import ./leaf { Leaf }
 import ./paint_leaf
 import ./pen { fresh_pen }
@@ -26,7 +27,7 @@ fn paint(canvas: HTMLCanvasElement, leaf: Leaf) {
 pub view Portrait(leaf: Leaf) {
   <canvas
     class="portrait"
-    key={json.encode(leaf)}
+    key="{json.encode(leaf)} {graphics.resets}"
     role="img"
     aria-label={leaf.description()}
     on.mount={ResizeObserver(_ => paint(element, leaf)).observe(element)}
@@ -46,6 +47,7 @@ fn paint_silhouette(canvas: HTMLCanvasElement) {
 pub view Silhouette() {
   <canvas
     class="silhouette"
+    key={graphics.resets}
     on.mount={ResizeObserver(_ => paint_silhouette(element)).observe(element)}
   ></canvas>
 }

@@ -4,6 +4,7 @@ import json
 import math { pi, tau }
 import ./cells { Ring, ring_size }
 import ./geometry { Point }
+import ./graphics
 import ./pen { Pen, color_of, fresh_pen }
 import ./pose { cell_angle }
 
@@ -52,7 +53,7 @@ fn paint(canvas: HTMLCanvasElement, ring: Ring, marked: Int) {
 pub view Slice(ring: Ring, marked: Int, label: Str, caption: Str) {
   <figure>
     <canvas
-      key={json.encode(ring)}
+      key="{json.encode(ring)} {graphics.resets}"
       role="img"
       aria-label={label}
       on.mount={ResizeObserver(_ => paint(element, ring, marked)).observe(element)}

@@ -3,6 +3,7 @@ import browser
 import math { tau }
 import extra/gestures
 import ./game
+import ./graphics
 import ./paint_plant { Sprites }
 import ./paint_scene { paint_marks, paint_scene }
 import ./photo
@@ -55,7 +56,7 @@ fn release(event: PointerEvent) {
 
 fn animate(canvas: HTMLCanvasElement) {
   var sprites = Sprites(min(window.device_pixel_ratio, 2.0) * 320.0)
-  var painted: (Scene, F64, F64, F64)? = none
+  var painted: (Scene, F64, F64, F64, Int)? = none
   var last_frame = await Window.next_frame()
   loop {
     now = await Window.next_frame()
@@ -66,7 +67,7 @@ fn animate(canvas: HTMLCanvasElement) {
 
     // A plant that's standing still isn't painted again.
     (width, height) = (F64(canvas.client_width), F64(canvas.client_height))
-    wanted = (@scene, width, height, window.device_pixel_ratio)
+    wanted = (@scene, width, height, window.device_pixel_ratio, graphics.resets)
     if painted == wanted { continue }
     pen = fresh_pen(canvas) else continue
     paint_scene(pen, edit sprites, @scene, width, height)

@@ -3,6 +3,7 @@ import browser
 import json
 import ./game
 import ./garden { Specimen }
+import ./graphics
 import ./paint_plant { Sprites, paint_specimen }
 import ./paint_room { vessel_depth }
 import ./pen { fresh_pen }
@@ -55,7 +56,7 @@ pub view Thumbnail(specimen: Specimen, day: Int) {
   live share_rooted = specimen.share_rooted(day)
 
   <canvas
-    key="{json.encode(specimen)} {@share_rooted}"
+    key="{json.encode(specimen)} {@share_rooted} {graphics.resets}"
     on.mount={ResizeObserver(_ => refresh(element, specimen, @share_rooted)).observe(element)}
   ></canvas>
 }

@@ -67,7 +67,8 @@ export async function withPage(width, height, steps) {
     const { sessionId } = await toBrowser("Target.attachToTarget", { targetId, flatten: true })
     const send = (method, params) => toBrowser(method, params, sessionId)
     const run = async expression => {
-      const reply = await send("Runtime.evaluate", { expression, returnByValue: true })
+      const options = { expression, returnByValue: true, awaitPromise: true }
+      const reply = await send("Runtime.evaluate", options)
       if (reply.exceptionDetails) throw Error(reply.result.description)
       return reply.result.value
     }
