@@ -151,7 +151,7 @@ The proofs about buttons, keys and questions rest on Stet's experimental model o
 - That the draw is fair, so that 52 numbers in 100 mean 52 times in 100, and that each leaf and nursery plant gets fresh luck.
 - That green takes over most tips in the long run, and that the first plant can grow and has both colors.
 - All that's painted. Page tests read a stem, a bud, a leaf and the slices back from their pixels, cell by cell, and sample the cut face, the stage's leaves, the stalks, the roots and the shelf. One checks that a leaf is painted the same after it has been cut off, grown on and reloaded. The downloaded photo is decoded, and each half of each leaf is read from it.
-- That every picture comes back after a graphics reset. test/graphics_reset.mjs crashes Chromium's graphics process, and compares each canvas and the photo with what they were.
+- That every picture comes back after a graphics reset. test/graphics_reset.mjs crashes Chromium's graphics process, and compares each canvas and the photo with what they were. slow/more_resets.mjs, which is run by hand, adds the album's leaves, a phone, a second reset and a move during one.
 - The advice, and the figures on the cards. The advice gives up on a plant exactly when no run of cuts would leave a piece that grows in both colors.
 - What the board and the shelf's labels show, that the page tells of each lapse and refusal, and that the orders and the tip can be seen on a laptop and a phone.
 - That the button that takes back a cut can be seen with Grow and Cut on a laptop and a phone, and doesn't move them.
@@ -166,7 +166,7 @@ A saved garden is checked as it's read: each plant has 1 to 8 nodes, rings of 32
 
 ## The code
 
-It's all in site/src, apart from the script in test/.
+It's all in site/src, apart from the scripts in test/ and slow/.
 
 | Part | Files |
 |-|-|
