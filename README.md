@@ -118,7 +118,7 @@ The proofs share three gaps.
 - **A cut that's taken back at once leaves the plants exactly as they were,** and that's never refused.
 - **Taking back never changes the day, the album or the streaks,** nor the orders or the rosettes.
 - Whenever a cut is taken back, the plant gets the stem, leaves, buds and tip that it had just before the cut, and keeps its present sugar, label and pot. Only the cutting leaves the shelf, and the plant gains just that cutting's leaves, so no leaf is lost or copied.
-- **A cut is taken back only in a garden with the id of the one that it was made in.** No move changes the id, and starting over raises it. A garden that begins with nothing saved draws its id by lot from four billion, which is only tested.
+- **A cut is taken back only in a garden with the id of the one that it was made in.** No move changes the id, and the garden that starting over makes has a higher one. It's only tested that the page saves that garden, and that one which begins with nothing saved draws its id by lot, from four billion. A tab that's still running a build from before there were ids drops the id when it saves.
 - In its own garden, a cut is offered back exactly when there has been no cut or pinch since, and the plant is on the bench with the stem, buds and tip that the cut left. A pinch gives nothing to take back.
 - Taking back succeeds exactly when the cut is offered and its cutting is on the shelf with the stem, buds and tip that it was cut with. A refusal changes nothing.
 - It's only tested that the page remembers the last cut, forgets it on reloading, shows the button, stops the growing, chooses the bud and gives the right reason for a refusal.
@@ -140,7 +140,7 @@ The proofs share three gaps.
 - No button or key gives a plant away or starts over unless a question was answered with a yes. That it's the right question about the right plant is only tested.
 - **No pinch costs the tip a color without a yes** to "Pinch out Alba's tip?", asked of that very plant and by its own name. A no saves nothing, and a yes saves only that pinch. It's only tested that the question appears, that it names the right color, and that it stops the growing.
 - **No plant is sent without a yes** to "Send Pip for order 2?", asked of that very plant and order. A no saves nothing, and a yes saves only that sending. It's only tested that the question appears, and that it stops the growing.
-- **The page's cut does only what's said of a cut above.** If the plant on the bench is as the page saw it, the whole garden is left just as that one move leaves it, with the same refusals. Otherwise nothing changes. Neither it nor the pinch that it asks about swaps, gives away, sends, adopts, buys, takes back or starts over. That it starts no growing is only tested.
+- **The page's cut does only what these rules say of a cut.** If the plant on the bench is as the page saw it, the whole garden is left just as that one move leaves it, with the same refusals. Otherwise nothing changes. Neither it nor the pinch that it asks about swaps, gives away, sends, adopts, buys, takes back or starts over. That a press makes it just once, and starts no growing, is only tested.
 - **No day passes unless the plant on the bench is growing, and is as the page saw it.** For days and cuts alike, it's only tested that what the page saw is what it was showing, and that it explains a refusal.
 - No one-press cut is made unless the page has found that it's a click or a tap, or that the Cut button or enough of the plant is in sight. Finding those is only tested.
 

@@ -53,7 +53,7 @@ view CutButton() {
     }
   }
 
-  // A screen reader can click with neither.
+  // A screen reader's click may have had no start, and then begins and ends at once.
   fn finish_press(event: PointerEvent) {
     instant = game.begin_press(event.time_stamp)
     if is_by_pointer(event) {
