@@ -18,7 +18,24 @@ It's written in Stet, whose pages are experimental, and it has been tried only i
     stet prove          # proves the claims
     stet release        # writes the site to site/dist
 
-## The rules
+## The rules that must always hold
+
+The first four are the brief's, from SPEC.md.
+
+1. A bud starts with exactly the cells at its place on the stem.
+2. A wholly green tip stays green, and a wholly white one stays white.
+3. A leaf opens only when the plant's green tissue has paid for it.
+4. Existing leaves keep their patterns.
+5. A press cuts only the plant that the page showed, above the bud that the button named when the press began.
+6. Days pass only while the plant that the page shows is growing.
+7. A cut that's taken back at once leaves the plants exactly as they were before it.
+8. No cut is taken back in any garden but the one that it was made in, however alike they are.
+9. Only a day's growth changes the day, and only a new leaf changes the album or the streaks. So taking back, sending, buying and lapsing never do.
+10. Each filled order took exactly one plant, which suited it, and which the player agreed to send for it.
+11. The rosettes are exactly what filled orders paid, less five for each prize plant, and never below zero.
+12. Sending, buying and lapsing change no other plant.
+
+## The other rules
 
 The tip is a ring of 32 cells. Before each leaf, every cell is challenged by a neighbor up to two places away. A green challenger takes the place 52 times in 100, and a white one 28. The ring then becomes a node of the stem, where 16 cells found the leaf and the middle 8 of those hold the bud. Each leaf is 135 degrees further round than the last.
 
@@ -35,11 +52,6 @@ The brief left these open, so they were decided here.
 - Only the plant on the bench grows. A cutting starts with no sugar, and is potted when it opens a leaf. Its roots grow in four weekly steps.
 - The nursery has another plant whenever the shelf has room, so the game can't be lost.
 
-These must always hold.
-
-- A press cuts only the plant that the page showed, above the bud that the button named when the press began.
-- Days pass only while the plant that the page shows is growing.
-
 ### Taking back a cut
 
 - "Take back the cut" is for the last cut, if that gave a cutting. It shows whenever the plant that was cut is on the bench and hasn't opened a leaf since, even after a rest on the shelf.
@@ -48,12 +60,6 @@ These must always hold.
 - The plant keeps the sugar that it has now, and the orders keep their days. Any sugar that the cutting had saved is lost.
 - The cutting has to be on the shelf with no new leaf. One that was sent or given away is gone for good, and one that has opened a leaf keeps it. The button still shows then, and a press is refused.
 - A press that's refused changes nothing, and doesn't stop the growing. The page says why.
-
-These must always hold.
-
-- A cut that's taken back at once leaves the plants exactly as they were before it.
-- No cut is taken back in any garden but the one that it was made in, however alike they are.
-- Taking back never changes the day, the album or the streaks.
 
 ### Orders
 
@@ -76,12 +82,6 @@ Three orders are always open. They're numbered from 1, and take these wishes in 
 - Sending asks first, and asking stops any growing. A yes takes the plant for good, fills that one order and pays its rosettes, but only if the plant is just as the player saw it, and the order is still open and suited. Otherwise the page says why. Giving away pays nothing.
 - Five rosettes buy a prize plant, which has a half-moon and a splash, and arrives as a nursery plant does. With too few rosettes or a full shelf, the page says why, and nothing is spent. If both are so, it speaks of the rosettes.
 - Orders and rosettes are saved with the garden, and starting over resets them. A garden that was saved before there were orders gets orders 1 to 3 on its own day.
-
-These must always hold.
-
-- Each filled order took exactly one plant, which suited it, and which the player agreed to send for it.
-- The rosettes are exactly what filled orders paid, less five for each prize plant, and never below zero.
-- Sending, buying and lapsing change no other plant, nor the album or streaks.
 
 ## What's proved
 
