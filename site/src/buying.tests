@@ -1,6 +1,6 @@
 import json
 import test_tabs { css, wait }
-import ./garden { Garden }
+import ./garden { Garden, with_rosettes }
 import ./samples { all_green, half_moon, plant_of, splash, waited_until }
 import ./visits { is_all_in_view, open_with, saved_garden }
 
@@ -12,8 +12,7 @@ const buy = "Buy a prize plant for 5 rosettes"
 fn garden_with(rosettes: Int, shelf_count: Int) -> Garden {
   var garden = waited_until(6, Garden(plant_of([all_green, half_moon])))
   for _ in 0..shelf_count { garden.adopt(plant_of([all_green])) }
-  text = json.encode(garden).replace(`"rosettes":0`, "\"rosettes\":{rosettes}")
-  json.try_decode<Garden>(text) else panic("there's no such garden")
+  with_rosettes(garden, rosettes)
 }
 
 test "with 4 rosettes, buying is refused, even in a tab that missed another's spending" {

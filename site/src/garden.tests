@@ -1,5 +1,19 @@
 import ./samples { all_green, all_white, calm, green_bud, half_moon, plant_of, streaked, white_bud }
 
+// These set up gardens for other files' tests, which can't write a garden's fields.
+pub fn with_day_and_shelf(garden: Garden, day: Int, shelf: List<Specimen>) -> Garden {
+  sound(Garden { ..garden, day, shelf, next_id: shelf.size + 1 })
+}
+
+pub fn with_rosettes(garden: Garden, rosettes: Int) -> Garden {
+  sound(Garden { ..garden, orders: orders.with_rosettes(garden.orders, rosettes) })
+}
+
+// Reading a garden checks it.
+fn sound(garden: Garden) -> Garden {
+  json.try_decode<Garden>(json.encode(garden)) else panic("there's no such garden")
+}
+
 test "a cutting goes to the shelf in a jar, and is potted when it opens a leaf" {
   var garden = Garden(plant_of([streaked, all_green]))
   expect garden.cut_above(0)?.name() == "Pip"

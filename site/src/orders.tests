@@ -5,6 +5,9 @@ import ./samples {
   snowdrift, splash, waited_until,
 }
 
+// It's for other files' tests, which can't write a book's fields.
+pub fn with_rosettes(book: OrderBook, rosettes: Int) -> OrderBook { OrderBook { ..book, rosettes } }
+
 fn days_left(garden: Garden) -> List<(Int, Int)> {
   garden.orders.open.map(order => (Int(order.number), order.days_left(garden.day)))
 }

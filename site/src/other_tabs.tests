@@ -3,20 +3,16 @@ import json
 import test_tabs { BrowserTab, css, open_blank_tab, open_tab, wait }
 import ./cells { from_sketch }
 import ./garden { Garden }
-import ./samples { all_white, calm, half_moon, plant_of, potted, waited_until }
+import ./samples {
+  all_white, calm, garden_of, half_moon, plant_of, potted, three_halves, waited_until,
+}
 import ./visits { open_with, orders_shown, saved_garden }
 
 with test_tabs
 
-const three_halves = [half_moon, half_moon, half_moon]
-
-// Alba is on the bench with no sugar, Pip is on the shelf, and the orders are those of day 1.
-fn alba_and_pip(day: Int, alba: [Str], pip: [Str]) -> Garden {
-  text = json.encode(Garden(plant_of(alba)))
-    .replace(`"shelf":[]`, `"shelf":` + json.encode([potted(1, pip)]))
-    .replace(`"day":1,"next_id":1`, "\"day\":{day},\"next_id\":2")
-  json.try_decode<Garden>(text) else panic("there's no such garden")
-}
+// Alba is on the bench, and her twin Pip is on the shelf.
+const pip = potted(1, [half_moon, half_moon, half_moon])
+const twins = garden_of(1, [pip], alba: three_halves)
 
 fn save_unheard(tab: BrowserTab, garden: Garden) {
   tab.store(:local, "garden", json.encode(garden), is_heard: false)
@@ -24,7 +20,7 @@ fn save_unheard(tab: BrowserTab, garden: Garden) {
 
 test "C doesn't cut a plant that another tab put on the bench, until the page has shown it" {
   set_time_limit(2m)
-  var garden = alba_and_pip(1, three_halves, three_halves)
+  var garden = twins
   tab = open_with(garden)
   tab.click("Bud 2")
   garden.bring_to_bench(1)
@@ -42,7 +38,7 @@ test "C doesn't cut a plant that another tab put on the bench, until the page ha
 
 test "G passes no day for a plant that another tab put on the bench, and no order lapses" {
   set_time_limit(2m)
-  var garden = alba_and_pip(90, three_halves, each<List<Str>>([all_white], three_halves))
+  var garden = garden_of(90, [each(potted(1, [all_white]), pip)], alba: three_halves)
   tab = open_with(garden)
   garden.bring_to_bench(1)
   save_unheard(tab, garden)
@@ -75,7 +71,7 @@ type Attempt = cut | first_day | later_day
 test "whatever another tab did to the bench, cutting or growing only shows that and says so" {
   set_time_limit(5m)
   (meanwhile, attempt) = (each(Meanwhile.all), each(Attempt.all))
-  tab = open_with(alba_and_pip(1, three_halves, three_halves))
+  tab = open_with(twins)
   if attempt == :later_day {
     tab.press("g")
     wait(400ms)
@@ -102,7 +98,7 @@ test "whatever another tab did to the bench, cutting or growing only shows that 
 test "so does a press that the plant on show would have refused" {
   set_time_limit(2m)
   (key, outcome) = each(("c", "nothing was cut"), ("g", "nothing grew"))
-  var garden = alba_and_pip(1, [all_white], three_halves)
+  var garden = garden_of(1, [pip], alba: plant_of([all_white]))
   _ = garden.cut_above(0)
   tab = open_with(garden)
   expect tab.is_disabled("Grow a leaf") and tab.is_disabled("Bud 1 has woken")
@@ -118,7 +114,7 @@ test "so does a press that the plant on show would have refused" {
 test "a missed move that left the bench alone refuses neither a cut nor a day" {
   set_time_limit(2m)
   key = each("c", "g")
-  var garden = alba_and_pip(1, three_halves, three_halves)
+  var garden = twins
   tab = open_with(garden)
   expect garden.give_away(copy garden.shelf[0])
   save_unheard(tab, garden)

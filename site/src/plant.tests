@@ -1,6 +1,9 @@
 import ./cells { from_sketch }
 import ./samples { all_green, all_white, calm, half_moon, plant_of, streaked }
 
+// It's for other files' tests, which can't write a plant's fields.
+pub fn with_sugar(plant: Plant, sugar: Int) -> Plant { Plant { ..plant, sugar } }
+
 test "a leaf opens on the day that it's paid for, a little further round the stem" {
   var plant = plant_of([streaked, half_moon])
 

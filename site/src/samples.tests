@@ -1,7 +1,7 @@
 // Plants, gardens and luck for the tests to share.
 import json
 import ./cells { Challenge }
-import ./garden { Garden, Specimen }
+import ./garden { Garden, Specimen, with_day_and_shelf }
 import ./plant { Luck, Node, Plant }
 
 pub const all_green = "################################"
@@ -45,13 +45,13 @@ pub fn calm() -> Luck {
   Luck { contest: List.filled(cells.ring_size, Challenge { offset: 1, resistance: 99 }), seed: 7 }
 }
 
-// A garden that still has the orders of day 1. Alba is on its bench with two half-moons and no
-// sugar, and saves 32 a day.
-pub fn garden_of(day: Int, shelf: List<Specimen>) -> Garden {
-  text = json.encode(Garden(plant_of([half_moon, half_moon])))
-    .replace(`"shelf":[]`, `"shelf":` + json.encode(shelf))
-    .replace(`"day":1,"next_id":1`, "\"day\":{day},\"next_id\":{shelf.size + 1}")
-  json.try_decode<Garden>(text) else panic("there's no such garden")
+pub const two_halves = plant_of([half_moon, half_moon])
+pub const three_halves = plant_of([half_moon, half_moon, half_moon])
+
+// A garden that still has the orders of day 1, with Alba on its bench. Unless she's given, she has
+// two half-moons and no sugar, and saves 32 a day.
+pub fn garden_of(day: Int, shelf: List<Specimen>, alba: Plant = two_halves) -> Garden {
+  with_day_and_shelf(Garden(alba), day, shelf)
 }
 
 pub fn waited_until(day: Int, take garden: Garden) -> Garden {

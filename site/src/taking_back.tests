@@ -3,8 +3,10 @@ import test_tabs { BrowserTab, TestColor, css, open_tab, wait }
 import ./cells { from_sketch }
 import ./garden { Garden, started_over }
 import ./nursery
+import ./plant { with_sugar }
 import ./samples {
-  all_green, all_white, calm, green_bud, half_moon, marbled, plant_of, splash, waited_until,
+  all_green, all_white, calm, green_bud, half_moon, marbled, plant_of, splash, three_halves,
+  waited_until,
 }
 import ./visits { is_all_in_view, open_with, orders_shown, read_slice, saved_garden }
 
@@ -30,7 +32,7 @@ fn open_after_cut(garden: Garden) -> BrowserTab {
 
 test "a cut that's taken back leaves the plant as it was, and its cutting's name is used up" {
   set_time_limit(2m)
-  before = json.decode<Garden>(json.encode(uncut).replace(`"sugar":0`, `"sugar":100`))
+  before = Garden(with_sugar(three_halves, 100))
   tab = open_with(before)
   expect not tab.is_visible(take_back)
   cut_above(tab, 1)
