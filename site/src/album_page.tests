@@ -1,7 +1,8 @@
 import json
 import test_tabs { BrowserTab, css, wait }
-import ./garden { Garden }
-import ./samples { all_green, calm, plant_of }
+import ./album { Album }
+import ./garden { Garden, with_album }
+import ./samples { all_green, calm, plant_of, three_halves }
 import ./visits { open_with }
 
 with test_tabs
@@ -53,6 +54,18 @@ test "a green leaf ends a streak, and is new to the album only once" {
   expect not tab.is_visible("New in your album: All green")
   expect scores(tab)[1..] == ["0", "2", "3/7"]
   expect tab.texts(css(".tally"))[0] == "2 grown, first on day 14"
+}
+
+test "a streak of one ends without a word" {
+  set_time_limit(2m)
+  var earned = Album()
+  earned.record(three_halves.leaves()[0], 1)
+  tab = open_with(with_album(Garden(plant_of([all_green])), earned))
+  expect scores(tab)[..3] == ["1", "1", "1"]
+  tab.press("g")
+  wait(2s)
+  expect scores(tab)[..3] == ["8", "0", "1"]
+  expect tab.texts(css(".news")) == ["A new leaf: all green, with 0 of its 16 cells white."]
 }
 
 test "a half-moon is celebrated, and no other leaf is" {

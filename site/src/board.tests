@@ -1,5 +1,5 @@
 import test_tabs { css, open_blank_tab, open_tab, wait }
-import ./samples { garden_of, marbled, old_save, potted }
+import ./samples { garden_of, marbled, old_save, potted, three_halves }
 import ./visits { is_all_in_view, open_with, orders_shown, saved_garden }
 
 with test_tabs
@@ -49,6 +49,13 @@ test "a lapse is told of on its day, even if a cut then stops the leaf" {
   wait(200ms)
   tab.press("c")
   expect saved_garden(tab).day == 91 and tab.is_visible("Orders 1, 2 and 3 have lapsed.")
+}
+
+test "an order's days turn red once there are 14 left" {
+  (day, days, red) = each((76, "15 days left", 0), (77, "14 days left", 3))
+  tab = open_with(garden_of(day, [], alba: three_halves))
+  expect tab.texts(css(".days")) == List<Text>.filled(3, days)
+    and tab.count(css(".days.few")) == red
 }
 
 test "on a laptop, the orders and the bench show together without scrolling" {

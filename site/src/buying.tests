@@ -1,7 +1,9 @@
 import json
 import test_tabs { css, wait }
 import ./garden { Garden, with_rosettes }
-import ./samples { all_green, half_moon, plant_of, splash, waited_until }
+import ./samples {
+  all_green, full_shelf, garden_of, half_moon, plant_of, splash, three_halves, waited_until,
+}
 import ./visits { is_all_in_view, open_with, saved_garden }
 
 with test_tabs
@@ -22,6 +24,15 @@ test "with 4 rosettes, buying is refused, even in a tab that missed another's sp
   tab.click(buy)
   expect tab.texts(css(".news")) == ["A prize plant costs 5 rosettes, and you have 4."]
   expect saved_garden(tab) == poor
+}
+
+test "with too few rosettes and a full shelf, the page speaks of the rosettes" {
+  set_time_limit(2m)
+  garden = with_rosettes(garden_of(80, full_shelf, alba: three_halves), 4)
+  tab = open_with(garden)
+  tab.click(buy)
+  expect tab.texts(css(".news")) == ["A prize plant costs 5 rosettes, and you have 4."]
+  expect saved_garden(tab) == garden
 }
 
 test "5 rosettes buy a prize plant, once the shelf has room" {

@@ -1,6 +1,7 @@
 // The claims cover the garden's moves. These check that the page makes those moves and no others.
 import test_tabs { css, wait }
-import ./samples { all_green, calm, half_moon, plant_of, streaked }
+import ./garden { with_rosettes }
+import ./samples { all_green, calm, half_moon, plant_of, streaked, three_halves }
 import ./visits { open_with, saved_garden }
 
 with test_tabs
@@ -62,4 +63,19 @@ test "growing only passes days, and each leaf has fresh luck" {
   }
 
   expect expected.bench.plant.nodes[2].seed != expected.bench.plant.nodes[3].seed
+}
+
+test "the page tells of each plant that comes to the bench, and of its saving up" {
+  set_time_limit(2m)
+  tab = open_with(with_rosettes(Garden(three_halves), 5))
+  for (button, news) in [
+    ("Get a nursery plant", "Pip has arrived from the nursery."),
+    ("Put Alba on the bench", "Alba is on the bench, and Pip rests on the shelf."),
+    ("Buy a prize plant for 5 rosettes", "Luna, your prize plant, has arrived."),
+    ("Grow a leaf", "Luna is saving up for a leaf…"),
+  ] {
+    tab.click(button)
+    expect tab.texts(css(".news")) == [news]
+    wait(1s)
+  }
 }

@@ -9,6 +9,8 @@ pub fn with_rosettes(garden: Garden, rosettes: Int) -> Garden {
   sound(Garden { ..garden, orders: orders.with_rosettes(garden.orders, rosettes) })
 }
 
+pub fn with_album(garden: Garden, album: Album) -> Garden { sound(Garden { ..garden, album }) }
+
 // Reading a garden checks it.
 fn sound(garden: Garden) -> Garden {
   json.try_decode<Garden>(json.encode(garden)) else panic("there's no such garden")

@@ -4,9 +4,9 @@ import test_tabs { BrowserTab, css, open_blank_tab, open_tab, wait }
 import ./cells { from_sketch }
 import ./garden { Garden }
 import ./samples {
-  all_white, calm, garden_of, half_moon, plant_of, potted, three_halves, waited_until,
+  all_white, calm, garden_of, green_bud, half_moon, plant_of, potted, three_halves, waited_until,
 }
-import ./visits { open_with, orders_shown, saved_garden }
+import ./visits { open_with, orders_shown, question, saved_garden }
 
 with test_tabs
 
@@ -122,6 +122,33 @@ test "a missed move that left the bench alone refuses neither a cut nor a day" {
   wait(200ms)
   if key == "c" { _ = garden.cut_above(1) } else { _ = garden.pass_day(calm()) }
   expect saved_garden(tab) == garden
+}
+
+// Bud 2 is the top one, and a pinch there would lose the white. Another tab gives Pip away.
+fn open_at_costly_pinch(is_heard: Bool) -> BrowserTab {
+  var garden = garden_of(1, [pip], alba: plant_of([half_moon, green_bud]))
+  tab = open_with(garden)
+  tab.click("Bud 2")
+  expect tab.is_visible("Pinch above bud 2")
+  expect garden.give_away(pip)
+  tab.store(:local, "garden", json.encode(garden), is_heard: is_heard)
+  tab
+}
+
+test "a tab that hears of another's move says so, and forgets the chosen bud" {
+  tab = open_at_costly_pinch(true)
+  expect tab.texts(css(".news")) == ["Your plants were tended in another tab."]
+  expect tab.is_visible("Cut above bud 1")
+}
+
+test "a tab that learns of a move as it asks about a pinch keeps the chosen bud" {
+  tab = open_at_costly_pinch(false)
+  expect tab.count(css(".shelf li")) == 1
+  tab.press("c")
+  expect tab.count(css(".shelf li")) == 0 and question(tab)[0] == "Pinch out Alba's tip?"
+  expect tab.texts(css(".cut")) == ["Pinch above bud 2"]
+  tab.click("Pinch out")
+  expect tab.texts(css(".news")) == ["The old tip is pinched out, and bud 2 wakes in its place."]
 }
 
 fn start_over(tab: BrowserTab) {

@@ -1,14 +1,11 @@
 import test_tabs { BrowserTab, css, role, wait }
-import ./samples { garden_of, half_moon, potted }
+import ./samples { full_shelf, garden_of }
 import ./visits { is_all_in_view, open_with, read_slice, saved_garden }
 
 with test_tabs
 
 fn open_phone() -> BrowserTab {
-  tab = open_with(garden_of(1, List.filled_by(16, index => potted(index + 1, [
-    half_moon,
-    half_moon,
-  ]))))
+  tab = open_with(garden_of(1, full_shelf))
   tab.resize(390, 750)
   wait(200ms)
   tab

@@ -4,7 +4,7 @@ import ./cells { count_white, from_sketch }
 import ./garden { Garden }
 import ./nursery
 import ./samples { all_green, all_white, calm, green_bud, half_moon, plant_of, white_bud }
-import ./visits { open_with, saved_garden }
+import ./visits { open_with, question, saved_garden }
 
 with test_tabs
 
@@ -16,9 +16,6 @@ fn open_at_bud_2(garden: Garden) -> BrowserTab {
   tab.click(css(".picker button", text: "2"))
   tab
 }
-
-// The title and the words of the question that's open, or nothing if none is.
-fn question(tab: BrowserTab) -> List<Text> { tab.texts(css("dialog h2, dialog p")) }
 
 test "a pinch that would lose the white asks first, and waits for a yes" {
   tab = open_at_bud_2(at_risk)

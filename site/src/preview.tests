@@ -1,7 +1,8 @@
 import test_tabs { BrowserTab, css }
-import ./garden { Garden }
+import ./garden { Garden, with_rosettes }
 import ./samples {
-  all_green, green_bud, half_moon, marbled, plant_of, snowdrift, splash, waited_until,
+  all_green, full_shelf, garden_of, green_bud, half_moon, marbled, plant_of, snowdrift, splash,
+  three_halves, waited_until,
 }
 import ./visits { open_with }
 
@@ -37,6 +38,14 @@ test "only orders that are open now are named, and there may be none" {
   tab = open_with(garden)
   expect preview_at(tab, 1) == "This cutting: Rooted in 28 days · fits order 4"
   expect preview_at(tab, 2) == "This cutting: Rooted in 28 days"
+}
+
+test "a cutting is judged even with no room for it, and for an order that will lapse too soon" {
+  set_time_limit(2m)
+  tab = open_with(with_rosettes(garden_of(80, full_shelf, alba: three_halves), 4))
+  expect preview_at(tab, 1) == "This cutting: Rooted in 28 days · fits order 1"
+  expect tab.texts(css(".shelf header")) == ["Shelf 16 of 16"]
+  expect tab.texts(css(".days"))[0] == "11 days left"
 }
 
 test "a pinch and a woken bud give no cutting, and so have no label" {

@@ -40,6 +40,8 @@ pub fn potted(id: Size, stems: [Str]) -> Specimen {
   Specimen { ..jarred(id, stems), is_potted: true }
 }
 
+pub const full_shelf = List.filled_by(16, index => potted(index + 1, [half_moon, half_moon]))
+
 // With this luck, no cell loses its place.
 pub fn calm() -> Luck {
   Luck { contest: List.filled(cells.ring_size, Challenge { offset: 1, resistance: 99 }), seed: 7 }

@@ -3,9 +3,10 @@ import test_tabs { BrowserTab, css, open_tab, wait }
 import ./garden { Garden }
 import ./nursery
 import ./samples {
-  all_green, calm, garden_of, half_moon, jarred, marbled, plant_of, potted, waited_until,
+  all_green, calm, garden_of, half_moon, jarred, marbled, plant_of, potted, three_halves,
+  waited_until,
 }
-import ./visits { open_with, orders_shown, saved_garden }
+import ./visits { open_with, orders_shown, question, saved_garden }
 
 with test_tabs
 
@@ -52,6 +53,17 @@ test "each order shows the plants that suit it, and a button sends its own plant
   expect saved_garden(tab) == expected and tally(tab) == ["1 filled", "2 rosettes"]
   expect tab.texts(css(".slip h3")) == ["Order 1", "Order 2", "Order 4"]
   expect tab.texts(css(".suited")) == List.filled(3, "No plant suits it yet.")
+}
+
+test "the question about sending says what that order pays" {
+  set_time_limit(2m)
+  (order, reward) = each((1, "1 rosette"), (3, "2 rosettes"))
+  tab = open_with(garden_of(1, [potted(1, List.filled(3, half_moon))], alba: three_halves))
+  tab.click("Send Pip for order {order}")
+  expect question(tab) == [
+    "Send Pip for order {order}?",
+    "The collector pays {reward}, and you can't get the plant back.",
+  ]
 }
 
 test "asking stops the growing, so no order lapses while the question is open" {

@@ -3,8 +3,10 @@ import test_tabs { BrowserTab, css, open_tab, wait }
 import ./cells
 import ./garden { Garden }
 import ./nursery
-import ./samples { all_green, all_white, calm, half_moon, plant_of, streaked }
-import ./visits { open_with, saved_garden, stem_colors, tissue }
+import ./samples {
+  all_green, all_white, calm, garden_of, half_moon, plant_of, potted, streaked, three_halves,
+}
+import ./visits { open_with, question, saved_garden, stem_colors, tissue }
 
 with test_tabs
 
@@ -81,6 +83,18 @@ test "a plant is given away only after a yes" {
   tab.click("Give Pip away")
   tab.click("Give away")
   expect names(tab) == ["Luna", "Alba"]
+}
+
+test "asking about giving a plant away doesn't stop the growing" {
+  set_time_limit(2m)
+  tab = open_with(garden_of(1, [potted(1, [half_moon])], alba: three_halves))
+  tab.press("g")
+  tab.click("Give Pip away")
+  expect question(tab) == ["Give Pip away?", "It goes to a good home, and you can't get it back."]
+  wait(3s)
+  expect (saved_garden(tab).day, saved_garden(tab).bench.plant.nodes.size) == (8, 4)
+  tab.click("Give away")
+  expect tab.texts(css(".news")) == ["Pip has gone to a good home."] and names(tab).is_empty()
 }
 
 test "a full shelf says so, and the plant stays whole" {

@@ -31,6 +31,9 @@ pub fn saved_garden(tab: BrowserTab) -> Garden {
   json.try_decode<Garden>(text) else panic("what's saved can't be read")
 }
 
+// The title and the words of the question that's open, or nothing if none is.
+pub fn question(tab: BrowserTab) -> List<Text> { tab.texts(css("dialog h2, dialog p")) }
+
 pub fn orders_shown(tab: BrowserTab) -> Text { tab.texts(css(".slip :is(h3, .days)")).join(", ") }
 
 pub fn is_all_in_view(tab: BrowserTab, selector: Str, width: Int, height: Int) -> Bool {
