@@ -8,7 +8,7 @@ import ./bud_card { BudCard }
 import ./tip_card { TipCard }
 import ./commands
 import ./game
-import ./garden { Garden, cut_and_remember }
+import ./garden { Garden, cut_if_as_seen, pass_day_if_as_seen }
 import ./help { Help }
 import ./shelf { Shelf }
 import ./sugar_card { SugarCard }
@@ -35,10 +35,10 @@ claim before Garden.cut_above(_, _) {
 }
 
 // Every one-press cut is made by the function that's proved to do no more than cut.
-claim never uses Garden.cut_above except [cut_and_remember]
+claim never uses Garden.cut_above except [cut_if_as_seen]
 
 // No day passes, and so no order lapses, for a plant that isn't growing or isn't the one seen.
-claim never uses Garden.pass_day except [game.pass_day_and_compare]
+claim never uses Garden.pass_day except [pass_day_if_as_seen]
 claim before Garden.pass_day(tended, _) { tended.bench.plant.can_grow() }
 
 // Nothing else makes a new garden, but for the one that stands in while none is saved.

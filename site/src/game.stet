@@ -4,11 +4,10 @@ import storage
 import widgets/dialog
 import widgets/toasts
 import ./advice { advice_for }
-import ./garden { Cut, Garden, Refusal, Specimen, cut_and_remember, has_grown, started_over }
+import ./garden { Cut, CutRefusal, Garden, NotAsSeen, SendRefusal, Specimen, cut_if_as_seen, has_grown, pass_day_if_as_seen, started_over }
 import ./leaf { Leaf }
 import ./nursery
 import ./orders { Order, lapse_notice, prize_price }
-import ./plant { Luck }
 import ./press { Press, aim_at }
 
 const unreadable = "Your saved garden couldn't be read, so this is a new one."
@@ -84,13 +83,7 @@ pub var news: Text = if @saved.is_unreadable { unreadable } else { @welcome }
 pub action grow() {
   skip if running
 
-  days = @plant.days_to_next_leaf() else {
-    shown = copy @garden.bench
-    @saved.read_again()
-    @news = if @garden.bench == shown { advice_for(@plant) } else { missed_move(shown, "grew") }
-    return
-  }
-
+  days = @plant.days_to_next_leaf() else return say_why_not_growing()
   @news = "{@garden.bench.name()} is saving up for a leaf…"
   @follows_new_leaf = true
   streak_before = copy @garden.album.streak
@@ -100,9 +93,9 @@ pub action grow() {
     await sleep(min(180ms, 1300ms / days))
     luck = nursery.draw_luck(draw_seed())
     (new_leaf, lapsed_today) = @saved.change(
-      it => pass_day_and_compare(edit it, seen, luck)
-    ) catch _ {
-      @news = missed_move(seen, "grew")
+      it => pass_day_if_as_seen(edit it, seen, luck)
+    ) catch reason {
+      @news = missed_move(reason, seen, "grew")
       return
     }
 
@@ -117,23 +110,24 @@ pub action grow() {
   }
 }
 
-// Returns any leaf that opened, and the orders that lapsed.
-fn pass_day_and_compare(edit newest: Garden, seen: Specimen, luck: Luck) -> (Leaf?, List<Order>) {
-  claim succeeds == (old newest.bench == seen)
-  claim if fails { identical(newest, old newest) }
+// A plant that can't grow makes no move, and it's a move that tells a tab what it has missed. So
+// this reads the save itself, rather than give advice on a plant that may have left the bench.
+fn say_why_not_growing() {
+  seen = copy @garden.bench
+  @saved.read_again()
+  @garden.check_on_bench(seen) catch reason {
+    @news = missed_move(reason, seen, "grew")
+    return
+  }
 
-  if newest.bench != seen { fail Refusal.not_as_seen }
-  were_open = copy newest.orders.open
-  opened = newest.pass_day(luck)
-  (opened, were_open.filter(order => not newest.orders.open.has(order)))
+  @news = advice_for(@plant)
 }
 
 // Why nothing happened, in a tab that hadn't heard what another did to the bench.
-fn missed_move(seen: Specimen, verb: Str) -> Text {
-  if @garden.bench.id == seen.id {
-    "{seen.name()} has changed in another tab, so nothing {verb}."
-  } else {
-    "Another tab has put {@garden.bench.name()} on the bench, so nothing {verb}."
+fn missed_move(reason: NotAsSeen, seen: Specimen, verb: Str) -> Text {
+  match reason {
+    :has_left => "Another tab has put {@garden.bench.name()} on the bench, so nothing {verb}."
+    :has_changed => "{seen.name()} has changed in another tab, so nothing {verb}."
   }
 }
 
@@ -176,12 +170,12 @@ pub fn cut(press: Press) {
   }
 
   (seen, index) = (copy @garden.bench, press.aim.bud)
-  made = @saved.change(it => cut_and_remember(edit it, seen, index)) catch refusal {
+  made = @saved.change(it => cut_if_as_seen(edit it, seen, index)) catch refusal {
     match refusal {
-      :not_as_seen => @news = missed_move(seen, "was cut")
-      :no_sleeping_bud => {}
-      :shelf_is_full => @news = no_room
-      :would_lose_color => {
+      NotAsSeen(reason) => @news = missed_move(reason, seen, "was cut")
+      CutRefusal.no_sleeping_bud => {}
+      CutRefusal.shelf_is_full => @news = no_room
+      CutRefusal.would_lose_color => {
         // If the refusal brought word of another tab's move, that has cleared the choice.
         @choice = index
         ask_to_pinch(seen)
@@ -248,13 +242,17 @@ fn agrees_to_pinch(seen: Specimen) -> Bool {
 
 // Another tab may have changed the plant, or moved it, while the player was being asked.
 fn pinch(seen: Specimen) {
-  if @saved.change(it => it.pinch(seen)) {
-    show_cut(seen.plant.nodes.size - 1, none)
-  } else if @garden.bench.id == seen.id {
-    @news = "{seen.name()} has changed in another tab, and wasn't pinched."
-  } else {
-    @news = "{seen.name()} is no longer on the bench, and wasn't pinched."
+  @saved.change(it => it.pinch(seen)) catch refusal {
+    @news = match refusal {
+      NotAsSeen.has_left => "{seen.name()} is no longer on the bench, and wasn't pinched."
+      NotAsSeen.has_changed => "{seen.name()} has changed in another tab, and wasn't pinched."
+      CutRefusal(_) => panic("only a sleeping bud is asked about")
+    }
+
+    return
   }
+
+  show_cut(seen.plant.nodes.size - 1, none)
 }
 
 fn show_cut(index: Int, taken: Specimen?) {
@@ -307,13 +305,16 @@ pub fn buy_prize() {
 
 // Another tab may have changed the plant, or moved it, while the player was being asked.
 pub fn give_away(seen: Specimen) {
-  @news = if @saved.change(it => it.give_away(seen)) {
-    "{seen.name()} has gone to a good home."
-  } else if @garden.shelf.any(other => other.id == seen.id) {
-    "{seen.name()} has changed in another tab, and wasn't given away."
-  } else {
-    "{seen.name()} is no longer on the shelf."
+  @saved.change(it => it.give_away(seen)) catch refusal {
+    @news = match refusal {
+      :has_left => "{seen.name()} is no longer on the shelf."
+      :has_changed => "{seen.name()} has changed in another tab, and wasn't given away."
+    }
+
+    return
   }
+
+  @news = "{seen.name()} has gone to a good home."
 }
 
 pub action ask_to_send(seen: Specimen, order: Order) {
@@ -340,10 +341,10 @@ fn send(seen: Specimen, order: Order) {
   Window.scroll_into_view("news")
   @saved.change(it => it.send(seen, order)) catch refusal {
     @news = match refusal {
-      :plant_has_left => "{seen.name()} is no longer on the shelf, and wasn't sent."
-      :plant_has_changed => "{seen.name()} has changed in another tab, and wasn't sent."
-      :order_is_closed => "Order {order.number} is no longer open, so {seen.name()} wasn't sent."
-      :does_not_suit => "{seen.name()} no longer suits order {order.number}, and wasn't sent."
+      NotAsSeen.has_left => "{seen.name()} is no longer on the shelf, and wasn't sent."
+      NotAsSeen.has_changed => "{seen.name()} has changed in another tab, and wasn't sent."
+      SendRefusal.order_is_closed => "Order {order.number} is no longer open, so {seen.name()} wasn't sent."
+      SendRefusal.does_not_suit => "{seen.name()} no longer suits order {order.number}, and wasn't sent."
     }
 
     return

@@ -27,7 +27,7 @@ test "a cut, a swap and a gift each save just that move, so the album outlasts t
   expect saved_garden(tab) == expected
   tab.click("Give Luna away")
   tab.click("Give away")
-  expect expected.give_away(copy expected.shelf[0])
+  expected.give_away(copy expected.shelf[0])
   expect saved_garden(tab) == expected
   tab.reload()
   expect tab.texts(css(".scores dd")) == ["7", "1", "1", "1/7"]

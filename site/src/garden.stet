@@ -55,8 +55,13 @@ pub type Cut {
 }
   claim @stump.plant.nodes.size + @cutting.plant.nodes.size <= 8
 
-pub type Refusal = not_as_seen | no_sleeping_bud | shelf_is_full | would_lose_color
-pub type SendRefusal = plant_has_left | plant_has_changed | order_is_closed | does_not_suit
+// A move that's given the plant that the player saw fails with this, if that's out of date. Its
+// other reasons to refuse have a type of their own.
+pub type NotAsSeen = has_left | has_changed
+
+pub type CutRefusal = no_sleeping_bud | shelf_is_full | would_lose_color
+pub type SendRefusal = order_is_closed | does_not_suit
+pub type AdoptRefusal = shelf_is_full
 pub type BuyRefusal = too_few_rosettes | shelf_is_full
 
 pub type TakeBackRefusal =
@@ -192,6 +197,26 @@ pub fn started_over(garden: Garden) -> Garden {
 
 pub fn Garden.is_shelf_full(self) -> Bool { @shelf.size == shelf_size }
 
+// This and the next function are the only checks that a plant is still as the player saw it. Its id
+// wouldn't do, since another tab may have grown the plant, or started over and used the id again.
+pub fn Garden.check_on_bench(self, seen: Specimen) {
+  claim succeeds == (@bench == seen)
+  claim (fails :has_left) == (@bench.id != seen.id)
+
+  if @bench.id != seen.id { fail NotAsSeen.has_left }
+  if @bench != seen { fail NotAsSeen.has_changed }
+}
+
+fn Garden.find_on_shelf(self, seen: Specimen) -> Int {
+  claim succeeds == @shelf.has(seen)
+  claim if succeeds { 0 <= result < @shelf.size and @shelf[result] == seen }
+  claim (fails :has_left) == every other in @shelf { other.id != seen.id }
+
+  index = @shelf.find_where(other => other.id == seen.id) else fail NotAsSeen.has_left
+  if @shelf[index] != seen { fail NotAsSeen.has_changed }
+  index
+}
+
 // Only the plant on the bench grows, so no streak is lost while the player is looking elsewhere.
 pub fn Garden.pass_day(edit self, luck: Luck) -> Leaf? {
   spec before = old @bench.plant
@@ -249,8 +274,24 @@ pub fn Garden.pass_day(edit self, luck: Luck) -> Leaf? {
   opened
 }
 
+// Passes a day, if the bench's plant is just as the player saw it. It returns any leaf that opened,
+// and the orders that lapsed.
+pub fn pass_day_if_as_seen(
+  edit garden: Garden,
+  seen: Specimen,
+  luck: Luck,
+) -> (Leaf?, List<Order>) {
+  claim succeeds == (old garden.bench == seen)
+  claim if fails { identical(garden, old garden) }
+
+  garden.check_on_bench(seen)
+  were_open = copy garden.orders.open
+  opened = garden.pass_day(luck)
+  (opened, were_open.filter(order => not garden.orders.open.has(order)))
+}
+
 // Why the bench's plant can't be cut above this bud, or none if it can.
-fn Garden.refusal_to_cut(self, index: Int) -> Refusal? {
+fn Garden.refusal_to_cut(self, index: Int) -> CutRefusal? {
   if not @bench.plant.has_sleeping_bud(index) { return :no_sleeping_bud }
   if @is_shelf_full() and index < @bench.plant.nodes.size - 1 { return :shelf_is_full }
   if @bench.plant.would_lose_color(index) { return :would_lose_color }
@@ -346,16 +387,15 @@ pub fn Garden.cut_above(edit self, index: Int) -> Specimen? {
   cutting
 }
 
-// Pinches out the tip, whatever colors that loses. It returns false unless the plant is on the
-// bench just as the player saw it, with its top bud asleep.
-pub fn Garden.pinch(edit self, seen: Specimen) -> Bool {
+// Pinches out the tip, whatever colors that loses, if the plant is just as the player saw it.
+pub fn Garden.pinch(edit self, seen: Specimen) {
   spec nodes = seen.plant.nodes
   spec top = nodes[nodes.size - 1]
-  claim result == (old @bench == seen and not top.is_awake)
-  claim if not result { identical(self, old self) }
+  claim succeeds == (old @bench == seen and not top.is_awake)
+  claim if fails { identical(self, old self) }
 
   // As in any cut, that bud alone wakes, and the new tip has exactly its cells.
-  claim if result {
+  claim if succeeds {
     @bench.plant.nodes == nodes[..nodes.size - 1] + [Node { ..top, is_awake: true }]
       and every place in 0..32 {
         @bench.plant.tip[place] == top.stem[12 + (place + 12) % 32 / 4]
@@ -367,13 +407,13 @@ pub fn Garden.pinch(edit self, seen: Specimen) -> Bool {
   claim has_same_label(old @bench, @bench) and @bench.is_potted == old @bench.is_potted
 
   // It makes the cut before it final.
-  claim if result { @cut_count == old @cut_count + 1 }
+  claim if succeeds { @cut_count == old @cut_count + 1 }
 
+  @check_on_bench(seen)
   index = seen.plant.nodes.size - 1
-  if @bench != seen or not @bench.plant.has_sleeping_bud(index) { return false }
+  if not @bench.plant.has_sleeping_bud(index) { fail CutRefusal.no_sleeping_bud }
   @cut_count += 1
   _ = @bench.plant.cut_above(index)
-  true
 }
 
 // The garden just as `cut_above` leaves it. Only the claim below calls this.
@@ -384,15 +424,15 @@ fn after_cut(take garden: Garden, index: Int) -> Garden {
 
 // Cuts the bench's plant, if it's just as the player saw it. If that gives a cutting, it returns
 // what's needed to take the cut back.
-pub fn cut_and_remember(edit garden: Garden, seen: Specimen, index: Int) -> Cut? {
+pub fn cut_if_as_seen(edit garden: Garden, seen: Specimen, index: Int) -> Cut? {
   spec is_as_seen = old garden.bench == seen
-  claim (fails :not_as_seen) == not is_as_seen
+  claim (fails NotAsSeen(_)) == not is_as_seen
   claim if fails { identical(garden, old garden) }
 
   // It makes that cut and changes nothing else, and it's refused just when the cut is.
   claim if is_as_seen { identical(garden, after_cut(old garden, index)) }
   claim succeeds == (is_as_seen and old garden.refusal_to_cut(index) is none)
-  claim if is_as_seen and fails refusal { old garden.refusal_to_cut(index) == refusal }
+  claim if is_as_seen and fails CutRefusal(refusal) { old garden.refusal_to_cut(index) == refusal }
 
   claim if succeeds {
     (result is none) == (index == old garden.bench.plant.nodes.size - 1)
@@ -405,7 +445,7 @@ pub fn cut_and_remember(edit garden: Garden, seen: Specimen, index: Int) -> Cut?
       and cut.cutting == garden.shelf[0]
   }
 
-  if garden.bench != seen { fail Refusal.not_as_seen }
+  garden.check_on_bench(seen)
   cutting = try garden.cut_above(index)
   Cut { garden_id: garden.id, number: garden.cut_count, stump: garden.bench, cutting }
 }
@@ -476,17 +516,14 @@ pub fn Garden.bring_to_bench(edit self, id: Int) {
   @shelf[index] = replace(edit @bench, chosen)
 }
 
-// Returns false unless the plant is on the shelf just as the player saw it. Its id wouldn't do,
-// since another tab may have grown the plant, or started over and used the id again.
-pub fn Garden.give_away(edit self, seen: Specimen) -> Bool {
-  claim result == (old @shelf).has(seen)
+// Takes a plant from the shelf for good, if it's just as the player saw it.
+pub fn Garden.give_away(edit self, seen: Specimen) {
+  claim succeeds == (old @shelf).has(seen)
   claim @bench == old @bench
   claim every other in old @shelf { @shelf.has(other) == (other != seen) }
   claim @shelf == (old @shelf).filter(other => other != seen)
 
-  index = @shelf.find(seen) else return false
-  _ = @shelf.remove(index)
-  true
+  _ = @shelf.remove(@find_on_shelf(seen))
 }
 
 pub fn Garden.plants_that_suit(self, order: Order) -> List<Specimen> {
@@ -507,8 +544,7 @@ pub fn Garden.send(edit self, seen: Specimen, order: Order) {
     @shelf == (old @shelf).filter(other => other != seen) and @shelf.size == old @shelf.size - 1
   }
 
-  index = @shelf.find_where(other => other.id == seen.id) else fail SendRefusal.plant_has_left
-  if @shelf[index] != seen { fail SendRefusal.plant_has_changed }
+  index = @find_on_shelf(seen)
   if not @orders.open.has(order) { fail SendRefusal.order_is_closed }
   if not @plants_that_suit(order).has(seen) { fail SendRefusal.does_not_suit }
   _ = @shelf.remove(index)
@@ -523,7 +559,7 @@ pub fn Garden.adopt(edit self, take plant: Plant) {
     @bench.plant == plant and @bench.origin == :nursery and @bench.is_potted
   }
 
-  if @is_shelf_full() { fail Refusal.shelf_is_full }
+  if @is_shelf_full() { fail AdoptRefusal.shelf_is_full }
   @receive(plant, :nursery)
 }
 
@@ -561,8 +597,8 @@ fn find_way_out(edit garden: Garden, seed: u32) {
   claim garden.bench.plant.tip.has(:green) and garden.bench.plant.tip.has(:white)
 
   // The shelf needs room for the plant that's on the bench, and for a cutting.
-  if garden.shelf.size == 16 { _ = garden.give_away(copy garden.shelf[0]) }
-  if garden.shelf.size == 15 { _ = garden.give_away(copy garden.shelf[0]) }
+  if garden.shelf.size == 16 { garden.give_away(copy garden.shelf[0]) }
+  if garden.shelf.size == 15 { garden.give_away(copy garden.shelf[0]) }
   garden.adopt(nursery.young_plant(seed))
   _ = garden.cut_above(0)
 }
@@ -574,7 +610,7 @@ fn take_back_at_once(edit garden: Garden, index: Int) {
   claim succeeds
   claim identical(garden.bench, old garden.bench) and identical(garden.shelf, old garden.shelf)
 
-  if cut_and_remember(edit garden, copy garden.bench, index) is some(cut) { garden.take_back(cut) }
+  if cut_if_as_seen(edit garden, copy garden.bench, index) is some(cut) { garden.take_back(cut) }
 }
 
 // Whatever has become of the garden by the time that a cut is taken back, the plant gets the stem,
@@ -587,5 +623,5 @@ fn take_back_later(edit garden: Garden, index: Int, edit later: Garden) {
       and later.bench.plant.tip == before.plant.tip
   }
 
-  if cut_and_remember(edit garden, copy garden.bench, index) is some(cut) { later.take_back(cut) }
+  if cut_if_as_seen(edit garden, copy garden.bench, index) is some(cut) { later.take_back(cut) }
 }

@@ -1,4 +1,7 @@
-import ./samples { all_green, all_white, calm, green_bud, half_moon, plant_of, streaked, white_bud }
+import ./samples {
+  all_green, all_white, calm, garden_of, green_bud, half_moon, plant_of, potted, streaked,
+  white_bud,
+}
 
 // These set up gardens for other files' tests, which can't write a garden's fields.
 pub fn with_day_and_shelf(garden: Garden, day: Int, shelf: List<Specimen>) -> Garden {
@@ -38,7 +41,7 @@ test "a full shelf refuses a cutting or a new plant, but not a pinched tip" {
   expect garden.cut_above(0) fails :shelf_is_full
   expect garden.cut_above(1) is none
   expect garden.cut_above(1) fails :no_sleeping_bud
-  expect garden.give_away(copy garden.shelf[12])
+  garden.give_away(copy garden.shelf[12])
   expect garden.cut_above(0) is not none
 }
 
@@ -46,8 +49,29 @@ test "a pinch that loses a color is made only by `pinch`, and only once" {
   var garden = Garden(plant_of([half_moon, each(green_bud, white_bud)]))
   seen = copy garden.bench
   expect garden.cut_above(1) fails :would_lose_color
-  expect garden.pinch(seen) and not cells.is_mixed(garden.bench.plant.tip)
-  expect not garden.pinch(seen) and not garden.pinch(copy garden.bench)
+  garden.pinch(seen)
+  expect not cells.is_mixed(garden.bench.plant.tip)
+  expect garden.pinch(seen) fails :has_changed
+  expect garden.pinch(copy garden.bench) fails :no_sleeping_bud
+}
+
+test "every move tells a plant that has left from one that has changed, and leaves both alone" {
+  pip = potted(1, [half_moon, half_moon])
+  var garden = garden_of(1, [pip])
+  before = copy garden
+  (alba, order) = (before.bench, before.orders.open[0])
+  (on_bench, on_shelf, reason) = each(
+    (pip, alba, NotAsSeen.has_left),
+    (Specimen { ..alba, since_day: 2 }, Specimen { ..pip, since_day: 2 }, NotAsSeen.has_changed),
+  )
+
+  expect pass_day_if_as_seen(edit garden, on_bench, calm()) fails NotAsSeen(given)
+    and given == reason
+  expect cut_if_as_seen(edit garden, on_bench, 0) fails NotAsSeen(given) and given == reason
+  expect garden.pinch(on_bench) fails NotAsSeen(given) and given == reason
+  expect garden.give_away(on_shelf) fails NotAsSeen(given) and given == reason
+  expect garden.send(on_shelf, order) fails NotAsSeen(given) and given == reason
+  expect garden == before
 }
 
 test "the album and the streaks outlast a cut, a swap, a gift and a new plant" {
@@ -59,7 +83,7 @@ test "the album and the streaks outlast a cut, a swap, a gift and a new plant" {
   expect garden.album == earned
   garden.bring_to_bench(1)
   expect garden.album == earned
-  expect garden.give_away(copy garden.shelf[0])
+  garden.give_away(copy garden.shelf[0])
   expect garden.album == earned and garden.shelf.is_empty()
   garden.adopt(plant_of([all_green]))
   expect garden.album == earned
@@ -76,7 +100,7 @@ test "a garden that's full of starving white plants can grow a two-colored leaf 
 }
 
 fn cut_at(edit garden: Garden, index: Int) -> Cut {
-  cut_and_remember(edit garden, copy garden.bench, index) else panic("that gave no cutting")
+  cut_if_as_seen(edit garden, copy garden.bench, index) else panic("that gave no cutting")
 }
 
 test "a cut is taken back from a plant in a jar, with the shelf full and a bud awake above it" {
@@ -127,10 +151,8 @@ type Move = grow(u32) | cut(u8) | pinch | fetch(u8) | adopt(u32)
 fn make_move(edit garden: Garden, move: Move) -> Cut? {
   match move {
     :grow(seed) => for _ in 0..5 { _ = garden.pass_day(nursery.draw_luck(seed)) }
-    :cut(index) => return cut_and_remember(edit garden, copy garden.bench, index % 8) catch _ {
-      none
-    }
-    :pinch => _ = garden.pinch(copy garden.bench)
+    :cut(index) => return cut_if_as_seen(edit garden, copy garden.bench, index % 8) catch _ { none }
+    :pinch => _ = garden.pinch(copy garden.bench) catch :no_sleeping_bud {}
     :fetch(id) => garden.bring_to_bench(id % 4)
     :adopt(seed) => if not garden.is_shelf_full() { garden.adopt(nursery.young_plant(seed)) }
   }
@@ -177,16 +199,19 @@ test "any run of moves offers and takes back a cut just as a plain model does" (
         }
       }
       :cut(index) => {
-        made = cut_and_remember(edit garden, copy garden.bench, index % 5) catch _ { continue }
+        made = cut_if_as_seen(edit garden, copy garden.bench, index % 5) catch _ { continue }
         remembered = made.map(cut => Memory { whole: before.bench, cutting_id: cut.cutting.id })
         if made is not none { last_cut = made }
       }
-      :pinch => if garden.pinch(before.bench) { remembered = none }
+      :pinch => {
+        garden.pinch(before.bench)
+        remembered = none
+      } catch :no_sleeping_bud {}
       :fetch(id) => garden.bring_to_bench(id % 3)
       :adopt => if not garden.is_shelf_full() { garden.adopt(tall) }
       :give(place) => {
         seen = before.shelf.get(place % 4) else continue
-        _ = garden.give_away(seen)
+        garden.give_away(seen)
         if edit remembered is some(memory) and seen.id == memory.cutting_id {
           memory.is_cutting_spent = true
         }

@@ -100,7 +100,8 @@ test "an order that follows a filled one has its own 90 days, and a lapse costs 
 
 test "giving away a plant that suits an order pays nothing" {
   var garden = garden_of(1, [potted(1, [half_moon, half_moon])])
-  expect garden.give_away(copy garden.shelf[0]) and garden.orders == OrderBook(1)
+  garden.give_away(copy garden.shelf[0])
+  expect garden.orders == OrderBook(1)
 }
 
 type Move = wait(u8) | send(plant: u8, order: u8) | buy

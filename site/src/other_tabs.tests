@@ -116,7 +116,7 @@ test "a missed move that left the bench alone refuses neither a cut nor a day" {
   key = each("c", "g")
   var garden = twins
   tab = open_with(garden)
-  expect garden.give_away(copy garden.shelf[0])
+  garden.give_away(copy garden.shelf[0])
   save_unheard(tab, garden)
   tab.press(key)
   wait(200ms)
@@ -130,7 +130,7 @@ fn open_at_costly_pinch(is_heard: Bool) -> BrowserTab {
   tab = open_with(garden)
   tab.click("Bud 2")
   expect tab.is_visible("Pinch above bud 2")
-  expect garden.give_away(pip)
+  garden.give_away(pip)
   tab.store(:local, "garden", json.encode(garden), is_heard: is_heard)
   tab
 }

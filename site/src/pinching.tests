@@ -103,7 +103,7 @@ fn after(meanwhile: Meanwhile, take garden: Garden) -> Garden {
   match meanwhile {
     :save_sugar => _ = garden.pass_day(calm())
     :cut_lower => _ = garden.cut_above(0)
-    :pinch_too => _ = garden.pinch(copy garden.bench)
+    :pinch_too => garden.pinch(copy garden.bench)
     :start_over => garden = Garden(nursery.first_plant())
     :adopt_a_twin => garden.adopt(copy garden.bench.plant)
     :swap_and_back => {
@@ -124,7 +124,7 @@ test "a yes pinches only the plant that was seen, even in a tab that missed the 
   tab.store(:local, "garden", json.encode(expected), is_heard: each(true, false))
   tab.click("Pinch out")
   wait(100ms)
-  if meanwhile == :swap_and_back { expect expected.pinch(at_risk.bench) }
+  if meanwhile == :swap_and_back { expected.pinch(at_risk.bench) }
   expect saved_garden(tab) == expected
   expect tab.texts(css(".news")) == [meanwhile.news]
 }

@@ -97,7 +97,7 @@ fn after(meanwhile: Meanwhile, take garden: Garden) -> Garden {
   match meanwhile {
     :fill_with_luna => garden.send(luna, copy garden.orders.open[0])
     :send_for_another => garden.send(pip, copy garden.orders.open[1])
-    :give_away => _ = garden.give_away(pip)
+    :give_away => garden.give_away(pip)
     :fetch => garden.bring_to_bench(1)
     :let_it_lapse => garden = waited_until(91, garden)
     :start_over => garden = Garden(nursery.first_plant())

@@ -158,7 +158,7 @@ fn after(meanwhile: Meanwhile, take garden: Garden) -> Garden {
   match meanwhile {
     :nothing => {}
     :grow_bench => _ = garden.pass_day(calm())
-    :give_it_away => _ = garden.give_away(copy garden.shelf[0])
+    :give_it_away => garden.give_away(copy garden.shelf[0])
     :fetch_it => garden.bring_to_bench(1)
     :grow_it | :cut_it => {
       garden.bring_to_bench(1)
