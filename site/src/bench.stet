@@ -3,6 +3,8 @@ import icons { Icon }
 import page
 import ./game
 import ./garden { Specimen }
+import ./growing
+import ./news
 import ./nursery
 import ./orders { list_numbers }
 import ./press { Press }
@@ -99,7 +101,7 @@ pub view Bench() {
       </button>
       <button
         class="grow"
-        aria-disabled={not game.plant.can_grow() or game.grow.running}
+        aria-disabled={not game.plant.can_grow() or growing.grow.running}
         on.click={game.grow()}
       >
         <Icon name={icons.sprout}/>"Grow a leaf"
@@ -110,7 +112,7 @@ pub view Bench() {
       </button>
     </div>
     <div class="report">
-      <p id="news" class="news" role="status">{game.news}</p>
+      <p id="news" class="news" role="status">{news.text}</p>
       if game.offers_take_back {
         <button class="take-back" on.click={game.take_back()}>
           <Icon name={icons.undo_2}/>"Take back the cut"

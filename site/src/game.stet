@@ -2,26 +2,28 @@
 import browser
 import storage
 import widgets/dialog
-import widgets/toasts
-import ./advice { advice_for }
-import ./garden { Cut, CutRefusal, Garden, NotAsSeen, SendRefusal, Specimen, cut_if_as_seen, has_grown, pass_day_if_as_seen, started_over }
-import ./leaf { Leaf }
+import ./choice
+import ./garden {
+  Cut, CutRefusal, Garden, NotAsSeen, SendRefusal, Specimen, cut_if_as_seen, has_grown,
+  started_over,
+}
+import ./growing
+import ./news
 import ./nursery
-import ./orders { Order, lapse_notice, prize_price }
+import ./orders { Order, prize_price }
 import ./press { Press, aim_at }
 
 const unreadable = "Your saved garden couldn't be read, so this is a new one."
-const no_room = "The shelf is full. Give a plant away to make room."
 const milliseconds_to_notice = 500.0
 
 // The id of the garden that stands in while none is saved. It's drawn by lot, since a save that was
 // cleared leaves no id to count on from.
-var spare_id = Int(draw_seed())
+var spare_id = Int(nursery.draw_seed())
 
 task replace_used_id {
   run while @saved.found is not none
 
-  @spare_id = Int(draw_seed())
+  @spare_id = Int(nursery.draw_seed())
 }
 
 live saved = storage.slot(
@@ -32,25 +34,14 @@ live saved = storage.slot(
 
 pub live garden = @saved.value
 pub live plant = @garden.bench.plant
-
-// The node that's being looked at. Until one is picked, it's the highest that would give a cutting.
-var choice: Int? = none
-pub live chosen = (@choice else (@plant.nodes.size - 2)).clamp(0, @plant.nodes.size - 1)
-
-// Someone who picks a bud while a leaf is on its way may be about to cut, so their choice stands.
-var follows_new_leaf = false
-
-pub fn choose(index: Int) {
-  @choice = index.clamp(0, @plant.nodes.size - 1)
-  @follows_new_leaf = false
-  @wait_ends_at = @leaf_opened_at
-}
+pub live chosen = choice.bud_on(@plant)
 
 pub live aim = aim_at(@garden, @chosen)
 
-// When a leaf last changed the Cut button's words, and the earliest that a press may have begun.
-var leaf_opened_at = 0.0
-var wait_ends_at = 0.0
+// A leaf's opening that changed the Cut button's words, and how many buds had been picked by then.
+data Opening { at: F64, picks: Int }
+
+var last_opening: Opening? = none
 
 // It watches the plant and not `grow`, since the leaf may open in another tab.
 task wait_after_new_words {
@@ -58,10 +49,17 @@ task wait_after_new_words {
     (was, words) = (copy @garden.bench, copy @aim.words)
     await until @garden.bench != was or @aim.words != words
     if has_grown(was, @garden.bench) and @aim.words != words {
-      @leaf_opened_at = window.performance.now()
-      @wait_ends_at = @leaf_opened_at + milliseconds_to_notice
+      @last_opening = Opening { at: window.performance.now(), picks: choice.picks }
     }
   }
+}
+
+// Someone who has picked a bud since the opening knows what the button says, so the wait is over.
+// But a press that began before the opening was meant for the old words, and is still too soon.
+fn is_too_soon(press: Press) -> Bool {
+  opening = @last_opening else return false
+  wait = if choice.picks == opening.picks { milliseconds_to_notice } else { 0.0 }
+  press.began_at < opening.at + wait
 }
 
 pub fn begin_press(time_stamp: F64) -> Press { Press { aim: @aim, began_at: time_stamp } }
@@ -76,76 +74,12 @@ live welcome = if @plant.can_grow() {
   "Drag the plant to read its stripes. Tap a bud to choose it."
 }
 
-// What has just happened, in a sentence.
-pub var news: Text = if @saved.is_unreadable { unreadable } else { @welcome }
-
-// Lets days pass until the plant has paid for a leaf. If that's cut short, it keeps what it saved.
-pub action grow() {
-  skip if running
-
-  days = @plant.days_to_next_leaf() else return say_why_not_growing()
-  @news = "{@garden.bench.name()} is saving up for a leaf…"
-  @follows_new_leaf = true
-  streak_before = copy @garden.album.streak
-  var lapsed = List<Order>()
-  while @plant.can_grow() {
-    seen = copy @garden.bench
-    await sleep(min(180ms, 1300ms / days))
-    luck = nursery.draw_luck(draw_seed())
-    (new_leaf, lapsed_today) = @saved.change(
-      it => pass_day_if_as_seen(edit it, seen, luck)
-    ) catch reason {
-      @news = missed_move(reason, seen, "grew")
-      return
-    }
-
-    // The leaf may never come, so a lapse is told of at once as well.
-    if not lapsed_today.is_empty() { toasts.show(lapse_notice(lapsed_today)) }
-    lapsed += lapsed_today
-    if new_leaf is some(opened) {
-      announce(opened, streak_before, lapsed)
-      if @follows_new_leaf { @choice = @plant.nodes.size - 1 }
-      return
-    }
-  }
+task greet {
+  news.tell(if @saved.is_unreadable { unreadable } else { @welcome })
 }
 
-// A plant that can't grow makes no move, and it's a move that tells a tab what it has missed. So
-// this reads the save itself, rather than give advice on a plant that may have left the bench.
-fn say_why_not_growing() {
-  seen = copy @garden.bench
-  @saved.read_again()
-  @garden.check_on_bench(seen) catch reason {
-    @news = missed_move(reason, seen, "grew")
-    return
-  }
-
-  @news = advice_for(@plant)
-}
-
-// Why nothing happened, in a tab that hadn't heard what another did to the bench.
-fn missed_move(reason: NotAsSeen, seen: Specimen, verb: Str) -> Text {
-  match reason {
-    :has_left => "Another tab has put {@garden.bench.name()} on the bench, so nothing {verb}."
-    :has_changed => "{seen.name()} has changed in another tab, so nothing {verb}."
-  }
-}
-
-fn announce(opened: Leaf, streak_before: Int, lapsed: [Order]) {
-  @news = "A new leaf: {opened.description()}."
-  if streak_before > 1 and @garden.album.streak == 0 {
-    @news += " That ends a streak of {streak_before}."
-  }
-
-  if not lapsed.is_empty() { @news += " {lapse_notice(lapsed)}" }
-
-  pattern = opened.pattern()
-  if pattern == :half_moon {
-    toasts.show("A perfect half-moon!", kind: :success)
-  } else if @garden.album.entry(pattern)?.count == 1 {
-    toasts.show("New in your album: {pattern.title}", duration: 3s)
-  }
-}
+// The growing is handed the save, so that it needn't import this file, which has to stop it.
+pub fn grow() { growing.grow(@saved) }
 
 pub fn cut(press: Press) {
   // Cutting makes no other move, nor does the pinch that it may ask about. `grow` is let off
@@ -157,27 +91,27 @@ pub fn cut(press: Press) {
   claim never uses Garden.adopt
   claim never uses Garden.buy_prize
   claim never uses start_over
-  claim never uses Garden.pass_day except [grow]
+  claim never uses Garden.pass_day except [growing.grow]
 
-  if press.began_at < @wait_ends_at {
-    @news = "A leaf has just opened, so nothing was cut."
+  if is_too_soon(press) {
+    news.tell("A leaf has just opened, so nothing was cut.")
     return
   }
 
   if press.aim != @aim {
-    @news = "The plant or the bud changed during that press, so nothing was cut."
+    news.tell("The plant or the bud changed during that press, so nothing was cut.")
     return
   }
 
   (seen, index) = (copy @garden.bench, press.aim.bud)
   made = @saved.change(it => cut_if_as_seen(edit it, seen, index)) catch refusal {
     match refusal {
-      NotAsSeen(reason) => @news = missed_move(reason, seen, "was cut")
+      NotAsSeen(reason) => news.tell(news.missed_move(reason, seen, @garden.bench, "was cut"))
       CutRefusal.no_sleeping_bud => {}
-      CutRefusal.shelf_is_full => @news = no_room
+      CutRefusal.shelf_is_full => news.tell(news.no_room)
       CutRefusal.would_lose_color => {
         // If the refusal brought word of another tab's move, that has cleared the choice.
-        @choice = index
+        choice.move_to(index)
         ask_to_pinch(seen)
       }
     }
@@ -202,13 +136,13 @@ pub fn take_back() {
       :cutting_has_grown => "{cutting} has grown a leaf of its own"
     }
 
-    @news = "{reason}, so the cut can't be taken back."
+    news.tell("{reason}, so the cut can't be taken back.")
     return
   }
 
-  grow.stop()
-  @choice = made.stump.plant.nodes.size - 1
-  @news = "The cut is taken back, and {name} is whole again."
+  growing.grow.stop()
+  choice.move_to(made.stump.plant.nodes.size - 1)
+  news.tell("The cut is taken back, and {name} is whole again.")
 }
 
 action ask_to_pinch(seen: Specimen) {
@@ -222,11 +156,11 @@ action ask_to_pinch(seen: Specimen) {
 }
 
 fn stop_growing_to_ask() {
-  if grow.running {
-    @news = "{@garden.bench.name()} has stopped growing, and keeps the sugar that it saved."
+  if growing.grow.running {
+    news.tell("{@garden.bench.name()} has stopped growing, and keeps the sugar that it saved.")
   }
 
-  grow.stop()
+  growing.grow.stop()
 }
 
 // A bud that lacks one color is all of the other.
@@ -243,11 +177,11 @@ fn agrees_to_pinch(seen: Specimen) -> Bool {
 // Another tab may have changed the plant, or moved it, while the player was being asked.
 fn pinch(seen: Specimen) {
   @saved.change(it => it.pinch(seen)) catch refusal {
-    @news = match refusal {
+    news.tell(match refusal {
       NotAsSeen.has_left => "{seen.name()} is no longer on the bench, and wasn't pinched."
       NotAsSeen.has_changed => "{seen.name()} has changed in another tab, and wasn't pinched."
       CutRefusal(_) => panic("only a sleeping bud is asked about")
-    }
+    })
 
     return
   }
@@ -256,20 +190,20 @@ fn pinch(seen: Specimen) {
 }
 
 fn show_cut(index: Int, taken: Specimen?) {
-  grow.stop()
-  @choice = index
-  @news = match taken {
+  growing.grow.stop()
+  choice.move_to(index)
+  news.tell(match taken {
     some(cutting) =>
       "Bud {index + 1} wakes as the new tip. The cutting, {cutting.name()}, is on your shelf."
     none => "The old tip is pinched out, and bud {index + 1} wakes in its place."
-  }
+  })
 }
 
 // Whatever was under way belonged to the plant that was on the bench before.
 fn look_afresh(message: Str) {
-  grow.stop()
-  @choice = none
-  @news = message
+  growing.grow.stop()
+  choice.forget()
+  news.tell(message)
 }
 
 pub fn bring_to_bench(id: Int) {
@@ -279,9 +213,9 @@ pub fn bring_to_bench(id: Int) {
 }
 
 pub fn adopt() {
-  young = nursery.young_plant(draw_seed())
+  young = nursery.young_plant(nursery.draw_seed())
   @saved.change(it => it.adopt(young)) catch _ {
-    @news = no_room
+    news.tell(news.no_room)
     return
   }
 
@@ -289,13 +223,13 @@ pub fn adopt() {
 }
 
 pub fn buy_prize() {
-  seed = draw_seed()
+  seed = nursery.draw_seed()
   @saved.change(it => it.buy_prize(seed)) catch refusal {
-    @news = match refusal {
+    news.tell(match refusal {
       :too_few_rosettes =>
         "A prize plant costs {prize_price} rosettes, and you have {@garden.orders.rosettes}."
-      :shelf_is_full => no_room
-    }
+      :shelf_is_full => news.no_room
+    })
 
     return
   }
@@ -306,15 +240,15 @@ pub fn buy_prize() {
 // Another tab may have changed the plant, or moved it, while the player was being asked.
 pub fn give_away(seen: Specimen) {
   @saved.change(it => it.give_away(seen)) catch refusal {
-    @news = match refusal {
+    news.tell(match refusal {
       :has_left => "{seen.name()} is no longer on the shelf."
       :has_changed => "{seen.name()} has changed in another tab, and wasn't given away."
-    }
+    })
 
     return
   }
 
-  @news = "{seen.name()} has gone to a good home."
+  news.tell("{seen.name()} has gone to a good home.")
 }
 
 pub action ask_to_send(seen: Specimen, order: Order) {
@@ -340,22 +274,22 @@ fn agrees_to_send(seen: Specimen, order: Order) -> Bool {
 fn send(seen: Specimen, order: Order) {
   Window.scroll_into_view("news")
   @saved.change(it => it.send(seen, order)) catch refusal {
-    @news = match refusal {
+    news.tell(match refusal {
       NotAsSeen.has_left => "{seen.name()} is no longer on the shelf, and wasn't sent."
       NotAsSeen.has_changed => "{seen.name()} has changed in another tab, and wasn't sent."
-      SendRefusal.order_is_closed => "Order {order.number} is no longer open, so {seen.name()} wasn't sent."
-      SendRefusal.does_not_suit => "{seen.name()} no longer suits order {order.number}, and wasn't sent."
-    }
+      SendRefusal.order_is_closed =>
+        "Order {order.number} is no longer open, so {seen.name()} wasn't sent."
+      SendRefusal.does_not_suit =>
+        "{seen.name()} no longer suits order {order.number}, and wasn't sent."
+    })
 
     return
   }
 
-  @news = "{seen.name()} has filled order {order.number}, and earned you {order.reward()}."
+  news.tell("{seen.name()} has filled order {order.number}, and earned you {order.reward()}.")
 }
 
 pub fn start_over() {
   @saved.change(it => it = started_over(it))
   look_afresh(@welcome)
 }
-
-fn draw_seed() -> u32 { u32(Random.below(1 << 32)) }

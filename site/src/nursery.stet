@@ -3,6 +3,8 @@ import random
 import ./cells { Ring, from_sketch }
 import ./plant { Luck, Node, Plant, is_growing }
 
+pub fn draw_seed() -> u32 { u32(Random.below(1 << 32)) }
+
 pub fn draw_luck(seed: u32) -> Luck {
   claim every challenge in result.contest { 1 <= challenge.offset.abs() <= 2 }
 

@@ -2,6 +2,7 @@
 import browser
 import math { tau }
 import extra/gestures
+import ./choice
 import ./game
 import ./graphics
 import ./paint_plant { Sprites }
@@ -26,7 +27,7 @@ pub fn turn(eighths: Int) { @scene.turntable.send_on(F64(-eighths) * tau / 8.0) 
 
 // Chooses a bud and turns it to the front, even if it was chosen already.
 pub fn show_bud(index: Int) {
-  game.choose(index)
+  choice.pick(game.plant, index)
   @scene.face(game.chosen)
 }
 
