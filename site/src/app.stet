@@ -5,6 +5,8 @@ import ./album_page { AlbumPage, Scores }
 import ./bench { Bench }
 import ./board { Board }
 import ./bud_card { BudCard }
+import ./pressing
+import ./questions
 import ./tip_card { TipCard }
 import ./commands
 import ./game
@@ -19,19 +21,19 @@ claim before game.start_over() { dialog.confirm returned true }
 
 // So is a pinch that loses a color, and the yes has to be about the very plant that's pinched.
 claim before Garden.pinch(_, seen) {
-  game.agrees_to_pinch(seen) returned true
+  questions.agrees_to_pinch(seen) returned true
     and dialog.confirm("Pinch out {seen.name()}'s tip?") returned true
 }
 
 // So is sending, and the yes has to be about that very plant and that very order.
 claim before Garden.send(_, seen, order) {
-  game.agrees_to_send(seen, order) returned true
+  questions.agrees_to_send(seen, order) returned true
     and dialog.confirm("Send {seen.name()} for order {order.number}?") returned true
 }
 
 // Only a click or a tap on Cut cuts without first finding the button or the plant in sight.
 claim before Garden.cut_above(_, _) {
-  bench.is_in_sight returned true or bench.is_by_pointer returned true
+  pressing.is_in_sight returned true or pressing.is_by_pointer returned true
 }
 
 // Every one-press cut is made by the function that's proved to do no more than cut.

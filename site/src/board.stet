@@ -2,6 +2,7 @@
 import icons { Icon }
 import ./game
 import ./orders { Order, prize_price }
+import ./trading
 
 // An order's days are shown in red once it has this few.
 const few_days = 14
@@ -11,7 +12,7 @@ live book = game.garden.orders
 // The second click of a double click would buy another.
 fn buy(event: PointerEvent) {
   if event.click_count > 1 { return }
-  game.buy_prize()
+  trading.buy_prize()
   Window.scroll_into_view("bench")
 }
 
@@ -53,7 +54,7 @@ view Slip(order: Order) {
       for specimen in @suited {
         <button
           aria-label="Send {specimen.name()} for order {order.number}"
-          on.click={game.ask_to_send(specimen, order)}
+          on.click={trading.ask_to_send(specimen, order)}
         >
           {specimen.name()}
         </button>

@@ -1,7 +1,7 @@
 // The keyboard's shortcuts.
 import widgets/shortcuts { Command, Listener }
-import ./bench
 import ./game
+import ./pressing
 import ./stage
 
 pub type Verb = turn_left | turn_right | bud_above | bud_below | grow | cut
@@ -26,7 +26,6 @@ pub fn press(event: KeyEvent) {
     :bud_above => stage.show_bud(game.chosen + 1)
     :bud_below => stage.show_bud(game.chosen - 1)
     :grow => game.grow()
-    // A held key mustn't go on to cut the plant that it has just brought into view.
-    :cut => if not event.repeat { bench.cut_or_reveal(game.begin_press(event.time_stamp)) }
+    :cut => pressing.take_shortcut(event)
   }
 }

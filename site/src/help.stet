@@ -5,6 +5,7 @@ import widgets/shortcuts
 import ./commands
 import ./game
 import ./orders { days_open, prize_price }
+import ./questions
 import ./readiness { days_to_root }
 
 var is_open = false
@@ -12,13 +13,7 @@ var is_open = false
 action ask_to_start_over() {
   skip if running
 
-  detail = "Your plants, your album, your best streak and your rosettes will all be gone."
-  if await dialog.confirm(
-    "Start over?",
-    detail: detail,
-    accept: "Erase everything",
-    is_destructive: true,
-  ) {
+  if await questions.agrees_to_start_over() {
     game.start_over()
     @is_open = false
   }

@@ -78,6 +78,19 @@ test "choosing a bud ends the wait" {
   expect saved_garden(tab).shelf.map(it => (it.name(), it.plant.nodes.size)) == [("Pip", 2)]
 }
 
+test "choosing a bud doesn't free a click that began before the leaf opened" {
+  set_time_limit(2m)
+  tab = open_growing()
+  tab.hover("Cut above bud 2")
+  tab.pointer_down()
+  wait_for_leaf(tab, 8)
+  for _ in 0..2 { tab.press("down") }
+  expect tab.is_visible("Cut above bud 2")
+  wait(1s)
+  tab.pointer_up()
+  expect_nothing_cut(tab, 4, too_soon)
+}
+
 test "an opening that leaves the button's words alone lets a click go through" {
   set_time_limit(2m)
   tab = open_growing()

@@ -1,36 +1,22 @@
 // The shelf of cuttings, and of plants that are waiting for their turn on the bench.
 import icons { Icon }
-import widgets/dialog
 import ./game
 import ./garden { Specimen, shelf_size }
 import ./readiness { readiness_of }
 import ./thumbnail { Thumbnail }
-
-action ask_to_give_away(specimen: Specimen) {
-  skip if running
-
-  detail = "It goes to a good home, and you can't get it back."
-  if await dialog.confirm(
-    "Give {specimen.name()} away?",
-    detail: detail,
-    accept: "Give away",
-    is_destructive: true,
-  ) {
-    game.give_away(specimen)
-  }
-}
+import ./trading
 
 // The second click of a double click would only swap the two plants back. On a phone, the bench
 // has been scrolled out of sight by now.
 fn fetch(event: PointerEvent, id: Int) {
   if event.click_count > 1 { return }
-  game.bring_to_bench(id)
+  trading.bring_to_bench(id)
   Window.scroll_into_view("bench")
 }
 
 fn adopt(event: PointerEvent) {
   if event.click_count > 1 { return }
-  game.adopt()
+  trading.adopt()
   Window.scroll_into_view("bench")
 }
 
@@ -76,7 +62,7 @@ view Place(specimen: Specimen) {
     <button
       class="give"
       aria-label="Give {specimen.name()} away"
-      on.click={ask_to_give_away(specimen)}
+      on.click={trading.ask_to_give_away(specimen)}
     >
       <Icon name={icons.x}/>
     </button>
