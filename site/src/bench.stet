@@ -2,13 +2,13 @@
 import icons { Icon }
 import ./cutting
 import ./game
-import ./garden { Specimen }
 import ./growing
 import ./news
 import ./nursery
 import ./orders { list_numbers }
 import ./pressing
 import ./readiness { readiness_of }
+import ./specimen { Specimen }
 import ./stage { Stage }
 import ./tip_card { TipSlice }
 

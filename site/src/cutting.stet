@@ -2,10 +2,11 @@
 // cut, see pressing.stet.
 import ./choice
 import ./game
-import ./garden { Cut, CutRefusal, NotAsSeen, Specimen, cut_if_as_seen }
+import ./garden { Cut, CutRefusal, NotAsSeen, cut_if_as_seen }
 import ./growing
 import ./news
 import ./questions
+import ./specimen { Specimen }
 
 // It isn't saved, so a reload forgets it.
 var last_cut: Cut? = none

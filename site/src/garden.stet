@@ -7,44 +7,9 @@ import ./nursery
 import ./orders { Order, OrderBook, is_filled, is_fresh, lapses_on_time, prize_price }
 import ./plant { Luck, Node, Plant, green_cells, is_growing, savings_after }
 import ./readiness { is_ready, readiness_of }
+import ./specimen { Origin, Specimen, has_same_label, has_same_shape }
 
 pub const shelf_size = 16
-
-pub type Origin = nursery | cut_from(parent_id: Size) | bought
-Origin is Json
-
-// A plant and its label. A cutting stands in a jar of water until it has opened a leaf of its own.
-pub data Specimen { key id: Size, plant: Plant, origin: Origin, since_day: Int, is_potted: Bool }
-Specimen is Json
-
-pub fn Specimen.name(self) -> Text { nursery.name_for(@id) }
-
-// How far its roots have come. They're painted in four weekly steps.
-pub fn Specimen.share_rooted(self, day: Int) -> F64 {
-  spec age = day - @since_day
-  claim if @is_potted or age >= 28 { result == 1.0 } else if age < 7 { result == 0.0 }
-  claim every week in 1..4 {
-    if not @is_potted and 7 * week <= age < 7 * week + 7 { result == F64(week) / 4.0 }
-  }
-
-  if @is_potted { 1.0 } else { F64(((day - @since_day) / 7).clamp(0, 4)) / 4.0 }
-}
-
-spec fn has_same_label(was: Specimen, now: Specimen) -> Bool {
-  now.id == was.id and now.origin == was.origin and now.since_day == was.since_day
-}
-
-// Whether it's the same plant, and has been neither grown nor cut. Its sugar may have changed.
-fn has_same_shape(was: Specimen, now: Specimen) -> Bool {
-  now.id == was.id and now.plant.nodes == was.plant.nodes and now.plant.tip == was.plant.tip
-}
-
-// Whether it's the same plant with leaves added on top. Taking back a cut isn't that, since it also
-// puts a bud back to sleep.
-pub fn has_grown(was: Specimen, now: Specimen) -> Bool {
-  count = was.plant.nodes.size
-  now.id == was.id and now.plant.nodes.size > count and now.plant.nodes[..count] == was.plant.nodes
-}
 
 // The two pieces that a cut left. `number` is the garden's count of cuts, with this one.
 pub type Cut {

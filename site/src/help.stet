@@ -6,7 +6,7 @@ import ./commands
 import ./game
 import ./orders { days_open, prize_price }
 import ./questions
-import ./readiness { days_to_root }
+import ./specimen { days_to_root }
 
 var is_open = false
 

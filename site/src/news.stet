@@ -1,6 +1,7 @@
 // The line under the bench's buttons, which says what has just happened. Each move has its own
 // sentences, and only those that several share are here.
-import ./garden { NotAsSeen, Specimen }
+import ./garden { NotAsSeen }
+import ./specimen { Specimen }
 
 pub const no_room = "The shelf is full. Give a plant away to make room."
 

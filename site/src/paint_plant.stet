@@ -1,7 +1,6 @@
 // Paints a whole plant, from its stem and pictures of its leaves.
 import browser
 import ./cells { Cell }
-import ./garden { Specimen }
 import ./paint_room
 import ./geometry { Point, mix, on_curve, ramp }
 import ./graphics
@@ -11,6 +10,7 @@ import ./paint_stem { paint_stem }
 import ./pen { Pen, color_of, scratch_pen, stroke_line }
 import ./plant { Plant }
 import ./pose { Frond, Stance }
+import ./specimen { Specimen }
 
 // `resets` is how many there had been when it was painted, since the next one wipes it.
 data Sprite { blade: HTMLCanvasElement, shadow: HTMLCanvasElement, resets: Int }

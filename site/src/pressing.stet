@@ -7,9 +7,10 @@ import page
 import ./choice
 import ./cutting
 import ./game
-import ./garden { Garden, has_grown }
+import ./garden { Garden }
 import ./growing
 import ./news
+import ./specimen { has_grown }
 
 const milliseconds_to_notice = 500.0
 

@@ -1,10 +1,10 @@
 // The four questions that the page asks before something is lost for good.
 import widgets/dialog
 import ./game
-import ./garden { Specimen }
 import ./growing
 import ./news
 import ./orders { Order }
+import ./specimen { Specimen }
 
 // A bud that lacks one color is all of the other.
 pub fn agrees_to_pinch(seen: Specimen) -> Bool {

@@ -1,9 +1,7 @@
 // Whether a collector would take a plant, and if not, why.
 import ./cells { is_mixed }
-import ./garden { Specimen }
 import ./plant { green_cells }
-
-pub const days_to_root = 28
+import ./specimen { Specimen, days_to_root }
 
 pub type Readiness =
   | not_a_cutting

@@ -1,8 +1,9 @@
 // Plants, gardens and luck for the tests to share.
 import json
 import ./cells { Challenge }
-import ./garden { Garden, Specimen, with_day_and_shelf }
+import ./garden { Garden, with_day_and_shelf }
 import ./plant { Luck, Node, Plant }
+import ./specimen { Specimen }
 
 pub const all_green = "################################"
 pub const all_white = "................................"

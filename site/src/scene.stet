@@ -1,10 +1,10 @@
 // All that the stage shows in one frame. The garden changes at once, and the scene catches up.
 import math
 import ./camera { Camera }
-import ./garden { Specimen }
 import ./geometry { Point, approach }
 import ./plant { Plant, leaf_cost }
 import ./pose { Stance }
+import ./specimen { Specimen }
 import ./turntable { Turntable }
 
 const seconds_to_unfurl = 1.5

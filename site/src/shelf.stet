@@ -1,8 +1,9 @@
 // The shelf of cuttings, and of plants that are waiting for their turn on the bench.
 import icons { Icon }
 import ./game
-import ./garden { Specimen, shelf_size }
+import ./garden { shelf_size }
 import ./readiness { readiness_of }
+import ./specimen { Specimen }
 import ./thumbnail { Thumbnail }
 import ./trading
 

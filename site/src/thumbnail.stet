@@ -2,12 +2,12 @@
 import browser
 import json
 import ./game
-import ./garden { Specimen }
 import ./graphics
 import ./paint_plant { Sprites, paint_specimen }
 import ./paint_room { vessel_depth }
 import ./pen { fresh_pen }
 import ./pose { Stance }
+import ./specimen { Specimen }
 
 // The picture is this wide, in the plant's own units.
 const span = 550.0

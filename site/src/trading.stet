@@ -1,10 +1,11 @@
 // Bringing a plant to the bench or parting with one, and what the page says of that.
 import ./game
-import ./garden { NotAsSeen, SendRefusal, Specimen }
+import ./garden { NotAsSeen, SendRefusal }
 import ./news
 import ./nursery
 import ./orders { Order, prize_price }
 import ./questions
+import ./specimen { Specimen }
 
 pub fn bring_to_bench(id: Int) {
   resting = game.garden.bench.name()
