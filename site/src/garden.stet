@@ -9,33 +9,17 @@ import ./plant { Luck, Node, Plant, green_cells, is_growing, savings_after }
 import ./readiness { is_ready, readiness_of }
 import ./specimen { Origin, Specimen, has_same_label, has_same_shape }
 
-pub const shelf_size = 16
+part garden_cuts, garden_saves, garden_proofs
 
-// The two pieces that a cut left. `number` is the garden's count of cuts, with this one.
-pub type Cut {
-  garden_id: Int,
-  number: Int,
-  pub readonly stump: Specimen,
-  pub readonly cutting: Specimen,
-}
-  claim @stump.plant.nodes.size + @cutting.plant.nodes.size <= 8
+pub const shelf_size = 16
 
 // A move that's given the plant that the player saw fails with this, if that's out of date. Its
 // other reasons to refuse have a type of their own.
 pub type NotAsSeen = has_left | has_changed
 
-pub type CutRefusal = no_sleeping_bud | shelf_is_full | would_lose_color
 pub type SendRefusal = order_is_closed | does_not_suit
 pub type AdoptRefusal = shelf_is_full
 pub type BuyRefusal = too_few_rosettes | shelf_is_full
-
-pub type TakeBackRefusal =
-  | was_started_over
-  | was_cut_since
-  | plant_has_left
-  | plant_has_changed
-  | cutting_has_left
-  | cutting_has_grown
 
 pub type Garden {
   pub readonly bench: Specimen,
@@ -112,31 +96,6 @@ pub type Garden {
       }
     }
   }
-
-pub Garden is Json {
-  is_saved = true
-  version = 2
-
-  fn upgrade(take was: GardenV1) -> Garden {
-    claim result.bench == was.bench and result.shelf == was.shelf and result.album == was.album
-    claim result.day == was.day and is_fresh(result.orders, was.day)
-
-    GardenV1 { bench, shelf, album, day, next_id } = take was
-    Garden { bench, shelf, album, orders: OrderBook(day), day, next_id }
-  }
-}
-
-// A garden as it was saved before there were orders.
-type GardenV1 { bench: Specimen, shelf: List<Specimen>, album: Album, day: Int, next_id: Size }
-  claim @shelf.size <= shelf_size
-  claim @bench.id < @next_id
-  claim every other in @shelf { other.id < @next_id and other.id != @bench.id }
-  // allow(slow-guard): The shelf holds at most 16 plants.
-  claim every later in 0..@shelf.size {
-    every earlier in 0..later { @shelf[earlier].id != @shelf[later].id }
-  }
-
-pub GardenV1 is Json
 
 spec fn only_lost_a_color(was: Plant, now: Plant) -> Bool {
   now.nodes.size == was.nodes.size and any cell in was.tip { not now.tip.has(cell) }
@@ -255,218 +214,6 @@ pub fn pass_day_if_as_seen(
   (opened, were_open.filter(order => not garden.orders.open.has(order)))
 }
 
-// Why the bench's plant can't be cut above this bud, or none if it can.
-fn Garden.refusal_to_cut(self, index: Int) -> CutRefusal? {
-  if not @bench.plant.has_sleeping_bud(index) { return :no_sleeping_bud }
-  if @is_shelf_full() and index < @bench.plant.nodes.size - 1 { return :shelf_is_full }
-  if @bench.plant.would_lose_color(index) { return :would_lose_color }
-  none
-}
-
-// The cutting that a cut above this bud would give, if there's room for it.
-pub fn Garden.cutting_above(self, index: Int) -> Specimen? {
-  claim (result is not none)
-    == (@bench.plant.has_sleeping_bud(index) and index < @bench.plant.nodes.size - 1)
-
-  if not @bench.plant.has_sleeping_bud(index) { return none }
-  var trial = copy @bench.plant
-  @in_jar(try trial.cut_above(index))
-}
-
-fn Garden.in_jar(self, take plant: Plant) -> Specimen {
-  Specimen { id: @next_id, plant, origin: :cut_from(@bench.id), since_day: @day, is_potted: false }
-}
-
-// Cuts the bench's plant, and returns the cutting, which goes at the front of the shelf.
-pub fn Garden.cut_above(edit self, index: Int) -> Specimen? {
-  // A cut is refused only if there's no bud to wake, if there's no room for the leaves above it,
-  // or if it's a pinch and the tip has a color that the bud lacks.
-  spec before = old @bench.plant
-  spec count = before.nodes.size
-  spec has_bud = 0 <= index < count and not before.nodes[index].is_awake
-  spec is_costly = has_bud
-    and index == count - 1
-    and any cell in before.tip { not before.nodes[index].stem[12..20].has(cell) }
-  claim succeeds == (has_bud and not is_costly and (index == count - 1 or old @shelf.size < 16))
-  claim (fails :would_lose_color) == is_costly
-  claim if fails { identical(self, old self) }
-
-  // The new tip has exactly the cells at the bud's place on the stem, four of each and in order.
-  // It's read from 12 cells further round, where the next leaf will be.
-  claim if succeeds {
-    every place in 0..32 {
-      @bench.plant.tip[place] == before.nodes[index].stem[12 + (place + 12) % 32 / 4]
-    }
-  }
-
-  claim if succeeds {
-    every cell: cells.Cell {
-      @bench.plant.tip.has(cell) == before.nodes[index].stem[12..20].has(cell)
-    }
-  }
-
-  // That bud wakes, and no other.
-  claim if succeeds {
-    @bench.plant.nodes == before.nodes[..index] + [Node { ..before.nodes[index], is_awake: true }]
-  }
-
-  // The plant keeps its sugar, its label and its pot.
-  claim @bench.plant.sugar == before.sugar
-  claim has_same_label(old @bench, @bench) and @bench.is_potted == old @bench.is_potted
-
-  // The leaves below the cut stay on the bench as they were.
-  claim if succeeds {
-    @bench.plant.leaves() == (old @bench.plant.leaves())[..index + 1]
-  }
-
-  // The leaves above the cut are on the shelf, and no other plant there has been touched.
-  claim if succeeds {
-    match result {
-      some(cutting) => @shelf == [cutting] + old @shelf
-        and cutting.plant.nodes == old @bench.plant.nodes[index + 1..]
-      none => @shelf == old @shelf and @bench.plant.nodes.size == old @bench.plant.nodes.size
-    }
-  }
-
-  // A cutting carries off the old tip, and starts in a jar with no sugar.
-  claim if succeeds and result is some(cutting) {
-    cutting.plant.tip == before.tip
-      and cutting.plant.sugar == 0
-      and not cutting.is_potted
-      and cutting.origin == :cut_from(@bench.id)
-      and cutting.since_day == @day
-  }
-
-  // It's the very cutting that was foretold.
-  claim if succeeds { result == old @cutting_above(index) }
-
-  // It makes the cut before it final.
-  claim if succeeds { @cut_count == old @cut_count + 1 }
-
-  if @refusal_to_cut(index) is some(refusal) { fail refusal }
-  @cut_count += 1
-  plant = try @bench.plant.cut_above(index)
-  cutting = @in_jar(plant)
-  @next_id += 1
-  @shelf.insert(0, cutting)
-  cutting
-}
-
-// Pinches out the tip, whatever colors that loses, if the plant is just as the player saw it.
-pub fn Garden.pinch(edit self, seen: Specimen) {
-  spec nodes = seen.plant.nodes
-  spec top = nodes[nodes.size - 1]
-  claim succeeds == (old @bench == seen and not top.is_awake)
-  claim if fails { identical(self, old self) }
-
-  // As in any cut, that bud alone wakes, and the new tip has exactly its cells.
-  claim if succeeds {
-    @bench.plant.nodes == nodes[..nodes.size - 1] + [Node { ..top, is_awake: true }]
-      and every place in 0..32 {
-        @bench.plant.tip[place] == top.stem[12 + (place + 12) % 32 / 4]
-      }
-  }
-
-  // The plant keeps its sugar, its label and its pot, and there's no cutting.
-  claim @bench.plant.sugar == old @bench.plant.sugar and @shelf == old @shelf
-  claim has_same_label(old @bench, @bench) and @bench.is_potted == old @bench.is_potted
-
-  // It makes the cut before it final.
-  claim if succeeds { @cut_count == old @cut_count + 1 }
-
-  @check_on_bench(seen)
-  index = seen.plant.nodes.size - 1
-  if not @bench.plant.has_sleeping_bud(index) { fail CutRefusal.no_sleeping_bud }
-  @cut_count += 1
-  _ = @bench.plant.cut_above(index)
-}
-
-// The garden just as `cut_above` leaves it. Only the claim below calls this.
-fn after_cut(take garden: Garden, index: Int) -> Garden {
-  _ = garden.cut_above(index) catch _ { none }
-  garden
-}
-
-// Cuts the bench's plant, if it's just as the player saw it. If that gives a cutting, it returns
-// what's needed to take the cut back.
-pub fn cut_if_as_seen(edit garden: Garden, seen: Specimen, index: Int) -> Cut? {
-  spec is_as_seen = old garden.bench == seen
-  claim (fails NotAsSeen(_)) == not is_as_seen
-  claim if fails { identical(garden, old garden) }
-
-  // It makes that cut and changes nothing else, and it's refused just when the cut is.
-  claim if is_as_seen { identical(garden, after_cut(old garden, index)) }
-  claim succeeds == (is_as_seen and old garden.refusal_to_cut(index) is none)
-  claim if is_as_seen and fails CutRefusal(refusal) { old garden.refusal_to_cut(index) == refusal }
-
-  claim if succeeds {
-    (result is none) == (index == old garden.bench.plant.nodes.size - 1)
-  }
-
-  claim if succeeds and result is some(cut) {
-    cut.garden_id == garden.id
-      and cut.number == garden.cut_count
-      and cut.stump == garden.bench
-      and cut.cutting == garden.shelf[0]
-  }
-
-  garden.check_on_bench(seen)
-  cutting = try garden.cut_above(index)
-  Cut { garden_id: garden.id, number: garden.cut_count, stump: garden.bench, cutting }
-}
-
-// A cut is offered back even if its cutting has gone or grown, so that the player can be told.
-pub fn Garden.offers_back(self, cut: Cut) -> Bool {
-  claim result
-    == (@id == cut.garden_id
-      and @cut_count == cut.number
-      and @bench.id == cut.stump.id
-      and @bench.plant.nodes == cut.stump.plant.nodes
-      and @bench.plant.tip == cut.stump.plant.tip)
-
-  @id == cut.garden_id and @cut_count == cut.number and has_same_shape(cut.stump, @bench)
-}
-
-// Puts the cutting back on the bench's plant, if both are still as the last cut left them.
-pub fn Garden.take_back(edit self, cut: Cut) {
-  spec has_cutting = any other in old @shelf {
-    other.id == cut.cutting.id
-      and other.plant.nodes == cut.cutting.plant.nodes
-      and other.plant.tip == cut.cutting.plant.tip
-  }
-
-  claim succeeds == (old @offers_back(cut) and has_cutting)
-  claim if fails { identical(self, old self) }
-
-  // No cut is taken back in any garden but its own, and that's the reason that's given.
-  claim if old @id != cut.garden_id { fails :was_started_over }
-
-  // It takes exactly the cutting from the shelf, and can't be done twice.
-  claim if succeeds {
-    @shelf == (old @shelf).filter(other => other.id != cut.cutting.id) and not @offers_back(cut)
-  }
-
-  // No leaf is lost or copied. The plant gains just those of the one that leaves the shelf.
-  claim if succeeds {
-    every other in old @shelf {
-      @shelf.has(other) or @bench.plant.leaves() == old @bench.plant.leaves() + other.plant.leaves()
-    }
-  }
-
-  // The plant keeps the sugar that it has now, its label and its pot.
-  claim @bench.plant.sugar == old @bench.plant.sugar
-  claim has_same_label(old @bench, @bench) and @bench.is_potted == old @bench.is_potted
-
-  if @id != cut.garden_id or @cut_count < cut.number { fail TakeBackRefusal.was_started_over }
-  if @cut_count > cut.number { fail TakeBackRefusal.was_cut_since }
-  if @bench.id != cut.stump.id { fail TakeBackRefusal.plant_has_left }
-  if not has_same_shape(cut.stump, @bench) { fail TakeBackRefusal.plant_has_changed }
-  index = @shelf.find_where(other => other.id == cut.cutting.id)
-    else fail TakeBackRefusal.cutting_has_left
-  if not has_same_shape(cut.cutting, @shelf[index]) { fail TakeBackRefusal.cutting_has_grown }
-  @bench.plant.rejoin(@shelf.remove(index).plant)
-}
-
 // A plant from the shelf changes places with the one on the bench.
 pub fn Garden.bring_to_bench(edit self, id: Int) {
   claim is_permutation(@shelf + [@bench], old @shelf + [old @bench])
@@ -551,42 +298,4 @@ fn Garden.receive(edit self, take plant: Plant, origin: Origin) {
   arrival = Specimen { id: @next_id, plant, origin, since_day: @day, is_potted: true }
   @next_id += 1
   @shelf.insert(0, replace(edit @bench, arrival))
-}
-
-// The game can't be lost. From any garden, and whatever the nursery sends, these moves are accepted
-// and leave a plant that's growing, with both colors in its tip. The page never calls this. It's
-// here to prove that a player could.
-fn find_way_out(edit garden: Garden, seed: u32) {
-  claim succeeds
-  claim is_growing(garden.bench.plant)
-  claim garden.bench.plant.tip.has(:green) and garden.bench.plant.tip.has(:white)
-
-  // The shelf needs room for the plant that's on the bench, and for a cutting.
-  if garden.shelf.size == 16 { garden.give_away(copy garden.shelf[0]) }
-  if garden.shelf.size == 15 { garden.give_away(copy garden.shelf[0]) }
-  garden.adopt(nursery.young_plant(seed))
-  _ = garden.cut_above(0)
-}
-
-// A cut that's taken back at once is never refused, and leaves the plants exactly as they were.
-// Like the next function, this is here only to be proved.
-fn take_back_at_once(edit garden: Garden, index: Int) {
-  require garden.cutting_above(index) is not none and garden.shelf.size < 16
-  claim succeeds
-  claim identical(garden.bench, old garden.bench) and identical(garden.shelf, old garden.shelf)
-
-  if cut_if_as_seen(edit garden, copy garden.bench, index) is some(cut) { garden.take_back(cut) }
-}
-
-// Whatever has become of the garden by the time that a cut is taken back, the plant gets the stem,
-// leaves, buds and tip that it had just before the cut.
-fn take_back_later(edit garden: Garden, index: Int, edit later: Garden) {
-  spec before = old garden.bench
-  claim if succeeds and index < before.plant.nodes.size - 1 {
-    later.bench.id == before.id
-      and later.bench.plant.nodes == before.plant.nodes
-      and later.bench.plant.tip == before.plant.tip
-  }
-
-  if cut_if_as_seen(edit garden, copy garden.bench, index) is some(cut) { later.take_back(cut) }
 }

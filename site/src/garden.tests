@@ -146,6 +146,14 @@ test "a garden that was saved before it had an id or counted its cuts is read, a
   expect garden.bench == whole.bench
 }
 
+test "a lower count of cuts tells of a starting over by a build that has no ids" {
+  var garden = Garden(nursery.first_plant())
+  cut = cut_at(edit garden, 2)
+  var anew = Garden(nursery.first_plant())
+  expect anew.id == garden.id and not anew.offers_back(cut)
+  expect anew.take_back(cut) fails :was_started_over
+}
+
 type Move = grow(u32) | cut(u8) | pinch | fetch(u8) | adopt(u32)
 
 fn make_move(edit garden: Garden, move: Move) -> Cut? {
