@@ -1,9 +1,8 @@
-import json
 import test_tabs { BrowserTab, css, wait }
 import ./album { Album }
 import ./garden { Garden, with_album }
 import ./samples { all_green, calm, plant_of, three_halves }
-import ./visits { open_with }
+import ./visits { open_with, save_elsewhere }
 
 with test_tabs
 
@@ -79,7 +78,7 @@ test "a half-moon is celebrated, and no other leaf is" {
     is_half_moon = tab.has_text(css(".news"), "half-moon")
     expect tab.is_visible("A perfect half-moon!") == is_half_moon
     if is_half_moon { return }
-    tab.store(:local, "garden", json.encode(grown(0)))
+    save_elsewhere(tab, grown(0))
   }
 
   panic("no half-moon opened")

@@ -1,10 +1,9 @@
-import json
 import test_tabs { css, wait }
 import ./garden { Garden, with_rosettes }
 import ./samples {
   all_green, full_shelf, garden_of, half_moon, plant_of, splash, three_halves, waited_until,
 }
-import ./visits { is_all_in_view, open_with, saved_garden }
+import ./visits { is_all_in_view, open_with, save_elsewhere, saved_garden }
 
 with test_tabs
 
@@ -20,7 +19,7 @@ fn garden_with(rosettes: Int, shelf_count: Int) -> Garden {
 test "with 4 rosettes, buying is refused, even in a tab that missed another's spending" {
   poor = garden_with(4, 0)
   tab = open_with(garden_with(each(4, 9), 0))
-  tab.store(:local, "garden", json.encode(poor), is_heard: false)
+  save_elsewhere(tab, poor, is_heard: false)
   tab.click(buy)
   expect tab.texts(css(".news")) == ["A prize plant costs 5 rosettes, and you have 4."]
   expect saved_garden(tab) == poor

@@ -85,7 +85,7 @@ test "a new leaf is chosen, unless a bud was picked while it grew" {
   expect saved_garden(tab).shelf.is_empty()
 }
 
-test "picking the same bud again while a leaf grows also keeps it chosen" {
+test "picking the chosen bud again while a leaf grows keeps it chosen" {
   tab = open_with(Garden(plant))
   click_node(tab, plant, 0)
   tab.click("Grow a leaf")

@@ -3,28 +3,22 @@ import json
 import test_tabs { BrowserTab, css, open_blank_tab, open_tab, wait }
 import ./cells { from_sketch }
 import ./garden { Garden }
-import ./samples {
-  all_white, calm, garden_of, green_bud, half_moon, plant_of, potted, three_halves, waited_until,
-}
-import ./visits { open_with, orders_shown, question, saved_garden }
+import ./meanwhile { Move, after, play_elsewhere }
+import ./samples { all_white, garden_of, green_bud, half_moon, plant_of, potted, three_halves }
+import ./visits { open_with, orders_shown, question, save_elsewhere, saved_garden }
 
 with test_tabs
 
-// Alba is on the bench, and her twin Pip is on the shelf.
 const pip = potted(1, [half_moon, half_moon, half_moon])
-const twins = garden_of(1, [pip], alba: three_halves)
 
-fn save_unheard(tab: BrowserTab, garden: Garden) {
-  tab.store(:local, "garden", json.encode(garden), is_heard: false)
-}
+// Alba is on the bench, and her twin Pip is on the shelf.
+fn open_twins() -> BrowserTab { open_with(garden_of(1, [pip], alba: three_halves)) }
 
 test "C doesn't cut a plant that another tab put on the bench, until the page has shown it" {
   set_time_limit(2m)
-  var garden = twins
-  tab = open_with(garden)
+  tab = open_twins()
   tab.click("Bud 2")
-  garden.bring_to_bench(1)
-  save_unheard(tab, garden)
+  garden = play_elsewhere(tab, [:fetch("Pip")], is_heard: false)
   tab.press("c")
   expect saved_garden(tab) == garden
   expect tab.texts(css(".bench h2, .news"))
@@ -38,10 +32,8 @@ test "C doesn't cut a plant that another tab put on the bench, until the page ha
 
 test "G passes no day for a plant that another tab put on the bench, and no order lapses" {
   set_time_limit(2m)
-  var garden = garden_of(90, [each(potted(1, [all_white]), pip)], alba: three_halves)
-  tab = open_with(garden)
-  garden.bring_to_bench(1)
-  save_unheard(tab, garden)
+  tab = open_with(garden_of(90, [each(potted(1, [all_white]), pip)], alba: three_halves))
+  garden = play_elsewhere(tab, [:fetch("Pip")], is_heard: false)
   tab.press("g")
   wait(2s)
   expect saved_garden(tab) == garden
@@ -50,36 +42,28 @@ test "G passes no day for a plant that another tab put on the bench, and no orde
     == ["Pip", "Another tab has put Pip on the bench, so nothing grew."]
 }
 
-// Each way in which another tab can change the plant on the bench.
-type Meanwhile = save_sugar | grow_a_leaf | cut | pinch | fetch_a_twin | adopt
-
-fn after(meanwhile: Meanwhile, take garden: Garden) -> Garden {
-  match meanwhile {
-    :save_sugar => _ = garden.pass_day(calm())
-    :grow_a_leaf => garden = waited_until(8, garden)
-    :cut => _ = garden.cut_above(1)
-    :pinch => _ = garden.cut_above(2)
-    :fetch_a_twin => garden.bring_to_bench(1)
-    :adopt => garden.adopt(plant_of([all_white]))
-  }
-
-  garden
-}
-
 type Attempt = cut | first_day | later_day
 
 test "whatever another tab did to the bench, cutting or growing only shows that and says so" {
   set_time_limit(5m)
-  (meanwhile, attempt) = (each(Meanwhile.all), each(Attempt.all))
-  tab = open_with(twins)
+  move = each<Move>(
+    :save_sugar,
+    :grow_a_leaf,
+    :cut(2),
+    :pinch,
+    :fetch("Pip"),
+    :adopt(plant_of([all_white])),
+  )
+
+  attempt = each(Attempt.all)
+  tab = open_twins()
   if attempt == :later_day {
     tab.press("g")
     wait(400ms)
     expect saved_garden(tab).day == 3
   }
 
-  changed = after(meanwhile, saved_garden(tab))
-  save_unheard(tab, changed)
+  changed = play_elsewhere(tab, [move], is_heard: false)
   if attempt == :cut { tab.click("Cut above bud 2") } else { tab.press("g") }
   wait(500ms)
   expect saved_garden(tab) == changed
@@ -95,15 +79,12 @@ test "whatever another tab did to the bench, cutting or growing only shows that 
   expect tab.texts(css(".news")) == ["{reason}, so {outcome}."]
 }
 
-test "so does a press that the plant on show would have refused" {
+test "a press that the plant on show would have refused still tells of a missed swap" {
   set_time_limit(2m)
   (key, outcome) = each(("c", "nothing was cut"), ("g", "nothing grew"))
-  var garden = garden_of(1, [pip], alba: plant_of([all_white]))
-  _ = garden.cut_above(0)
-  tab = open_with(garden)
+  tab = open_with(after([:pinch], garden_of(1, [pip], alba: plant_of([all_white]))))
   expect tab.is_disabled("Grow a leaf") and tab.is_disabled("Bud 1 has woken")
-  garden.bring_to_bench(1)
-  save_unheard(tab, garden)
+  garden = play_elsewhere(tab, [:fetch("Pip")], is_heard: false)
   tab.press(key)
   wait(500ms)
   expect saved_garden(tab) == garden
@@ -114,24 +95,19 @@ test "so does a press that the plant on show would have refused" {
 test "a missed move that left the bench alone refuses neither a cut nor a day" {
   set_time_limit(2m)
   key = each("c", "g")
-  var garden = twins
-  tab = open_with(garden)
-  garden.give_away(copy garden.shelf[0])
-  save_unheard(tab, garden)
+  tab = open_twins()
+  garden = play_elsewhere(tab, [:give_away("Pip")], is_heard: false)
   tab.press(key)
   wait(200ms)
-  if key == "c" { _ = garden.cut_above(1) } else { _ = garden.pass_day(calm()) }
-  expect saved_garden(tab) == garden
+  expect saved_garden(tab) == after([if key == "c" { :cut(2) } else { :save_sugar }], garden)
 }
 
 // Bud 2 is the top one, and a pinch there would lose the white. Another tab gives Pip away.
 fn open_at_costly_pinch(is_heard: Bool) -> BrowserTab {
-  var garden = garden_of(1, [pip], alba: plant_of([half_moon, green_bud]))
-  tab = open_with(garden)
+  tab = open_with(garden_of(1, [pip], alba: plant_of([half_moon, green_bud])))
   tab.click("Bud 2")
   expect tab.is_visible("Pinch above bud 2")
-  garden.give_away(pip)
-  tab.store(:local, "garden", json.encode(garden), is_heard: is_heard)
+  _ = play_elsewhere(tab, [:give_away("Pip")], is_heard: is_heard)
   tab
 }
 
@@ -181,7 +157,7 @@ test "a tab that missed a starting over doesn't take back the same cut in the ne
   other.click("Cut above bud 3")
   garden = saved_garden(other)
   expect garden.bench.plant.nodes.size == 3 and garden.shelf.map(it => it.name()) == ["Pip"]
-  save_unheard(tab, garden)
+  save_elsewhere(tab, garden, is_heard: false)
   tab.click("Take back the cut")
   expect saved_garden(tab) == garden and not tab.is_visible("Take back the cut")
   expect tab.texts(css(".news"))
@@ -190,7 +166,7 @@ test "a tab that missed a starting over doesn't take back the same cut in the ne
   expect saved_garden(other).shelf.is_empty()
 }
 
-test "nor is a cut taken back in the garden that begins once the browser's storage is cleared" {
+test "no cut is taken back in the garden that begins once the browser's storage is cleared" {
   set_time_limit(3m)
   tab = open_tab("/")
   tab.set_frame_rate(4)
@@ -204,7 +180,7 @@ test "nor is a cut taken back in the garden that begins once the browser's stora
   late.store(:local, "garden", none)
   for button in ["Cut above bud 3", "Bud 2", "Cut above bud 2"] { late.click(button) }
   garden = saved_garden(late)
-  save_unheard(early, garden)
+  save_elsewhere(early, garden, is_heard: false)
   early.click("Take back the cut")
   expect saved_garden(early) == garden
 }

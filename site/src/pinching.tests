@@ -1,9 +1,8 @@
-import json
-import test_tabs { BrowserTab, css, open_tab, role, wait }
+import test_tabs { BrowserTab, css, open_tab, wait }
 import ./cells { count_white, from_sketch }
 import ./garden { Garden }
-import ./nursery
-import ./samples { all_green, all_white, calm, green_bud, half_moon, plant_of, white_bud }
+import ./meanwhile { Move, play_elsewhere }
+import ./samples { all_green, all_white, green_bud, half_moon, plant_of, three_halves, white_bud }
 import ./visits { open_with, question, saved_garden }
 
 with test_tabs
@@ -33,7 +32,7 @@ test "a pinch that would lose the white asks first, and waits for a yes" {
   expect tab.texts(css(".news")) == ["The old tip is pinched out, and bud 2 wakes in its place."]
 }
 
-test "a pinch that would lose the green asks too" {
+test "a pinch that would lose the green asks first" {
   tab = open_at_bud_2(Garden(plant_of([half_moon, white_bud])))
   tab.press("c")
   expect question(tab)
@@ -58,7 +57,7 @@ test "a pinch that loses no color, and a cut that gives a cutting, take one pres
   expect garden.shelf.map(it => (it.name(), count_white(it.plant.tip))) == shelf
 }
 
-test "asking stops the growing, and a no leaves the sugar that was saved" {
+test "asking about a pinch stops the growing, and a no leaves the sugar that was saved" {
   set_time_limit(2m)
   tab = open_at_bud_2(at_risk)
   tab.press("g")
@@ -75,7 +74,7 @@ test "asking stops the growing, and a no leaves the sugar that was saved" {
   expect tab.texts(css(".news")) == ["Alba has stopped growing, and keeps the sugar that it saved."]
 }
 
-test "a yes cuts nothing once another tab has grown a leaf on the plant" {
+test "a yes pinches nothing once another tab has grown a leaf on the plant" {
   set_time_limit(2m)
   tab = open_at_bud_2(at_risk)
   other = open_tab("/")
@@ -89,51 +88,32 @@ test "a yes cuts nothing once another tab has grown a leaf on the plant" {
   expect tab.texts(css(".news")) == ["Alba has changed in another tab, and wasn't pinched."]
 }
 
-// What another tab can do while the question is open, and what a yes then says.
-table Meanwhile | news: Str {
-  save_sugar    | "Alba has changed in another tab, and wasn't pinched."
-  cut_lower     | "Alba has changed in another tab, and wasn't pinched."
-  pinch_too     | "Alba has changed in another tab, and wasn't pinched."
-  start_over    | "Alba has changed in another tab, and wasn't pinched."
-  adopt_a_twin  | "Alba is no longer on the bench, and wasn't pinched."
-  swap_and_back | "The old tip is pinched out, and bud 2 wakes in its place."
-}
-
-fn after(meanwhile: Meanwhile, take garden: Garden) -> Garden {
-  match meanwhile {
-    :save_sugar => _ = garden.pass_day(calm())
-    :cut_lower => _ = garden.cut_above(0)
-    :pinch_too => garden.pinch(copy garden.bench)
-    :start_over => garden = Garden(nursery.first_plant())
-    :adopt_a_twin => garden.adopt(copy garden.bench.plant)
-    :swap_and_back => {
-      garden.adopt(plant_of([all_green]))
-      garden.bring_to_bench(0)
-    }
-  }
-
-  garden
-}
-
 test "a yes pinches only the plant that was seen, even in a tab that missed the other's move" {
   set_time_limit(2m)
-  meanwhile = each(Meanwhile.all)
-  var expected = after(meanwhile, at_risk)
+  has_changed = "Alba has changed in another tab, and wasn't pinched."
+  pinched = "The old tip is pinched out, and bud 2 wakes in its place."
+  (moves, news) = each<(List<Move>, Str)>(
+    ([:save_sugar], has_changed),
+    ([:cut(1)], has_changed),
+    ([:pinch], has_changed),
+    ([:start_over], has_changed),
+    ([:adopt_a_twin], "Alba is no longer on the bench, and wasn't pinched."),
+    ([:adopt(plant_of([all_green])), :fetch("Alba")], pinched),
+  )
+
   tab = open_at_bud_2(at_risk)
   tab.press("c")
-  tab.store(:local, "garden", json.encode(expected), is_heard: each(true, false))
+  var expected = play_elsewhere(tab, moves, is_heard: each(true, false))
   tab.click("Pinch out")
   wait(100ms)
-  if meanwhile == :swap_and_back { expected.pinch(at_risk.bench) }
+  if news == pinched { expected.pinch(at_risk.bench) }
   expect saved_garden(tab) == expected
-  expect tab.texts(css(".news")) == [meanwhile.news]
+  expect tab.texts(css(".news")) == [news]
 }
 
 test "a cut that another tab has turned into a costly pinch asks only once that plant is shown" {
-  var changed = Garden(plant_of([half_moon, half_moon, half_moon]))
-  tab = open_at_bud_2(changed)
-  changed.adopt(plant_of([half_moon, white_bud]))
-  tab.store(:local, "garden", json.encode(changed), is_heard: false)
+  tab = open_at_bud_2(Garden(three_halves))
+  changed = play_elsewhere(tab, [:adopt(plant_of([half_moon, white_bud]))], is_heard: false)
   tab.press("c")
   expect question(tab).is_empty() and saved_garden(tab) == changed
   tab.click("Bud 2")

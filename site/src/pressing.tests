@@ -1,12 +1,13 @@
 // The Cut button's words can change under a press, which has to keep to those that it began with.
-import json
 import test_tabs { BrowserTab, becomes_true, css, open_tab, wait }
-import ./garden { Garden, started_over }
-import ./samples { half_moon, plant_of, waited_until }
+import ./garden { Garden }
+import ./meanwhile { Move, play_elsewhere }
+import ./samples { half_moon, plant_of }
 import ./visits { open_with, saved_garden }
 
 with test_tabs
 
+const cut_made = "Bud 2 wakes as the new tip. The cutting, Pip, is on your shelf."
 const too_soon = "A leaf has just opened, so nothing was cut."
 const changed_under = "The plant or the bud changed during that press, so nothing was cut."
 const uncut = Garden(plant_of([half_moon, half_moon, half_moon]))
@@ -43,7 +44,7 @@ test "a click that a leaf opens under cuts nothing, however long it's held" {
   expect_nothing_cut(tab, 5, too_soon)
 }
 
-test "nor does a click or a C that begins just after the opening" {
+test "a click or a C that begins just after a leaf opens cuts nothing" {
   set_time_limit(2m)
   tab = first_visit_growing_at_bud_2()
   wait_for_leaf(tab, 5)
@@ -59,7 +60,7 @@ fn open_growing() -> BrowserTab {
   tab
 }
 
-test "a C that comes a second after the opening pinches above the new bud" {
+test "a C that comes a second after a leaf opens pinches above the new bud" {
   set_time_limit(2m)
   tab = open_growing()
   wait_for_leaf(tab, 8)
@@ -68,7 +69,7 @@ test "a C that comes a second after the opening pinches above the new bud" {
   expect tab.texts(css(".news")) == ["The old tip is pinched out, and bud 4 wakes in its place."]
 }
 
-test "choosing a bud ends the wait" {
+test "choosing a bud ends the wait after a leaf opens" {
   set_time_limit(2m)
   tab = open_growing()
   wait_for_leaf(tab, 8)
@@ -91,7 +92,7 @@ test "choosing a bud doesn't free a click that began before the leaf opened" {
   expect_nothing_cut(tab, 4, too_soon)
 }
 
-test "an opening that leaves the button's words alone lets a click go through" {
+test "a leaf whose opening doesn't change the button's words lets a click go through" {
   set_time_limit(2m)
   tab = open_growing()
   tab.click("Bud 1")
@@ -131,60 +132,58 @@ fn let_go(tab: BrowserTab, hand: Hand) {
   }
 }
 
-// What can happen while "Cut above bud 2" is held, and what letting go then says. All but the
-// first four are another tab's doing.
-table Meanwhile | news: Str {
-  nothing       | "Bud 2 wakes as the new tip. The cutting, Pip, is on your shelf."
-  own_day       | "Bud 2 wakes as the new tip. The cutting, Pip, is on your shelf."
-  own_leaf      | too_soon
-  arrow_key     | changed_under
-  other_leaf    | too_soon
-  other_cut     | changed_under
-  adopt_a_twin  | changed_under
-  start_over    | changed_under
-}
-
-fn let_happen(tab: BrowserTab, meanwhile: Meanwhile) {
-  var garden = uncut
-  match meanwhile {
-    :nothing => return
-    :own_day | :own_leaf => {
-      tab.press("g")
-      wait(if meanwhile == :own_day { 200ms } else { 3s })
-      return
-    }
-    :arrow_key => return tab.press("up")
-    :other_leaf => garden = waited_until(8, garden)
-    :other_cut => _ = garden.cut_above(0)
-    :adopt_a_twin => garden.adopt(copy garden.bench.plant)
-    :start_over => {
-      garden = started_over(garden)
-      _ = garden.cut_above(2)
-    }
-  }
-
-  tab.store(:local, "garden", json.encode(garden))
-  wait(1s)
-}
-
-test "a press cuts the plant and the bud that it began with, or else nothing" {
-  set_time_limit(8m)
-  (meanwhile, hand) = (each(Meanwhile.all), each(Hand.all))
+fn open_holding_cut(hand: Hand) -> BrowserTab {
   tab = open_with(uncut)
   tab.set_frame_rate(2)
   hold(tab, hand)
-  let_happen(tab, meanwhile)
+  tab
+}
+
+// The press began on "Cut above bud 2". It makes just that cut if the news says so, and else none.
+fn expect_on_letting_go(tab: BrowserTab, hand: Hand, news: Str) {
   var expected = saved_garden(tab)
   let_go(tab, hand)
-  if meanwhile is :nothing | :own_day { _ = expected.cut_above(1) }
+  if news == cut_made { _ = expected.cut_above(1) }
   expect saved_garden(tab) == expected and tab.count(css("dialog")) == 0
-  expect tab.texts(css(".news")) == [meanwhile.news]
+  expect tab.texts(css(".news")) == [news]
+}
+
+test "whatever keys come during a press, it cuts above the bud that it began with or not at all" {
+  set_time_limit(4m)
+  (key, delay, news) = each<(Str?, Duration, Str)>(
+    (none, 0ms, cut_made),
+    ("g", 200ms, cut_made),
+    ("g", 3s, too_soon),
+    ("up", 0ms, changed_under),
+  )
+
+  hand = each(Hand.all)
+  tab = open_holding_cut(hand)
+  if key is some(pressed) { tab.press(pressed) }
+  wait(delay)
+  expect_on_letting_go(tab, hand, news)
+}
+
+test "a press cuts nothing if another tab changes the plant or the bud before it's let go" {
+  set_time_limit(4m)
+  (moves, news) = each<(List<Move>, Str)>(
+    ([:grow_a_leaf], too_soon),
+    ([:cut(1)], changed_under),
+    ([:adopt_a_twin], changed_under),
+    ([:start_over, :cut(3)], changed_under),
+  )
+
+  hand = each(Hand.all)
+  tab = open_holding_cut(hand)
+  _ = play_elsewhere(tab, moves)
+  wait(1s)
+  expect_on_letting_go(tab, hand, news)
 }
 
 // Seven days of 180 milliseconds.
 const time_to_open = 1260ms
 
-test "the wait is half a second, and comes before any question" {
+test "the wait after a leaf opens is half a second, and comes before any question" {
   set_time_limit(3m)
   (key, delay) = (each("c", "enter"), each(0ms, 499ms, 500ms))
 
@@ -202,7 +201,7 @@ test "the wait is half a second, and comes before any question" {
   }
 }
 
-test "a leaf that only turns a pinch into a cut, or that opens in another tab, starts the wait too" {
+test "a press has to wait after a leaf that only turns a pinch into a cut, or opens in another tab" {
   set_time_limit(2m)
   tab = open_with(uncut)
   tab.set_frame_rate(2)
@@ -211,7 +210,7 @@ test "a leaf that only turns a pinch into a cut, or that opens in another tab, s
     expect tab.is_visible("Pinch above bud 3")
     wait(time_to_open)
   } else {
-    tab.store(:local, "garden", json.encode(waited_until(8, uncut)))
+    _ = play_elsewhere(tab, [:grow_a_leaf])
   }
 
   wait(300ms)

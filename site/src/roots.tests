@@ -1,9 +1,8 @@
-import json
 import test_tabs { BrowserTab, css, wait }
 import ./garden { Garden }
 import ./geometry { Point }
 import ./samples { all_green, calm, plant_of }
-import ./visits { on_stage, open_with }
+import ./visits { on_stage, open_with, save_elsewhere }
 
 with test_tabs
 
@@ -54,7 +53,7 @@ test "a cutting's roots are painted longer each week for four weeks, on the shel
   for day in days {
     var garden = garden_on(day)
     if is_on_bench { garden.bring_to_bench(1) }
-    tab.store(:local, "garden", json.encode(garden))
+    save_elsewhere(tab, garden)
     wait(200ms)
     roots.push(if is_on_bench { roots_on_bench(tab, garden) } else { roots_on_shelf(tab) })
   }

@@ -1,12 +1,11 @@
-import json
 import test_tabs { BrowserTab, css, open_tab, wait }
 import ./garden { Garden }
+import ./meanwhile { Move, after, play_elsewhere }
 import ./nursery
 import ./samples {
-  all_green, calm, garden_of, half_moon, jarred, marbled, plant_of, potted, three_halves,
-  waited_until,
+  all_green, garden_of, half_moon, jarred, marbled, plant_of, potted, three_halves, waited_until,
 }
-import ./visits { open_with, orders_shown, question, saved_garden }
+import ./visits { open_with, orders_shown, question, save_elsewhere, saved_garden }
 
 with test_tabs
 
@@ -23,7 +22,7 @@ test "a cutting roots, and a yes sends it for good" {
   expect tab.texts(css(".readiness")) == ["Rooted in 1 day"]
   expect tab.texts(css(".suited")) == List.filled(3, "No plant suits it yet.")
   rooted = waited_until(29, garden)
-  tab.store(:local, "garden", json.encode(rooted))
+  save_elsewhere(tab, rooted)
   expect tab.texts(css(".readiness")) == ["Ready"]
   tab.click("Send Pip for order 1")
   expect tab.texts(css("dialog h2")) == ["Send Pip for order 1?"]
@@ -66,7 +65,7 @@ test "the question about sending says what that order pays" {
   ]
 }
 
-test "asking stops the growing, so no order lapses while the question is open" {
+test "asking about sending stops the growing, so no order lapses while the question is open" {
   set_time_limit(2m)
   tab = open_with(garden_of(85, [pip]))
   tab.press("g")
@@ -81,49 +80,40 @@ test "asking stops the growing, so no order lapses while the question is open" {
   expect orders_shown(tab) == "Order 2, 4 days left, Order 3, 4 days left, Order 4, 90 days left"
 }
 
-// What another tab can do while the question is open, and what a yes then says.
-table Meanwhile    | news: Str {
-  fill_with_luna   | "Order 1 is no longer open, so Pip wasn't sent."
-  send_for_another | "Pip is no longer on the shelf, and wasn't sent."
-  give_away        | "Pip is no longer on the shelf, and wasn't sent."
-  fetch            | "Pip is no longer on the shelf, and wasn't sent."
-  let_it_lapse     | "Order 1 is no longer open, so Pip wasn't sent."
-  start_over       | "Pip is no longer on the shelf, and wasn't sent."
-  grow_pip         | "Pip has changed in another tab, and wasn't sent."
-  cut_a_twin       | "Pip no longer suits order 1, and wasn't sent."
-}
-
-fn after(meanwhile: Meanwhile, take garden: Garden) -> Garden {
-  match meanwhile {
-    :fill_with_luna => garden.send(luna, copy garden.orders.open[0])
-    :send_for_another => garden.send(pip, copy garden.orders.open[1])
-    :give_away => garden.give_away(pip)
-    :fetch => garden.bring_to_bench(1)
-    :let_it_lapse => garden = waited_until(91, garden)
-    :start_over => garden = Garden(nursery.first_plant())
-    :grow_pip => {
-      garden.bring_to_bench(1)
-      _ = garden.pass_day(calm())
-      garden.bring_to_bench(0)
-    }
-    // After starting over, the same cut gives the same Pip, but with no roots yet.
-    :cut_a_twin => garden = garden_of(1, [pip])
-  }
-
-  garden
-}
-
-test "a yes that comes too late changes nothing and says why, even if the other's move was missed" {
-  set_time_limit(4m)
-  (meanwhile, garden) = (each(Meanwhile.all), garden_of(29, [pip, luna]))
-  changed = after(meanwhile, garden)
+// Another tab makes the moves while this one is asking about sending Pip for order 1.
+fn expect_late_yes_refused(garden: Garden, moves: [Move], is_heard: Bool, news: Str) {
   tab = open_with(garden)
   tab.click("Send Pip for order 1")
-  tab.store(:local, "garden", json.encode(changed), is_heard: each(true, false))
+  changed = play_elsewhere(tab, moves, is_heard: is_heard)
   tab.click("Send")
   wait(100ms)
   expect saved_garden(tab) == changed
-  expect tab.texts(css(".news")) == [meanwhile.news]
+  expect tab.texts(css(".news")) == [news]
+}
+
+test "a late yes to sending changes nothing and says why, even if the other's move was missed" {
+  set_time_limit(4m)
+  has_left = "Pip is no longer on the shelf, and wasn't sent."
+  has_changed = "Pip has changed in another tab, and wasn't sent."
+  is_closed = "Order 1 is no longer open, so Pip wasn't sent."
+  (moves, news) = each<(List<Move>, Str)>(
+    ([:send("Luna", 1)], is_closed),
+    ([:wait_until(91)], is_closed),
+    ([:send("Pip", 2)], has_left),
+    ([:give_away("Pip")], has_left),
+    ([:fetch("Pip")], has_left),
+    ([:start_over], has_left),
+    ([:fetch("Pip"), :save_sugar, :fetch("Alba")], has_changed),
+  )
+
+  expect_late_yes_refused(garden_of(29, [pip, luna]), moves, each(true, false), news)
+}
+
+test "a yes doesn't send the twin that the same cut gives in a new garden, as it has no roots" {
+  set_time_limit(2m)
+  rooted = after([:cut(1), :wait_until(29)], Garden(nursery.first_plant()))
+  news = "Pip no longer suits order 1, and wasn't sent."
+  expect_late_yes_refused(rooted, [:start_over, :cut(1)], each(true, false), news)
 }
 
 test "when two tabs ask at once, each yes counts unless the other took its plant or its order" {
@@ -147,7 +137,7 @@ test "when two tabs ask at once, each yes counts unless the other took its plant
 }
 
 test "starting over resets the orders and the rosettes" {
-  tab = open_with(after(:fill_with_luna, garden_of(29, [pip, luna])))
+  tab = open_with(after([:send("Luna", 1)], garden_of(29, [pip, luna])))
   for button in ["How to play", "Start over", "Erase everything"] { tab.click(button) }
   expect tally(tab) == ["0 filled", "0 rosettes"]
   expect orders_shown(tab) == "Order 1, 90 days left, Order 2, 90 days left, Order 3, 90 days left"

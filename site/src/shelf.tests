@@ -1,12 +1,12 @@
-import json
 import test_tabs { BrowserTab, css, open_tab, wait }
 import ./cells
 import ./garden { Garden }
+import ./meanwhile { Move, play_elsewhere }
 import ./nursery
 import ./samples {
-  all_green, all_white, calm, garden_of, half_moon, plant_of, potted, streaked, three_halves,
+  all_green, all_white, garden_of, half_moon, plant_of, potted, streaked, three_halves,
 }
-import ./visits { open_with, question, saved_garden, stem_colors, tissue }
+import ./visits { open_with, question, save_elsewhere, saved_garden, stem_colors, tissue }
 
 with test_tabs
 
@@ -46,7 +46,7 @@ test "a picture on the shelf follows a plant that another tab has changed" {
 
   tab = open_with(gardens[0])
   expect thumbnail_leaf(tab) == :white
-  tab.store(:local, "garden", json.encode(gardens[1]))
+  save_elsewhere(tab, gardens[1])
   wait(200ms)
   expect thumbnail_leaf(tab) == :green
 }
@@ -151,41 +151,30 @@ test "a yes doesn't give away a new plant that has the name of the one that was 
   expect tab.texts(css(".news")) == ["Pip has changed in another tab, and wasn't given away."]
 }
 
-type Meanwhile = nothing | grow_bench | give_it_away | fetch_it | grow_it | cut_it | start_over
-
-// What another tab does to a garden that has Pip on its shelf.
-fn after(meanwhile: Meanwhile, take garden: Garden) -> Garden {
-  match meanwhile {
-    :nothing => {}
-    :grow_bench => _ = garden.pass_day(calm())
-    :give_it_away => garden.give_away(copy garden.shelf[0])
-    :fetch_it => garden.bring_to_bench(1)
-    :grow_it | :cut_it => {
-      garden.bring_to_bench(1)
-      if meanwhile == :grow_it { _ = garden.pass_day(calm()) } else { _ = garden.cut_above(0) }
-      garden.bring_to_bench(2)
-    }
-    :start_over => {
-      garden = Garden(nursery.first_plant())
-      _ = garden.cut_above(0)
-    }
-  }
-
-  garden
-}
-
 test "a yes gives away just the plant that was seen, whatever another tab did meanwhile" {
-  set_time_limit(2m)
+  set_time_limit(4m)
+  given = "Pip has gone to a good home."
+  has_left = "Pip is no longer on the shelf."
+  has_changed = "Pip has changed in another tab, and wasn't given away."
+  (moves, news) = each<(List<Move>, Str)>(
+    ([], given),
+    ([:save_sugar], given),
+    ([:give_away("Pip")], has_left),
+    ([:fetch("Pip")], has_left),
+    ([:fetch("Pip"), :save_sugar, :fetch("Luna")], has_changed),
+    ([:fetch("Pip"), :cut(1), :fetch("Luna")], has_changed),
+    ([:start_over, :cut(1)], has_changed),
+  )
+
   garden = with_shelf_of(2)
   seen = garden.shelf[0]
-  changed = after(each(Meanwhile.all), garden)
   tab = open_with(garden)
   tab.click("Give Pip away")
-  tab.store(:local, "garden", json.encode(changed))
+  changed = play_elsewhere(tab, moves, is_heard: each(true, false))
   tab.click("Give away")
   expect saved_garden(tab).bench == changed.bench
   expect saved_garden(tab).shelf == changed.shelf.filter(other => other != seen)
-  expect tab.has_text(css(".news"), "a good home") == changed.shelf.has(seen)
+  expect tab.texts(css(".news")) == [news] and (news == given) == changed.shelf.has(seen)
 }
 
 test "a shelf that's full of tall plants is painted to its end" {

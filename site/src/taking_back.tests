@@ -1,12 +1,11 @@
-import json
 import test_tabs { BrowserTab, TestColor, css, open_tab, wait }
 import ./cells { from_sketch }
-import ./garden { Garden, started_over }
+import ./garden { Garden }
+import ./meanwhile { Move, play_elsewhere }
 import ./nursery
 import ./plant { with_sugar }
 import ./samples {
-  all_green, all_white, calm, green_bud, half_moon, marbled, plant_of, splash, three_halves,
-  waited_until,
+  all_green, all_white, green_bud, half_moon, marbled, plant_of, splash, three_halves, two_halves,
 }
 import ./visits { is_all_in_view, open_with, orders_shown, read_slice, saved_garden }
 
@@ -94,7 +93,7 @@ test "taking back stops the growing, and keeps the days and the sugar" {
   expect tab.texts(css(".sugar dd"))[2] == "32 of 300"
 }
 
-test "the button goes when a leaf opens" {
+test "a cut is no longer offered back once a leaf opens" {
   set_time_limit(2m)
   tab = open_after_cut(uncut)
   tab.press("g")
@@ -104,7 +103,7 @@ test "the button goes when a leaf opens" {
   expect saved_garden(tab).day == 20 and not tab.is_visible(take_back)
 }
 
-test "the button comes back with its plant, after a rest on the shelf" {
+test "a cut is offered back again when its plant returns from a rest on the shelf" {
   set_time_limit(2m)
   tab = open_after_cut(uncut)
   tab.click("Get a nursery plant")
@@ -116,7 +115,7 @@ test "the button comes back with its plant, after a rest on the shelf" {
   expect tab.texts(css(".bud h2")) == ["Bud 1"]
 }
 
-test "a double click and a refused cut leave the button, and a reload forgets the cut" {
+test "a double click and a refused cut leave a cut to be taken back, and a reload forgets it" {
   set_time_limit(2m)
   var expected = uncut
   _ = expected.cut_above(0)
@@ -136,7 +135,7 @@ test "a pinch is final" {
   expect saved_garden(tab).bench.plant.nodes[2].is_awake and not tab.is_visible(take_back)
 }
 
-test "a pinch on another plant makes the cut final, unless it's canceled" {
+test "a pinch on another plant makes the last cut final, unless it's canceled" {
   set_time_limit(2m)
   (top, answer) =
     each<(Str, Str?)>((half_moon, none), (green_bud, "Pinch out"), (green_bud, "Cancel"))
@@ -159,7 +158,7 @@ test "a cut that's refused for a full shelf leaves the last one to be taken back
   expect tab.texts(css(".bud h2")) == ["Bud 7"]
 }
 
-test "the button is in view with Grow and Cut and doesn't move them, even by the longest news" {
+test "Take back is in view with Grow and Cut and doesn't move them, even by the longest news" {
   set_time_limit(2m)
   (width, height) = each((1366, 800), (390, 750), (320, 640))
   tab = open_with(Garden(plant_of([all_white, half_moon])))
@@ -239,44 +238,26 @@ test "a cutting that was given away, sent or grown isn't put back, and the growi
   expect saved_garden(tab).bench.plant.nodes.size == 2
 }
 
-// What another tab can do after Alba has been cut, and why a press is then refused.
-table Meanwhile | reason: Str {
-  grow_a_leaf   | "Alba has changed in another tab"
-  adopt         | "Alba is no longer on the bench"
-  start_over    | "The garden was started over in another tab"
-  start_and_cut | "The garden was started over in another tab"
-  cut_another   | "There's been a later cut or pinch in another tab"
-  pinch_another | "There's been a later cut or pinch in another tab"
-}
-
-fn after(meanwhile: Meanwhile, take garden: Garden) -> Garden {
-  match meanwhile {
-    :grow_a_leaf => garden = waited_until(20, garden)
-    :adopt => garden.adopt(copy garden.bench.plant)
-    :start_over | :start_and_cut => {
-      garden = started_over(garden)
-      if meanwhile == :start_and_cut { _ = garden.cut_above(0) }
-    }
-    :cut_another | :pinch_another => {
-      garden.adopt(plant_of([half_moon, half_moon]))
-      _ = garden.cut_above(if meanwhile == :cut_another { 0 } else { 1 })
-      garden.bring_to_bench(0)
-    }
-  }
-
-  garden
-}
-
-test "another tab's move takes the button away, or if it was missed, a press is refused" {
+test "another tab's move ends the offer to take back, or if it was missed, a press is refused" {
   set_time_limit(3m)
-  (meanwhile, is_heard) = (each(Meanwhile.all), each(true, false))
+  started_over = "The garden was started over in another tab"
+  cut_since = "There's been a later cut or pinch in another tab"
+  (moves, reason) = each<(List<Move>, Str)>(
+    ([:grow_a_leaf], "Alba has changed in another tab"),
+    ([:adopt_a_twin], "Alba is no longer on the bench"),
+    ([:start_over], started_over),
+    ([:start_over, :cut(1)], started_over),
+    ([:adopt(two_halves), :cut(1), :fetch("Alba")], cut_since),
+    ([:adopt(two_halves), :pinch, :fetch("Alba")], cut_since),
+  )
+
+  is_heard = each(true, false)
   tab = open_after_cut(uncut)
-  expected = after(meanwhile, saved_garden(tab))
-  tab.store(:local, "garden", json.encode(expected), is_heard: is_heard)
+  expected = play_elsewhere(tab, moves, is_heard: is_heard)
   if not is_heard {
     tab.click(take_back)
     wait(100ms)
-    expect tab.texts(css(".news")) == ["{meanwhile.reason}, so the cut can't be taken back."]
+    expect tab.texts(css(".news")) == ["{reason}, so the cut can't be taken back."]
   }
 
   expect saved_garden(tab) == expected and not tab.is_visible(take_back)
@@ -285,11 +266,8 @@ test "another tab's move takes the button away, or if it was missed, a press is 
 test "a cut outlasts another tab's days and its new plant, and keeps both" {
   set_time_limit(2m)
   tab = open_after_cut(uncut)
-  var other = saved_garden(tab)
-  _ = other.pass_day(calm())
-  other.adopt(plant_of([all_green]))
-  other.bring_to_bench(0)
-  tab.store(:local, "garden", json.encode(other), is_heard: each(true, false))
+  moves: List<Move> = [:save_sugar, :adopt(plant_of([all_green])), :fetch("Alba")]
+  _ = play_elsewhere(tab, moves, is_heard: each(true, false))
   tab.click(take_back)
   wait(100ms)
   garden = saved_garden(tab)
@@ -338,7 +316,7 @@ test "once the plant is still, it's painted just as it was before the cut" {
   expect sample_stage(tab) == before
 }
 
-test "How to play names the button" {
+test "How to play names the button that takes back a cut" {
   tab = open_tab("/")
   tab.click("How to play")
   expect tab.has_text(css("dialog ol"), take_back)

@@ -31,6 +31,12 @@ pub fn saved_garden(tab: BrowserTab) -> Garden {
   json.try_decode<Garden>(text) else panic("what's saved can't be read")
 }
 
+// Saves a garden as another tab would. A tab that's frozen, or kept for the Back button, doesn't
+// hear of that.
+pub fn save_elsewhere(tab: BrowserTab, garden: Garden, is_heard: Bool = true) {
+  tab.store(:local, "garden", json.encode(garden), is_heard: is_heard)
+}
+
 // The title and the words of the question that's open, or nothing if none is.
 pub fn question(tab: BrowserTab) -> List<Text> { tab.texts(css("dialog h2, dialog p")) }
 
