@@ -3,7 +3,7 @@ import test_tabs { becomes_true, css, open_blank_tab, open_tab, role, wait }
 import ./garden { Garden }
 import ./nursery
 import ./samples { all_green, all_white, half_moon, plant_of, streaked }
-import ./visits { open_with, saved_garden, stem_colors }
+import ./visits { open_with, saved_garden, start_over, stem_colors }
 
 with test_tabs
 
@@ -24,7 +24,7 @@ test "the welcome offers a leaf only if the plant can grow one" {
   // One plant is starving, and the other is fully grown.
   tab = open_with(Garden(plant_of(each(List.filled(2, all_white), List.filled(8, half_moon)))))
   expect tab.texts(css(".news")) == ["Drag the plant to read its stripes. Tap a bud to choose it."]
-  for button in ["How to play", "Start over", "Erase everything"] { tab.click(button) }
+  start_over(tab)
   expect tab.texts(css(".news")) == [offer]
 }
 
@@ -61,7 +61,7 @@ test "the game goes on when the browser can't save it" {
   expect tab.name_of(css(".stage")) == "Alba, a plant with 4 leaves"
 }
 
-test "it can be played by the keys, which stop at the ends of the stem" {
+test "the game can be played by the keys, which stop at the ends of the stem" {
   set_time_limit(2m)
   tab = open_with(Garden(plant))
   for _ in 0..3 { tab.press("up") }

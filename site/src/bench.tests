@@ -1,11 +1,8 @@
 import test_tabs { BrowserTab, css, wait }
-import ./garden { Garden }
-import ./samples { half_moon, plant_of }
+import ./samples { uncut }
 import ./visits { is_all_in_view, open_with, saved_garden }
 
 with test_tabs
-
-const uncut = Garden(plant_of([half_moon, half_moon, half_moon]))
 
 fn open_small() -> BrowserTab {
   tab = open_with(uncut)
@@ -18,17 +15,12 @@ fn scroll_down(tab: BrowserTab, pixels: F64) {
   wait(500ms)
 }
 
-fn is_bench_all_in_view(tab: BrowserTab) -> Bool {
-  box = tab.bounding_box(css(".bench"))
-  box.y > -1.0 and box.y + box.height < 601.0
-}
-
 test "down at the album, C brings the bench into view, and only a second C cuts" {
   tab = open_small()
   scroll_down(tab, 5000.0)
   tab.press("c")
   wait(500ms)
-  expect saved_garden(tab) == uncut and is_bench_all_in_view(tab)
+  expect saved_garden(tab) == uncut and is_all_in_view(tab, ".bench", 700, 600)
   tab.press("c")
   expect saved_garden(tab).bench.plant.nodes.map(node => node.is_awake) == [false, true]
 }
@@ -70,7 +62,7 @@ test "a key cuts exactly when the button or half the picture shows, and else the
     expect tab.bounding_box(css(scrolled.part)) == before
   } else {
     expect saved_garden(tab) == uncut
-    expect scrolled.height < 600 or is_bench_all_in_view(tab)
+    expect scrolled.height < 600 or is_all_in_view(tab, ".bench", 700, 600)
     tab.press(key)
   }
 
@@ -106,7 +98,7 @@ test "a key that's held doesn't go on to cut once it has brought the bench into 
   wait(500ms)
   tab.key_repeat(key)
   tab.key_up(key)
-  expect saved_garden(tab) == uncut and is_bench_all_in_view(tab)
+  expect saved_garden(tab) == uncut and is_all_in_view(tab, ".bench", 700, 600)
 }
 
 fn open_at_top_bud(width: Int, height: Int) -> BrowserTab {

@@ -3,7 +3,7 @@ import ./cells { Cell, from_sketch }
 import ./garden { Garden }
 import ./samples { all_green, all_white, half_moon, plant_of, streaked }
 import ./slice
-import ./visits { open_with, read_slice, tissue }
+import ./visits { open_with, pick, read_slice, tissue }
 
 with test_tabs
 
@@ -21,16 +21,16 @@ test "the bud's card shows the chosen node's cells and its leaf" {
   expect tab.texts(css(".bud header")) == ["Bud 3 8 white, 0 green"]
   expect tab.has_text(css(".prospects"), "only white")
   expect leaf_colors(tab) == [:white, :white, :white, :white]
-  tab.click(css(".picker button", text: "2"))
+  pick(tab, 2)
   wait(100ms)
   expect tab.texts(css(".bud header")) == ["Bud 2 2 white, 6 green"]
   expect tab.has_text(css(".prospects"), "straddles both colors")
   expect read_slice(tab, ".bud figure canvas") == from_sketch(streaked)
-  tab.click(css(".picker button", text: "1"))
+  pick(tab, 1)
   wait(100ms)
   expect leaf_colors(tab) == [:white, :white, :green, :green]
   expect tab.name_of(css(".bud .portrait")) == "half-moon, with 8 of its 16 cells white"
-  tab.click(css(".picker button", text: "4"))
+  pick(tab, 4)
   expect tab.has_text(css(".prospects"), "only green")
   wait(100ms)
   expect read_slice(tab, ".bud figure canvas") == from_sketch(all_green)

@@ -5,7 +5,7 @@ import ./geometry
 import ./nursery
 import ./pose
 import ./samples { all_green, half_moon, plant_of, streaked }
-import ./visits { click_node, on_stage, open_with, saved_garden, stem_colors }
+import ./visits { click_at, click_node, on_blade, on_stage, open_with, saved_garden, stem_colors }
 
 with test_tabs
 
@@ -27,10 +27,7 @@ test "clicking the stem turns its bud to the front, and a cut there takes what's
 test "clicking a leaf chooses its bud, and a drag that ends on the stem doesn't" {
   tab = open_with(Garden(plant))
   stance = pose.Stance { turn: pose.turn_to_face(1) }
-  leaf = on_stage(tab, plant, pose.joints(plant, stance)[2].frond(1.0, 0.0).middle())
-  tab.point_at(css(".stage"), leaf.x, leaf.y)
-  tab.pointer_down()
-  tab.pointer_up()
+  click_at(tab, plant, pose.joints(plant, stance)[2].frond(1.0, 0.0).middle())
   expect tab.is_visible("Pinch above bud 3")
   stem = on_stage(tab, plant, geometry.Point { x: 0.0, y: -57.0 })
   tab.pointer_down()
@@ -44,12 +41,7 @@ test "clicking a leaf by its point, or where it's close to the stem, chooses its
   tab = open_with(Garden(first))
   frond = pose.joints(first, pose.Stance { turn: pose.turn_to_face(2) })[0].frond(1.0, 0.0)
   (across, along) = each((-0.42, 0.0), (0.0, 0.97))
-  (sin, cos) = (frond.rotation.sin() * frond.length, frond.rotation.cos() * frond.length)
-  point = frond.end.moved(across * cos - along * sin, across * sin + along * cos)
-  place = on_stage(tab, first, point)
-  tab.point_at(css(".stage"), place.x, place.y)
-  tab.pointer_down()
-  tab.pointer_up()
+  click_at(tab, first, on_blade(frond, across, along))
   expect tab.texts(css(".bud h2")) == ["Bud 1"]
 }
 

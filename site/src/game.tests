@@ -1,7 +1,7 @@
 // The claims cover the garden's moves. These check that the page makes those moves and no others.
 import test_tabs { css, wait }
 import ./garden { with_rosettes }
-import ./samples { all_green, calm, half_moon, plant_of, streaked, three_halves }
+import ./samples { all_green, calm, half_moon, plant_of, streaked, uncut }
 import ./visits { open_with, saved_garden }
 
 with test_tabs
@@ -67,7 +67,7 @@ test "growing only passes days, and each leaf has fresh luck" {
 
 test "the page tells of each plant that comes to the bench, and of its saving up" {
   set_time_limit(2m)
-  tab = open_with(with_rosettes(Garden(three_halves), 5))
+  tab = open_with(with_rosettes(uncut, 5))
   for (button, news) in [
     ("Get a nursery plant", "Pip has arrived from the nursery."),
     ("Put Alba on the bench", "Alba is on the bench, and Pip rests on the shelf."),

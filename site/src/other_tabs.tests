@@ -5,7 +5,9 @@ import ./cells { from_sketch }
 import ./garden { Garden }
 import ./meanwhile { Move, after, play_elsewhere }
 import ./samples { all_white, garden_of, green_bud, half_moon, plant_of, potted, three_halves }
-import ./visits { open_with, orders_shown, question, save_elsewhere, saved_garden }
+import ./visits {
+  cut_above, open_with, orders_shown, pick, question, save_elsewhere, saved_garden, start_over,
+}
 
 with test_tabs
 
@@ -17,7 +19,7 @@ fn open_twins() -> BrowserTab { open_with(garden_of(1, [pip], alba: three_halves
 test "C doesn't cut a plant that another tab put on the bench, until the page has shown it" {
   set_time_limit(2m)
   tab = open_twins()
-  tab.click("Bud 2")
+  pick(tab, 2)
   garden = play_elsewhere(tab, [:fetch("Pip")], is_heard: false)
   tab.press("c")
   expect saved_garden(tab) == garden
@@ -105,7 +107,7 @@ test "a missed move that left the bench alone refuses neither a cut nor a day" {
 // Bud 2 is the top one, and a pinch there would lose the white. Another tab gives Pip away.
 fn open_at_costly_pinch(is_heard: Bool) -> BrowserTab {
   tab = open_with(garden_of(1, [pip], alba: plant_of([half_moon, green_bud])))
-  tab.click("Bud 2")
+  pick(tab, 2)
   expect tab.is_visible("Pinch above bud 2")
   _ = play_elsewhere(tab, [:give_away("Pip")], is_heard: is_heard)
   tab
@@ -125,10 +127,6 @@ test "a tab that learns of a move as it asks about a pinch keeps the chosen bud"
   expect tab.texts(css(".cut")) == ["Pinch above bud 2"]
   tab.click("Pinch out")
   expect tab.texts(css(".news")) == ["The old tip is pinched out, and bud 2 wakes in its place."]
-}
-
-fn start_over(tab: BrowserTab) {
-  for button in ["How to play", "Start over", "Erase everything"] { tab.click(button) }
 }
 
 // It plays in a browser of its own, so that the test can say when other tabs see its save.
@@ -151,7 +149,7 @@ test "a tab that missed a starting over doesn't take back the same cut in the ne
   if grows_first {
     other.press("g")
     wait(2s)
-    other.click("Bud 3")
+    pick(other, 3)
   }
 
   other.click("Cut above bud 3")
@@ -175,10 +173,10 @@ test "no cut is taken back in the garden that begins once the browser's storage 
 
   // Either tab can begin the new garden. The other makes a cut in the old one, and misses the rest.
   (early, late) = if each(true, false) { (tab, other) } else { (other, tab) }
-  early.click("Bud 2")
-  early.click("Cut above bud 2")
+  cut_above(early, 2)
   late.store(:local, "garden", none)
-  for button in ["Cut above bud 3", "Bud 2", "Cut above bud 2"] { late.click(button) }
+  late.click("Cut above bud 3")
+  cut_above(late, 2)
   garden = saved_garden(late)
   save_elsewhere(early, garden, is_heard: false)
   early.click("Take back the cut")

@@ -1,7 +1,7 @@
 import math
 import test_tabs { BrowserTab, TestColor, css, wait }
 import ./samples { all_green, all_white, half_moon, plant_of }
-import ./visits { on_stage, open_with, tissue_at }
+import ./visits { on_blade, on_stage, open_with, tissue_at }
 import ./garden { Garden }
 
 with test_tabs
@@ -28,8 +28,7 @@ fn stalk_colors(tab: BrowserTab, shown: Plant, frond: Frond) -> List<Cell> {
 
 // The colors of a blade's upper half and then its lower, near its point.
 fn blade_colors(tab: BrowserTab, shown: Plant, frond: Frond) -> List<Cell> {
-  along = 0.8 * frond.length
-  midrib = frond.end.moved(-frond.rotation.sin() * along, frond.rotation.cos() * along)
+  midrib = on_blade(frond, 0.0, 0.8)
   [-12.0, 12.0].filter_map(dy => tissue_at(tab, shown, midrib.moved(0.0, dy)))
 }
 

@@ -6,8 +6,8 @@ import ./garden { Garden }
 import ./plant { Plant }
 import ./png
 import ./pose { Stance }
-import ./samples { all_green, all_white, half_moon, plant_of }
-import ./visits { open_with, saved_garden, tissue }
+import ./samples { all_green, all_white, half_moon, plant_of, uncut }
+import ./visits { on_each_half, open_with, saved_garden, tissue }
 
 with test_tabs
 
@@ -17,18 +17,15 @@ fn photographed_leaves(tab: BrowserTab, shown: Plant, turn: F64) -> List<List<Ce
   expect becomes_true(10s, () => tab.downloads().size == 1)
   picture = png.decode(tab.downloads()[0].body)
   lens = camera.fit(width, height - caption_height, pose.height_of(shown))
-  pose.joints(shown, Stance { turn }).map(joint => [-1.0, 1.0].map(side => {
-    frond = joint.frond(1.0, 0.0)
-    (across, along) = (side * 0.08 * frond.length, 0.8 * frond.length)
-    (sin, cos) = (frond.rotation.sin(), frond.rotation.cos())
-    point = lens.on_canvas(frond.end.moved(across * cos - along * sin, across * sin + along * cos))
+  pose.joints(shown, Stance { turn }).map(joint => on_each_half(joint).map(spot => {
+    point = lens.on_canvas(spot)
     tissue(picture.color_at(point.x.to_int_clamped(0, 1199), point.y.to_int_clamped(0, 1499)))
   }))
 }
 
 test "a photo after a cut shows the two leaves that are left, each half white and half green" {
   set_time_limit(2m)
-  tab = open_with(Garden(plant_of([half_moon, half_moon, half_moon])))
+  tab = open_with(uncut)
   tab.resize(700, 600)
   tab.press("c")
   wait(100ms)

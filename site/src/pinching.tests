@@ -2,8 +2,8 @@ import test_tabs { BrowserTab, css, open_tab, wait }
 import ./cells { count_white, from_sketch }
 import ./garden { Garden }
 import ./meanwhile { Move, play_elsewhere }
-import ./samples { all_green, all_white, green_bud, half_moon, plant_of, three_halves, white_bud }
-import ./visits { open_with, question, saved_garden }
+import ./samples { all_green, all_white, green_bud, half_moon, plant_of, uncut, white_bud }
+import ./visits { open_with, pick, question, saved_garden }
 
 with test_tabs
 
@@ -12,7 +12,7 @@ const at_risk = Garden(plant_of([half_moon, green_bud]))
 
 fn open_at_bud_2(garden: Garden) -> BrowserTab {
   tab = open_with(garden)
-  tab.click(css(".picker button", text: "2"))
+  pick(tab, 2)
   tab
 }
 
@@ -112,11 +112,11 @@ test "a yes pinches only the plant that was seen, even in a tab that missed the 
 }
 
 test "a cut that another tab has turned into a costly pinch asks only once that plant is shown" {
-  tab = open_at_bud_2(Garden(three_halves))
+  tab = open_at_bud_2(uncut)
   changed = play_elsewhere(tab, [:adopt(plant_of([half_moon, white_bud]))], is_heard: false)
   tab.press("c")
   expect question(tab).is_empty() and saved_garden(tab) == changed
-  tab.click("Bud 2")
+  pick(tab, 2)
   tab.press("c")
   expect question(tab)
     == ["Pinch out Pip's tip?", "The new tip would be all white, and there's no cutting."]

@@ -2,15 +2,14 @@
 import test_tabs { BrowserTab, becomes_true, css, open_tab, wait }
 import ./garden { Garden }
 import ./meanwhile { Move, play_elsewhere }
-import ./samples { half_moon, plant_of }
-import ./visits { open_with, saved_garden }
+import ./samples { half_moon, plant_of, uncut }
+import ./visits { open_with, pick, saved_garden }
 
 with test_tabs
 
 const cut_made = "Bud 2 wakes as the new tip. The cutting, Pip, is on your shelf."
 const too_soon = "A leaf has just opened, so nothing was cut."
 const changed_under = "The plant or the bud changed during that press, so nothing was cut."
-const uncut = Garden(plant_of([half_moon, half_moon, half_moon]))
 
 // It returns at the very moment of the opening.
 fn wait_for_leaf(tab: BrowserTab, day: Int) {
@@ -21,7 +20,7 @@ fn wait_for_leaf(tab: BrowserTab, day: Int) {
 fn first_visit_growing_at_bud_2() -> BrowserTab {
   tab = open_tab("/")
   tab.set_frame_rate(4)
-  tab.click("Bud 2")
+  pick(tab, 2)
   tab.press("g")
   tab
 }
@@ -73,7 +72,7 @@ test "choosing a bud ends the wait after a leaf opens" {
   set_time_limit(2m)
   tab = open_growing()
   wait_for_leaf(tab, 8)
-  tab.click("Bud 2")
+  pick(tab, 2)
   wait(each(0ms, 250ms))
   tab.press("c")
   expect saved_garden(tab).shelf.map(it => (it.name(), it.plant.nodes.size)) == [("Pip", 2)]
@@ -95,7 +94,7 @@ test "choosing a bud doesn't free a click that began before the leaf opened" {
 test "a leaf whose opening doesn't change the button's words lets a click go through" {
   set_time_limit(2m)
   tab = open_growing()
-  tab.click("Bud 1")
+  pick(tab, 1)
   tab.hover("Cut above bud 1")
   tab.pointer_down()
   wait_for_leaf(tab, 8)

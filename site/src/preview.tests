@@ -2,19 +2,19 @@ import test_tabs { BrowserTab, css }
 import ./garden { Garden, with_rosettes }
 import ./samples {
   all_green, full_shelf, garden_of, green_bud, half_moon, marbled, plant_of, snowdrift, splash,
-  three_halves, waited_until,
+  three_halves, uncut, waited_until,
 }
-import ./visits { open_with }
+import ./visits { open_with, pick }
 
 with test_tabs
 
 fn preview_at(tab: BrowserTab, bud: Int) -> Text {
-  tab.click(css(".picker button", text: "{bud}"))
+  pick(tab, bud)
   tab.texts(css(".preview")).join("")
 }
 
 test "the page shows the label that a cutting would get, and the cut still takes one press" {
-  tab = open_with(Garden(plant_of([half_moon, half_moon, half_moon])))
+  tab = open_with(uncut)
   expect preview_at(tab, 2) == "This cutting: One leaf"
   expect preview_at(tab, 1) == "This cutting: Rooted in 28 days · fits order 1"
   tab.click("Cut above bud 1")

@@ -1,7 +1,7 @@
 import test_tabs { css }
 import ./garden { Garden }
 import ./samples {
-  all_green, all_white, calm, half_moon, jarred, plant_of, potted, sectoral, snowdrift,
+  all_green, all_white, calm, half_moon, jarred, plant_of, potted, sectoral, snowdrift, uncut,
 }
 import ./visits { open_with }
 
@@ -35,7 +35,7 @@ test "a potted cutting is ready after 10 days, even if it's too tall to grow" {
 }
 
 test "each plant on the shelf shows its own label" with test_tabs {
-  var garden = Garden(plant_of([half_moon, half_moon, half_moon]))
+  var garden = uncut
   _ = garden.cut_above(0)
   garden.adopt(plant_of([all_green, half_moon]))
   for _ in 0..2 { _ = garden.pass_day(calm()) }

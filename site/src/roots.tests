@@ -1,7 +1,7 @@
 import test_tabs { BrowserTab, css, wait }
 import ./garden { Garden }
 import ./geometry { Point }
-import ./samples { all_green, calm, plant_of }
+import ./samples { all_green, plant_of, waited_until }
 import ./visits { on_stage, open_with, save_elsewhere }
 
 with test_tabs
@@ -10,11 +10,9 @@ const days = [16, 17, 24, 31, 38, 100]
 
 // Pip is cut on day 10, and left in its jar.
 fn garden_on(day: Int) -> Garden {
-  var garden = Garden(plant_of([all_green, all_green]))
-  while garden.day < 10 { _ = garden.pass_day(calm()) }
+  var garden = waited_until(10, Garden(plant_of([all_green, all_green])))
   _ = garden.cut_above(garden.bench.plant.nodes.size - 2)
-  while garden.day < day { _ = garden.pass_day(calm()) }
-  garden
+  waited_until(day, garden)
 }
 
 expect days.map(day => garden_on(day).shelf[0].share_rooted(day))

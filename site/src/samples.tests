@@ -51,6 +51,8 @@ pub fn calm() -> Luck {
 pub const two_halves = plant_of([half_moon, half_moon])
 pub const three_halves = plant_of([half_moon, half_moon, half_moon])
 
+pub const uncut = Garden(three_halves)
+
 // A garden that still has the orders of day 1, with Alba on its bench. Unless she's given, she has
 // two half-moons and no sugar, and saves 32 a day.
 pub fn garden_of(day: Int, shelf: List<Specimen>, alba: Plant = two_halves) -> Garden {

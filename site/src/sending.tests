@@ -3,9 +3,9 @@ import ./garden { Garden }
 import ./meanwhile { Move, after, play_elsewhere }
 import ./nursery
 import ./samples {
-  all_green, garden_of, half_moon, jarred, marbled, plant_of, potted, three_halves, waited_until,
+  all_green, garden_of, half_moon, jarred, marbled, potted, three_halves, uncut, waited_until,
 }
-import ./visits { open_with, orders_shown, question, save_elsewhere, saved_garden }
+import ./visits { open_with, orders_shown, question, save_elsewhere, saved_garden, start_over }
 
 with test_tabs
 
@@ -16,7 +16,7 @@ fn tally(tab: BrowserTab) -> List<Text> { tab.texts(css(".filled, .purse")) }
 
 test "a cutting roots, and a yes sends it for good" {
   set_time_limit(2m)
-  var garden = Garden(plant_of([half_moon, half_moon, half_moon]))
+  var garden = uncut
   _ = garden.cut_above(0)
   tab = open_with(waited_until(28, garden))
   expect tab.texts(css(".readiness")) == ["Rooted in 1 day"]
@@ -138,7 +138,7 @@ test "when two tabs ask at once, each yes counts unless the other took its plant
 
 test "starting over resets the orders and the rosettes" {
   tab = open_with(after([:send("Luna", 1)], garden_of(29, [pip, luna])))
-  for button in ["How to play", "Start over", "Erase everything"] { tab.click(button) }
+  start_over(tab)
   expect tally(tab) == ["0 filled", "0 rosettes"]
   expect orders_shown(tab) == "Order 1, 90 days left, Order 2, 90 days left, Order 3, 90 days left"
 }

@@ -6,7 +6,9 @@ import ./nursery
 import ./samples {
   all_green, all_white, garden_of, half_moon, plant_of, potted, streaked, three_halves,
 }
-import ./visits { open_with, question, save_elsewhere, saved_garden, stem_colors, tissue }
+import ./visits {
+  open_with, question, save_elsewhere, saved_garden, start_over, stem_colors, tissue,
+}
 
 with test_tabs
 
@@ -141,10 +143,8 @@ test "a yes doesn't give away a new plant that has the name of the one that was 
   tab = open_with(with_shelf_of(2))
   other = open_tab("/")
   tab.click("Give Pip away")
-  for button in ["How to play", "Start over", "Erase everything", "Cut above bud 3"] {
-    other.click(button)
-  }
-
+  start_over(other)
+  other.click("Cut above bud 3")
   wait(200ms)
   tab.click("Give away")
   expect saved_garden(tab).shelf.map(it => it.name()) == ["Pip"]

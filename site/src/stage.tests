@@ -1,7 +1,9 @@
 import test_tabs { BrowserTab, TestColor, css, wait }
 import ./garden { Garden }
 import ./samples { all_green, all_white, half_moon, plant_of }
-import ./visits { enlarge_stage, on_stage, open_with, saved_garden, stem_colors, tissue_at }
+import ./visits {
+  enlarge_stage, on_each_half, on_stage, open_with, saved_garden, stem_colors, tissue_at,
+}
 import ./geometry { Point }
 import ./plant { Plant }
 import ./pose
@@ -51,15 +53,7 @@ test "each leaf on the stage is its own node's, and a bud has its own stripes" {
   shown = plant_of([all_white, "################................", all_green])
   tab = open_with(Garden(shown))
   joints = pose.joints(shown, pose.Stance { turn: pose.turn_to_face(1) })
-
-  // These points are on each side of a blade's midrib, near its point.
-  sides = joints.map(joint => [-1.0, 1.0].map(side => {
-    frond = joint.frond(1.0, 0.0)
-    (across, along) = (side * 0.08 * frond.length, 0.8 * frond.length)
-    (sin, cos) = (frond.rotation.sin(), frond.rotation.cos())
-    tissue_at(tab, shown, frond.end.moved(across * cos - along * sin, across * sin + along * cos))
-  }))
-
+  sides = joints.map(joint => on_each_half(joint).map(point => tissue_at(tab, shown, point)))
   expect sides == [[:white, :white], [:green, :white], [:green, :green]]
   bud = joints[1].bud_center()
   expect [-7.0, 7.0].map(x => tissue_at(tab, shown, bud.moved(x, 2.0))) == [:green, :white]

@@ -6,21 +6,16 @@ import ./nursery
 import ./plant { with_sugar }
 import ./samples {
   all_green, all_white, green_bud, half_moon, marbled, plant_of, splash, three_halves, two_halves,
+  uncut,
 }
-import ./visits { is_all_in_view, open_with, orders_shown, read_slice, saved_garden }
+import ./visits {
+  cut_above, is_all_in_view, open_with, orders_shown, pick, read_slice, saved_garden, start_over,
+}
 
 with test_tabs
 
 const take_back = "Take back the cut"
 const whole_again = "The cut is taken back, and Alba is whole again."
-const uncut = Garden(plant_of([half_moon, half_moon, half_moon]))
-
-fn pick(tab: BrowserTab, bud: Int) { tab.click(css(".picker button", text: "{bud}")) }
-
-fn cut_above(tab: BrowserTab, bud: Int) {
-  pick(tab, bud)
-  tab.click("Cut above bud {bud}")
-}
 
 fn open_after_cut(garden: Garden) -> BrowserTab {
   tab = open_with(garden)
@@ -281,11 +276,7 @@ test "starting over in either tab forgets the cut, even once the very same one i
   tab = open_after_cut(Garden(nursery.first_plant()))
   other = open_tab("/")
   expect not other.is_visible(take_back)
-  is_here = each(true, false)
-  for button in ["How to play", "Start over", "Erase everything"] {
-    if is_here { tab.click(button) } else { other.click(button) }
-  }
-
+  if each(true, false) { start_over(tab) } else { start_over(other) }
   expect not tab.is_visible(take_back)
   cut_above(other, 1)
   var same_cut = Garden(nursery.first_plant(), id: 1)

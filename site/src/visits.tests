@@ -6,7 +6,7 @@ import ./cells { Cell }
 import ./garden { Garden }
 import ./geometry { Point }
 import ./plant { Plant }
-import ./pose
+import ./pose { Frond, Joint }
 import ./slice
 
 pub fn open_with(garden: Garden) -> BrowserTab {
@@ -29,6 +29,17 @@ pub fn enlarge_stage(tab: BrowserTab) {
 pub fn saved_garden(tab: BrowserTab) -> Garden {
   text = tab.stored(:local, "garden") else panic("nothing is saved")
   json.try_decode<Garden>(text) else panic("what's saved can't be read")
+}
+
+pub fn pick(tab: BrowserTab, bud: Int) { tab.click("Bud {bud}") }
+
+pub fn cut_above(tab: BrowserTab, bud: Int) {
+  pick(tab, bud)
+  tab.click("Cut above bud {bud}")
+}
+
+pub fn start_over(tab: BrowserTab) {
+  for button in ["How to play", "Start over", "Erase everything"] { tab.click(button) }
 }
 
 // Saves a garden as another tab would. A tab that's frozen, or kept for the Back button, doesn't
@@ -86,11 +97,27 @@ pub fn stem_colors(tab: BrowserTab, plant: Plant) -> List<Cell?> {
   [-9.0, 9.0].map(x => tissue_at(tab, plant, Point { x, y: -18.0 }))
 }
 
+// A point on a blade, given in shares of its length, across from its midrib and along it.
+pub fn on_blade(frond: Frond, across: F64, along: F64) -> Point {
+  (sin, cos) = (frond.rotation.sin() * frond.length, frond.rotation.cos() * frond.length)
+  frond.end.moved(across * cos - along * sin, across * sin + along * cos)
+}
+
+// A point on a leaf's left half and one on its right, close to the midrib and near the leaf's
+// point.
+pub fn on_each_half(joint: Joint) -> List<Point> {
+  [-0.08, 0.08].map(across => on_blade(joint.frond(1.0, 0.0), across, 0.8))
+}
+
+pub fn click_at(tab: BrowserTab, plant: Plant, point: Point) {
+  place = on_stage(tab, plant, point)
+  tab.point_at(css(".stage"), place.x, place.y)
+  tab.pointer_down()
+  tab.pointer_up()
+}
+
 // Clicks the stem beside a node, which is there however the plant is turned.
 pub fn click_node(tab: BrowserTab, plant: Plant, index: Int) {
   height = pose.joints(plant, pose.Stance { turn: 0.0 })[index].center.y
-  point = on_stage(tab, plant, Point { x: 0.0, y: height - 13.0 })
-  tab.point_at(css(".stage"), point.x, point.y)
-  tab.pointer_down()
-  tab.pointer_up()
+  click_at(tab, plant, Point { x: 0.0, y: height - 13.0 })
 }
