@@ -1,10 +1,10 @@
 // One leaf, by itself.
 import browser
 import json
-import ./graphics
 import ./leaf { Leaf }
 import ./paint_leaf
 import ./pen { fresh_pen }
+import ./picture { Picture }
 
 const margin = 0.05
 
@@ -25,13 +25,13 @@ fn paint(canvas: HTMLCanvasElement, leaf: Leaf) {
 }
 
 pub view Portrait(leaf: Leaf) {
-  <canvas
+  <Picture
     class="portrait"
-    key="{json.encode(leaf)} {graphics.resets}"
     role="img"
     aria-label={leaf.description()}
-    on.mount={ResizeObserver(_ => paint(element, leaf)).observe(element)}
-  ></canvas>
+    subject={json.encode(leaf)}
+    on.paint={paint(value, leaf)}
+  />
 }
 
 fn paint_silhouette(canvas: HTMLCanvasElement) {
@@ -45,9 +45,5 @@ fn paint_silhouette(canvas: HTMLCanvasElement) {
 
 // It stands in for a leaf that hasn't been grown.
 pub view Silhouette() {
-  <canvas
-    class="silhouette"
-    key={graphics.resets}
-    on.mount={ResizeObserver(_ => paint_silhouette(element)).observe(element)}
-  ></canvas>
+  <Picture class="silhouette" subject="outline" on.paint={paint_silhouette(value)}/>
 }

@@ -1,6 +1,6 @@
 figure { display: grid; place-items: center; margin: 0 }
-canvas, figcaption { grid-area: 1 / 1 }
-canvas { width: 100%; aspect-ratio: 1 }
+.cells, figcaption { grid-area: 1 / 1 }
+.cells { width: 100%; aspect-ratio: 1 }
 
 figcaption {
   max-width: 45%;

@@ -4,8 +4,8 @@ import json
 import math { pi, tau }
 import ./cells { Ring, ring_size }
 import ./geometry { Point }
-import ./graphics
 import ./pen { Pen, color_of, fresh_pen }
+import ./picture { Picture }
 import ./pose { cell_angle }
 
 // The picture runs from -1 to 1 each way.
@@ -52,12 +52,13 @@ fn paint(canvas: HTMLCanvasElement, ring: Ring, marked: Int) {
 // A gold arc marks this many cells at the front, and `caption` goes in the middle.
 pub view Slice(ring: Ring, marked: Int, label: Str, caption: Str) {
   <figure>
-    <canvas
-      key="{json.encode(ring)} {graphics.resets}"
+    <Picture
+      class="cells"
       role="img"
       aria-label={label}
-      on.mount={ResizeObserver(_ => paint(element, ring, marked)).observe(element)}
-    ></canvas>
+      subject="{json.encode(ring)} {marked}"
+      on.paint={paint(value, ring, marked)}
+    />
     <figcaption>{caption}</figcaption>
   </figure>
 }

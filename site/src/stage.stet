@@ -18,6 +18,10 @@ const radians_per_pixel = 0.011
 // A flick turns the plant as far as the hand would have gone in this many milliseconds.
 const coasting_time = 200.0
 
+// All that the stage's picture depends on. It moves, so it can't be a `Picture`, and is instead
+// painted in each frame where this has changed. A graphics reset counts, since that wipes it.
+data Painting { scene: Scene, width: F64, height: F64, pixel_ratio: F64, resets: Int }
+
 var scene = Scene(game.garden.bench, game.garden.day, game.chosen)
 var pointers = gestures.Pointers.new()
 var flick = gestures.Flick.new()
@@ -57,7 +61,7 @@ fn release(event: PointerEvent) {
 
 fn animate(canvas: HTMLCanvasElement) {
   var sprites = Sprites(min(window.device_pixel_ratio, 2.0) * 320.0)
-  var painted: (Scene, F64, F64, F64, Int)? = none
+  var painted: Painting? = none
   var last_frame = await Window.next_frame()
   loop {
     now = await Window.next_frame()
@@ -68,7 +72,14 @@ fn animate(canvas: HTMLCanvasElement) {
 
     // A plant that's standing still isn't painted again.
     (width, height) = (F64(canvas.client_width), F64(canvas.client_height))
-    wanted = (@scene, width, height, window.device_pixel_ratio, graphics.resets)
+    wanted = Painting {
+      scene: @scene,
+      width,
+      height,
+      pixel_ratio: window.device_pixel_ratio,
+      resets: graphics.resets,
+    }
+
     if painted == wanted { continue }
     pen = fresh_pen(canvas) else continue
     paint_scene(pen, edit sprites, @scene, width, height)

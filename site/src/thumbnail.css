@@ -1,1 +1,1 @@
-canvas { display: block; width: 100%; height: 8rem }
+.thumbnail { display: block; width: 100%; height: 8rem }

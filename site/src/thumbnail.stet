@@ -2,10 +2,10 @@
 import browser
 import json
 import ./game
-import ./graphics
 import ./paint_plant { Sprites, paint_specimen }
 import ./paint_room { vessel_depth }
 import ./pen { fresh_pen }
+import ./picture { Picture }
 import ./pose { Stance }
 import ./specimen { Specimen }
 
@@ -55,8 +55,9 @@ fn paint(canvas: HTMLCanvasElement, specimen: Specimen, share_rooted: F64) {
 pub view Thumbnail(specimen: Specimen, day: Int) {
   live share_rooted = specimen.share_rooted(day)
 
-  <canvas
-    key="{json.encode(specimen)} {@share_rooted} {graphics.resets}"
-    on.mount={ResizeObserver(_ => refresh(element, specimen, @share_rooted)).observe(element)}
-  ></canvas>
+  <Picture
+    class="thumbnail"
+    subject="{json.encode(specimen)} {@share_rooted}"
+    on.paint={refresh(value, specimen, @share_rooted)}
+  />
 }
