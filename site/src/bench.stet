@@ -20,6 +20,14 @@ fn history_of(specimen: Specimen) -> Text {
   }
 }
 
+// For a button elsewhere whose move puts another plant on the bench. The second click of a double
+// click would buy or adopt again, or swap the plants back. On a phone, the bench is out of sight.
+pub fn move_once_and_show(click: PointerEvent, make_move: fn()) {
+  if click.click_count > 1 { return }
+  make_move()
+  Window.scroll_into_view("bench")
+}
+
 pub view Bench() {
   <section id="bench" class="bench" aria-label="Bench">
     <Stage/>

@@ -1,5 +1,6 @@
 // The board that collectors' orders are pinned to.
 import icons { Icon }
+import ./bench
 import ./game
 import ./orders { Order, prize_price }
 import ./trading
@@ -8,13 +9,6 @@ import ./trading
 const few_days = 14
 
 live book = game.garden.orders
-
-// The second click of a double click would buy another.
-fn buy(event: PointerEvent) {
-  if event.click_count > 1 { return }
-  trading.buy_prize()
-  Window.scroll_into_view("bench")
-}
 
 pub view Board() {
   <section id="orders" class="board" aria-label="Orders" tabindex="-1">
@@ -28,7 +22,7 @@ pub view Board() {
     <ul>
       for order in @book.open { <Slip order={order}/> }
     </ul>
-    <button class="buy" class.affordable={@book.rosettes >= prize_price} on.click={buy(event)}>
+    <button class="buy" class.affordable={@book.rosettes >= prize_price} on.click={bench.move_once_and_show(event, trading.buy_prize)}>
       "Buy a prize plant " <small>"for {prize_price} rosettes"</small>
     </button>
   </section>

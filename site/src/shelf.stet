@@ -1,25 +1,12 @@
 // The shelf of cuttings, and of plants that are waiting for their turn on the bench.
 import icons { Icon }
+import ./bench
 import ./game
 import ./garden { shelf_size }
 import ./readiness { readiness_of }
 import ./specimen { Specimen }
 import ./thumbnail { Thumbnail }
 import ./trading
-
-// The second click of a double click would only swap the two plants back. On a phone, the bench
-// has been scrolled out of sight by now.
-fn fetch(event: PointerEvent, id: Int) {
-  if event.click_count > 1 { return }
-  trading.bring_to_bench(id)
-  Window.scroll_into_view("bench")
-}
-
-fn adopt(event: PointerEvent) {
-  if event.click_count > 1 { return }
-  trading.adopt()
-  Window.scroll_into_view("bench")
-}
 
 pub view Shelf() {
   <section class="shelf" aria-label="Shelf">
@@ -36,7 +23,7 @@ pub view Shelf() {
         for index, specimen in game.garden.shelf key index { <Place specimen={specimen}/> }
       </ul>
     </div>
-    <button class="adopt" on.click={adopt(event)}>
+    <button class="adopt" on.click={bench.move_once_and_show(event, trading.adopt)}>
       <Icon name={icons.store}/>"Get a nursery plant"
     </button>
   </section>
@@ -51,7 +38,7 @@ view Place(specimen: Specimen) {
       class="plain fetch"
       aria-label="Put {specimen.name()} on the bench"
       data-tip={if @has_half_moon { some("It has a half-moon leaf") } else { none }}
-      on.click={fetch(event, specimen.id)}
+      on.click={bench.move_once_and_show(event, () => trading.bring_to_bench(specimen.id))}
     >
       <Thumbnail specimen={specimen} day={game.garden.day}/>
       <span class="name">
