@@ -231,6 +231,7 @@ pub fn Garden.bring_to_bench(edit self, id: Int) {
 // Takes a plant from the shelf for good, if it's just as the player saw it.
 pub fn Garden.give_away(edit self, seen: Specimen) {
   claim succeeds == (old @shelf).has(seen)
+  claim if fails { identical(self, old self) }
   claim @bench == old @bench
   claim every other in old @shelf { @shelf.has(other) == (other != seen) }
   claim @shelf == (old @shelf).filter(other => other != seen)
