@@ -22,7 +22,11 @@ pub view Board() {
     <ul>
       for order in @book.open { <Slip order={order}/> }
     </ul>
-    <button class="buy" class.affordable={@book.rosettes >= prize_price} on.click={bench.move_once_and_show(event, trading.buy_prize)}>
+    <button
+      class="buy"
+      class.affordable={@book.rosettes >= prize_price}
+      on.click={bench.move_once_and_show(event, trading.buy_prize)}
+    >
       "Buy a prize plant " <small>"for {prize_price} rosettes"</small>
     </button>
   </section>

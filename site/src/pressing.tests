@@ -200,7 +200,7 @@ test "the wait after a leaf opens is half a second, and comes before any questio
   }
 }
 
-test "a press has to wait after a leaf that only turns a pinch into a cut, or opens in another tab" {
+test "a press waits after a leaf that only turns a pinch into a cut, or opens in another tab" {
   set_time_limit(2m)
   tab = open_with(uncut)
   tab.set_frame_rate(2)
