@@ -1,9 +1,9 @@
 import json
-import test_tabs { becomes_true, css, open_blank_tab, open_tab, role, wait }
+import test_tabs { BrowserTab, becomes_true, css, open_blank_tab, open_tab, role, wait }
 import ./garden { Garden }
 import ./nursery
 import ./samples { all_green, all_white, half_moon, plant_of, streaked }
-import ./visits { open_with, saved_garden, start_over, stem_colors }
+import ./visits { open_with, pick, question, saved_garden, start_over, stem_colors }
 
 with test_tabs
 
@@ -14,6 +14,34 @@ test "a first visit has a plant that's ready to grow or to cut" {
   expect tab.name_of(css(".stage")) == "Alba, a plant with 4 leaves"
   expect tab.is_enabled("Grow a leaf") and tab.is_enabled("Cut above bud 3")
   expect tab.has_text(css(".prospects"), "straddles both colors")
+}
+
+test "the first game in README.md runs as shown" {
+  set_time_limit(2m)
+  tab = open_tab("/")
+  tab.set_frame_rate(4)
+  expect said_after(tab, "Cut above bud 3")
+    == "Bud 3 wakes as the new tip. The cutting, Pip, is on your shelf."
+  expect said_after(tab, "Take back the cut") == "The cut is taken back, and Alba is whole again."
+  pick(tab, 1)
+  expect tab.texts(css(".preview")) == ["This cutting: Rooted in 28 days · fits orders 1, 2 and 3"]
+  expect said_after(tab, "Cut above bud 1")
+    == "Bud 1 wakes as the new tip. The cutting, Luna, is on your shelf."
+  expect said_after(tab, "Put Luna on the bench")
+    == "Luna is on the bench, and Alba rests on the shelf."
+  expect said_after(tab, "Grow a leaf") == "Luna is saving up for a leaf…"
+  wait(2s)
+  expect tab.has_text(css(".news"), "A new leaf: ")
+  expect said_after(tab, "Put Alba on the bench")
+    == "Alba is on the bench, and Luna rests on the shelf."
+  tab.click("Send Luna for order 3")
+  expect question(tab)[0] == "Send Luna for order 3?"
+  expect said_after(tab, "Send") == "Luna has filled order 3, and earned you 2 rosettes."
+}
+
+fn said_after(tab: BrowserTab, button: Str) -> Text {
+  tab.click(button)
+  tab.texts(css(".news")).join("")
 }
 
 test "the welcome offers a leaf only if the plant can grow one" {
